@@ -1,0 +1,70 @@
+// Who is calling, and which tables they may reach. A statement takes each table from one of these
+// functions, so a handler can't reach a table that its caller may not.
+
+import json { Json }
+import keys
+import sql { Row }
+import server/auth
+import server/http { Staff }
+import server/row_ids { Id }
+import server/tables
+import server/verbs
+
+// ## Callers
+
+// In order of rank: each role may do all that those before it may.
+pub type Role = funeral_director | trustee | records | admin
+pub Role is Json
+pub Role is Row
+
+// A type needs its rank written as a number.
+const records_rank = 2
+expect records_rank == Int(Role.records)
+
+pub type RecordsStaff = verbs.HasRole<Text, records_rank>
+pub type Admin = Staff<Text>
+
+// The first migration adds this account.
+const admin_id: Str = "1"
+
+data TokenOwner is Row { id: Int, role: Role }
+
+// The admin's token is a setting. Every other is stored, as its hash.
+pub fn sign_in(request: http.SignInRequest, admin_token: keys.Key) -> auth.SignIn<Text> {
+  proof = auth.verify_key("ADMIN_TOKEN", request.bearer(), admin_token) catch e {
+    return auth.key_unavailable(e)
+  }
+
+  if proof is not none {
+    return auth.by_proof_lookup(proof, _ => :found(copy admin_id, Int(Role.admin)))
+  }
+
+  auth.by_hash(request.bearer(), hash => {
+    owner = Accounts.whole().find_by_token<TokenOwner>("token_hash", hash) else return :unknown
+    :found("{owner.id}", Int(owner.role))
+  })
+}
+
+// ## Tables
+
+pub type Accounts {}
+
+Accounts is tables.OfMember {
+  name = "account"
+  member_column = "id"
+}
+
+pub fn accounts(admin: Admin) -> sql.Writable<Accounts, sql.Everyone> {
+  Accounts.whole().for_staff(admin)
+}
+
+pub type Sections {}
+Sections is tables.Shared { name = "section" }
+
+// An `Id` in a change's reply keeps that reply from being repeated once its row has been deleted.
+pub Sections is row_ids.Table {
+  Key = Int
+  fn column() -> row_ids.Column { Sections.whole().ids_in("id") }
+}
+
+pub fn sections(_: RecordsStaff) -> sql.Writable<Sections, sql.Everyone> { Sections.rows() }

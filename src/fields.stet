@@ -1,0 +1,6 @@
+// The kinds of value that several routes accept.
+import unicode
+
+pub type Name = Text
+  where 1 <= it.char_count() <= 200 and unicode.trim(it) == it,
+    "must have 1 to 200 characters, with no space at either end"

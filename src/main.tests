@@ -1,0 +1,60 @@
+// These tests run the real server beside an empty database, on a simulated network and clock. The
+// clock starts on 2027-03-01.
+import json
+import keys { FakeKeys }
+import server/db { Schema }
+import server/scenarios { Reply, TestClient, anonymous, as_user }
+import server/test_db
+
+with scenarios
+
+const admin_token: Str = "the admin's token for tests"
+
+// The test database accepts any client, so its password is empty.
+with Keys, KeyChecks =
+  FakeKeys.with_keys([("DATABASE_URL", "".bytes), ("ADMIN_TOKEN", admin_token.bytes)])
+
+fn with_server(scene: fn()) { test_db.run(main, database.Migrations.steps, scene) }
+
+fn with_token(name: Str, token: Str) -> TestClient {
+  as_user(name).with_header("authorization", "Bearer {token}")
+}
+
+fn admin() -> TestClient { with_token("admin", admin_token) }
+
+fn add_account(name: Str, role: Role) -> TestClient {
+  body = json.object().text("name", name).text("role", role.name).finish()
+  id = admin().post("/accounts", body).int_at("id")
+  with_token(name, admin().post("/accounts/{id}/token", "").text_at("token"))
+}
+
+fn is_refused(reply: Reply, code: Str) -> Bool {
+  reply.status() == 409 and reply.text_at("code") == code
+}
+
+// ## Accounts
+
+test "only an admin hands out tokens, and a new token ends the last one" {
+  with_server(() => {
+    clerk = add_account("clerk", :records)
+    expect clerk.post("/sections", `{"name":"Lawn"}`).status() == 201
+    expect anonymous().post("/sections", `{"name":"Hill"}`).status() == 401
+    expect clerk.post("/accounts/2/token", "").status() == 403
+    expect admin().post("/accounts/2/token", "").status() == 201
+    expect clerk.post("/sections", `{"name":"Hill"}`).status() == 401
+  })
+}
+
+// ## Sections
+
+test "a section has a name of its own, and may be dedicated to a faith" {
+  with_server(() => {
+    expect admin().post("/sections", `{"name":"Lawn"}`).body
+      == `{"id":1,"name":"Lawn","faith":null}`
+    expect admin().post("/sections", `{"name":"East","faith":"Muslim"}`).text_at("faith")
+      == "Muslim"
+    expect is_refused(admin().post("/sections", `{"name":"LAWN"}`), "name_taken")
+    expect admin().post("/sections", `{"name":"Lawn "}`).status() == 400
+    expect admin().post("/sections", `{"name":"West","faith":""}`).status() == 400
+  })
+}
