@@ -45,7 +45,22 @@ test "only an admin hands out tokens, and a new token ends the last one" {
   })
 }
 
+test "someone whose token is revoked is shut out" {
+  with_server(() => {
+    clerk = add_account("clerk", :records)
+    expect admin().get("/accounts").json_at("items.1") == `{"id":2,"name":"clerk","role":"records"}`
+    expect admin().delete("/accounts/2/token").status() == 204
+    expect clerk.get("/sections").status() == 401
+  })
+}
+
 // ## Sections
+
+fn add_section(name: Str, faith: Str? = none) -> Int {
+  var body = json.object().text("name", name)
+  if faith is some(dedication) { body = body.text("faith", dedication) }
+  admin().post("/sections", body.finish()).int_at("id")
+}
 
 test "a section has a name of its own, and may be dedicated to a faith" {
   with_server(() => {
@@ -56,5 +71,17 @@ test "a section has a name of its own, and may be dedicated to a faith" {
     expect is_refused(admin().post("/sections", `{"name":"LAWN"}`), "name_taken")
     expect admin().post("/sections", `{"name":"Lawn "}`).status() == 400
     expect admin().post("/sections", `{"name":"West","faith":""}`).status() == 400
+  })
+}
+
+test "a section can be renamed, rededicated and deleted" {
+  with_server(() => {
+    (lawn, east) = (add_section("Lawn"), add_section("East", "Muslim"))
+    expect admin().patch("/sections/{east}", `{"name":"EAST"}`).text_at("faith") == "Muslim"
+    expect admin().patch("/sections/{east}", `{"faith":null}`).json_at("faith") == "null"
+    expect is_refused(admin().patch("/sections/{east}", `{"name":"lawn"}`), "name_taken")
+    expect admin().delete("/sections/{lawn}").status() == 204
+    expect admin().delete("/sections/{lawn}").status() == 404
+    expect admin().get("/sections").json_at("items") == `[{"id":2,"name":"EAST","faith":null}]`
   })
 }

@@ -2,19 +2,28 @@
 import error
 import json { Json }
 import sql { Row }
-import server/db { Tx }
+import server/db { Page, Tx }
 import server/http { Created }
 import server/row_ids { Id }
 import server/verbs { Verbs }
 import ./access { RecordsStaff, Sections }
-import ./fields { Name }
+import ./fields { Name, Paging }
 
-pub fn add_routes(edit router: http.Router<Text>) { router.change("POST /sections", add_section) }
+pub fn add_routes(edit router: http.Router<Text>) {
+  router.read("GET /sections", list_sections)
+  router.change("POST /sections", add_section)
+  router.change("PATCH /sections/:id", change_section)
+  router.change("DELETE /sections/:id", delete_section)
+}
 
 // A section that has a faith is dedicated to it.
 pub data Section { id: Id<Sections>, name: Text, faith: Text? }
 pub Section is Row
 pub Section is Json { writes_null = true }
+
+fn list_sections(staff: RecordsStaff, paging: Paging) -> Page<Section> {
+  db.page<Section>(access.sections(staff), "id", paging.page())
+}
 
 data Details is Json, Row { name: Name, faith: Name? }
 
@@ -24,6 +33,31 @@ fn add_section(staff: RecordsStaff, edit tx: Tx, new: Details) -> Created<Sectio
       insert into {access.sections(staff)} (name, faith) values ({new.name}, {new.faith})
       on conflict do nothing returning *
       """)
-      else fail error.conflict("another section has that name", code: "name_taken")
+      else fail name_taken()
   )
+}
+
+fn change_section(
+  staff: RecordsStaff,
+  edit tx: Tx,
+  id: Int,
+  patch: http.Patch<Details>,
+) -> Section {
+  sections = access.sections(staff)
+  current = error.found(tx.one<Details>("select name, faith from {sections} where id = {id}"))
+  new = patch.applied_to(current)
+  namesakes = tx.all<Int>("select id from {sections} where lower(name) = lower({new.name})")
+  if namesakes.any(other => other != id) { fail name_taken() }
+
+  error.found(tx.execute_one<Section>("""
+    update {sections} set name = {new.name}, faith = {new.faith} where id = {id} returning *
+    """))
+}
+
+fn delete_section(staff: RecordsStaff, edit tx: Tx, id: Int) {
+  tx.must_change("delete from {access.sections(staff)} where id = {id}")
+}
+
+fn name_taken() -> error.Error {
+  error.conflict("another section has that name", code: "name_taken")
 }
