@@ -68,3 +68,13 @@ pub Sections is row_ids.Table {
 }
 
 pub fn sections(_: RecordsStaff) -> sql.Writable<Sections, sql.Everyone> { Sections.rows() }
+
+pub type Graves {}
+Graves is tables.Shared { name = "grave" }
+
+pub Graves is row_ids.Table {
+  Key = Int
+  fn column() -> row_ids.Column { Graves.whole().ids_in("id") }
+}
+
+pub fn graves(_: RecordsStaff) -> sql.Writable<Graves, sql.Everyone> { Graves.rows() }

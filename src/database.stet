@@ -29,5 +29,31 @@ pub Migrations is db.Schema {
         create unique index section_name on section (lower(name))
         """,
     ),
+    db.step(
+      "create_grave",
+      """
+        create table grave (
+          id bigserial primary key,
+          section_id bigint not null references section,
+          label text not null,
+          depth int not null check (depth between 0 and 100),
+          ashes_spaces int not null check (ashes_spaces between 0 and 100),
+          coffins_buried int not null default 0,
+          ashes_buried int not null default 0,
+          unusable_reason text,
+          reserved_by text,
+          reserved_for text check (reserved_for in ('coffin', 'ashes')),
+          reserved_on date,
+          is_unusable boolean not null generated always as (unusable_reason is not null) stored,
+          is_reserved boolean not null generated always as (reserved_by is not null) stored,
+          constraint has_space check (depth + ashes_spaces > 0),
+          constraint coffins_fit check (coffins_buried between 0 and depth),
+          constraint ashes_fit check (ashes_buried between 0 and ashes_spaces),
+          constraint whole_reservation
+            check (num_nulls(reserved_by, reserved_for, reserved_on) in (0, 3)));
+        create unique index grave_label on grave (section_id, lower(label));
+        create index grave_by_section on grave (section_id, id)
+        """,
+    ),
   ]
 }

@@ -11,11 +11,13 @@ import server/http
 import ./access { Role }
 import ./accounts
 import ./database
+import ./graves
 import ./sections
 
 fn add_routes(edit router: http.Router<Text>) {
   accounts.add_routes(edit router)
   sections.add_routes(edit router)
+  graves.add_routes(edit router)
   router.health("/healthz", () => true)
 }
 

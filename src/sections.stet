@@ -21,6 +21,11 @@ pub data Section { id: Id<Sections>, name: Text, faith: Text? }
 pub Section is Row
 pub Section is Json { writes_null = true }
 
+// Fails with 404 if there's no such section.
+pub fn find(staff: RecordsStaff, edit tx: Tx, id: Int) -> Section {
+  error.found(tx.find<Section>(access.sections(staff), id))
+}
+
 fn list_sections(staff: RecordsStaff, paging: Paging) -> Page<Section> {
   db.page<Section>(access.sections(staff), "id", paging.page())
 }
@@ -55,6 +60,11 @@ fn change_section(
 }
 
 fn delete_section(staff: RecordsStaff, edit tx: Tx, id: Int) {
+  if tx.one<Int>("select id from {access.graves(staff)} where section_id = {id} limit 1")
+      is not none {
+    fail error.conflict("that section still has graves", code: "section_in_use")
+  }
+
   tx.must_change("delete from {access.sections(staff)} where id = {id}")
 }
 

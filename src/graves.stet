@@ -1,0 +1,165 @@
+// The routes for graves.
+import error
+import json { Json }
+import sql { Row }
+import time { Date }
+import server/db { Page, Tx }
+import server/http { Created }
+import server/row_ids { Id }
+import server/verbs { Verbs }
+import ./access { Graves, RecordsStaff }
+import ./fields { Name, Paging }
+import ./grave { BurialType, Grave, Spaces, Status }
+import ./sections
+
+pub fn add_routes(edit router: http.Router<Text>) {
+  router.with(http.Options { max_body: 2_000_000 }, group => {
+    group.change("POST /sections/:id/graves", add_graves)
+  })
+
+  router.query("GET /sections/:id/graves", list_graves)
+  router.query("GET /graves/:id", show_grave)
+  router.change("PATCH /graves/:id", change_grave)
+  router.change("DELETE /graves/:id", delete_grave)
+}
+
+pub data StoredGrave {
+  id: Id<Graves>,
+  section_id: Int,
+  label: Text,
+  state: Grave,
+  unusable_reason: Text?,
+  reserved_by: Text?,
+  reserved_for: BurialType?,
+  reserved_on: Date?,
+}
+
+pub StoredGrave is Row
+
+pub data GraveView {
+  id: Id<Graves>,
+  section_id: Int,
+  label: Text,
+  status: Status,
+  depth: Int,
+  ashes_spaces: Int,
+  coffins_buried: Int,
+  ashes_buried: Int,
+  unusable_reason: Text?,
+  reserved_by: Text?,
+  reserved_for: BurialType?,
+  reserved_on: Date?,
+}
+
+pub GraveView is Json { writes_null = true }
+
+pub fn StoredGrave.view(self) -> GraveView {
+  GraveView {
+    id: @id,
+    section_id: @section_id,
+    label: @label,
+    status: @state.status(),
+    depth: @state.depth,
+    ashes_spaces: @state.ashes_spaces,
+    coffins_buried: @state.coffins_buried,
+    ashes_buried: @state.ashes_buried,
+    unusable_reason: @unusable_reason,
+    reserved_by: @reserved_by,
+    reserved_for: @reserved_for,
+    reserved_on: @reserved_on,
+  }
+}
+
+// Fails with 404 if there's no such grave.
+pub fn find(staff: RecordsStaff, edit tx: Tx, id: Int) -> StoredGrave {
+  error.found(tx.find<StoredGrave>(access.graves(staff), id))
+}
+
+fn show_grave(staff: RecordsStaff, edit tx: Tx, id: Int) -> GraveView {
+  find(staff, edit tx, id).view()
+}
+
+data Filter is http.Query { label: Name? }
+
+fn list_graves(
+  staff: RecordsStaff,
+  edit tx: Tx,
+  id: Int,
+  filter: Filter,
+  paging: Paging,
+) -> Page<GraveView> {
+  _ = sections.find(staff, edit tx, id)
+  var rows = access.graves(staff).where("section_id = {id}")
+  if filter.label is some(label) { rows = rows.where("lower(label) = lower({label})") }
+
+  page = tx.page<StoredGrave>(rows, "id", paging.page())
+  Page { items: page.items.map(stored => stored.view()), next: page.next }
+}
+
+data NewGrave is Json { label: Name, depth: Spaces, ashes_spaces: Spaces, unusable_reason: Name? }
+type Batch = List<NewGrave> where 1 <= it.size <= 1000, "must have 1 to 1000 graves"
+data NewGraves is Json { graves: Batch }
+data Added is Json { graves: List<GraveView> }
+
+// Adds all of the graves, or none.
+fn add_graves(staff: RecordsStaff, edit tx: Tx, id: Int, new: NewGraves) -> Created<Added> {
+  _ = sections.find(staff, edit tx, id)
+  for each in new.graves { check_has_space(each.depth, each.ashes_spaces) }
+
+  added = tx.execute_all<StoredGrave>("""
+    insert into {access.graves(staff)} (section_id, label, depth, ashes_spaces, unusable_reason)
+    select {id}, label, depth, ashes_spaces, unusable_reason from unnest(
+      {new.graves.map(each => each.label)}::text[],
+      {new.graves.map(each => each.depth)}::bigint[],
+      {new.graves.map(each => each.ashes_spaces)}::bigint[],
+      {new.graves.map(each => each.unusable_reason)}::text[]
+    ) as given (label, depth, ashes_spaces, unusable_reason)
+    on conflict do nothing returning *
+    """)
+  if added.size != new.graves.size { fail label_taken() }
+
+  Created(Added { graves: added.map(stored => stored.view()) })
+}
+
+data Details is Json, Row {
+  section_id: Int,
+  label: Name,
+  depth: Spaces,
+  ashes_spaces: Spaces,
+  unusable_reason: Name?,
+}
+
+fn change_grave(
+  staff: RecordsStaff,
+  edit tx: Tx,
+  id: Int,
+  patch: http.Patch<Details>,
+) -> GraveView {
+  graves = access.graves(staff)
+  new = patch.applied_to(error.found(tx.one<Details>("select * from {graves} where id = {id}")))
+  check_has_space(new.depth, new.ashes_spaces)
+  _ = sections.find(staff, edit tx, new.section_id)
+  namesakes = tx.all<Int>("""
+    select id from {graves} where section_id = {new.section_id} and lower(label) = lower({new.label})
+    """)
+  if namesakes.any(other => other != id) { fail label_taken() }
+
+  tx.must_change("""
+    update {graves} set section_id = {new.section_id}, label = {new.label}, depth = {new.depth},
+      ashes_spaces = {new.ashes_spaces}, unusable_reason = {new.unusable_reason}
+    where id = {id}
+    """)
+  find(staff, edit tx, id).view()
+}
+
+fn delete_grave(staff: RecordsStaff, edit tx: Tx, id: Int) {
+  tx.must_change("delete from {access.graves(staff)} where id = {id}")
+}
+
+fn check_has_space(depth: Spaces, ashes_spaces: Spaces) {
+  error.check(depth + ashes_spaces > 0, "a grave needs a depth, or spaces for ashes")
+}
+
+fn label_taken() -> error.Error {
+  error.conflict("two graves in a section can't have the same label", code: "label_taken")
+}
