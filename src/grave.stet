@@ -32,6 +32,8 @@ pub fn Grave.room(self, kind: BurialType) -> Int {
   }
 }
 
+pub fn Grave.has_family(self) -> Bool { @is_reserved or @coffins_buried + @ashes_buried > 0 }
+
 pub fn Grave.status(self) -> Status {
   spec is_empty = @coffins_buried == 0 and @ashes_buried == 0
   spec has_room = @coffins_buried < @depth or @ashes_buried < @ashes_spaces

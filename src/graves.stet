@@ -9,7 +9,7 @@ import server/row_ids { Id }
 import server/verbs { Verbs }
 import ./access { Graves, RecordsStaff }
 import ./fields { Name, Paging }
-import ./grave { BurialType, Grave, Spaces, Status }
+import ./grave { BurialType, Grave, Refusal, Spaces, Status }
 import ./sections
 
 pub fn add_routes(edit router: http.Router<Text>) {
@@ -129,6 +129,16 @@ data Details is Json, Row {
   unusable_reason: Name?,
 }
 
+fn StoredGrave.fits_in(self, depth: Spaces, ashes_spaces: Spaces) -> Bool {
+  fits_reservation = match @reserved_for {
+    some(:coffin) => depth > 0
+    some(:ashes) => ashes_spaces > 0
+    none => true
+  }
+
+  fits_reservation and @state.coffins_buried <= depth and @state.ashes_buried <= ashes_spaces
+}
+
 fn change_grave(
   staff: RecordsStaff,
   edit tx: Tx,
@@ -138,6 +148,10 @@ fn change_grave(
   graves = access.graves(staff)
   new = patch.applied_to(error.found(tx.one<Details>("select * from {graves} where id = {id}")))
   check_has_space(new.depth, new.ashes_spaces)
+  if not find(staff, edit tx, id).fits_in(new.depth, new.ashes_spaces) {
+    fail error.conflict("that leaves no room for what's buried or reserved there", code: "no_room")
+  }
+
   _ = sections.find(staff, edit tx, new.section_id)
   namesakes = tx.all<Int>("""
     select id from {graves} where section_id = {new.section_id} and lower(label) = lower({new.label})
@@ -153,6 +167,7 @@ fn change_grave(
 }
 
 fn delete_grave(staff: RecordsStaff, edit tx: Tx, id: Int) {
+  if find(staff, edit tx, id).state.has_family() { fail refused(:grave_taken) }
   tx.must_change("delete from {access.graves(staff)} where id = {id}")
 }
 
@@ -162,4 +177,14 @@ fn check_has_space(depth: Spaces, ashes_spaces: Spaces) {
 
 fn label_taken() -> error.Error {
   error.conflict("two graves in a section can't have the same label", code: "label_taken")
+}
+
+pub fn refused(reason: Refusal) -> error.Error {
+  match reason {
+    :grave_unusable => error.conflict("that grave is marked as unusable", code: "grave_unusable")
+    :grave_taken => error.conflict("that grave is already reserved or used", code: "grave_taken")
+    :family_grave =>
+      error.conflict("that's a family's grave, so it needs by_family_right", code: "family_grave")
+    :no_room => error.conflict("that grave has no room for that type of burial", code: "no_room")
+  }
 }

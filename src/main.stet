@@ -12,12 +12,14 @@ import ./access { Role }
 import ./accounts
 import ./database
 import ./graves
+import ./reservations
 import ./sections
 
 fn add_routes(edit router: http.Router<Text>) {
   accounts.add_routes(edit router)
   sections.add_routes(edit router)
   graves.add_routes(edit router)
+  reservations.add_routes(edit router)
   router.health("/healthz", () => true)
 }
 

@@ -2,9 +2,11 @@
 // clock starts on 2027-03-01.
 import json
 import keys { FakeKeys }
+import tasks
 import server/db { Schema }
 import server/scenarios { Reply, TestClient, anonymous, as_user }
 import server/test_db
+import ./grave { BurialType }
 
 with scenarios
 
@@ -148,5 +150,57 @@ test "a grave can be marked unusable, moved and deleted" {
     expect is_refused(admin().delete("/sections/{hill}"), "section_in_use")
     expect admin().delete(path).status() == 204
     expect admin().delete("/sections/{hill}").status() == 204
+  })
+}
+
+// ## Reservations
+
+fn reserve(
+  grave_id: Int,
+  kind: BurialType,
+  on: Str = "2027-02-01",
+  family: Str = "Okafor",
+) -> Reply {
+  body = json.object()
+    .text("reserved_by", family)
+    .text("reserved_for", kind.name)
+    .text("reserved_on", on)
+  admin().post("/graves/{grave_id}/reservation", body.finish())
+}
+
+test "a reserved grave is held until it's released" {
+  with_server(() => {
+    id = add_graves(add_section("Lawn"), 1, 2, 4)[0]
+    expect reserve(id, :coffin).text_at("status") == "reserved"
+    expect is_refused(reserve(id, :ashes, family: "Lind"), "grave_taken")
+    expect is_refused(admin().delete("/graves/{id}"), "grave_taken")
+    expect is_refused(admin().patch("/graves/{id}", `{"depth":0}`), "no_room")
+    expect admin().get("/graves/{id}").text_at("reserved_by") == "Okafor"
+
+    expect admin().delete("/graves/{id}/reservation").status() == 204
+    expect admin().delete("/graves/{id}/reservation").status() == 404
+    expect status_of(id) == "free"
+  })
+}
+
+test "a reservation needs a grave that suits it, and a date that has come" {
+  with_server(() => {
+    id = add_graves(add_section("Garden"), 1, 0, 2)[0]
+    expect is_refused(reserve(id, :coffin), "no_room")
+    for on in ["2027-03-03", "9999-12-31", "0000-01-01", "2027-02-30"] {
+      expect reserve(id, :ashes, on).status() == 400
+    }
+
+    expect reserve(id, :ashes, "2027-03-02").status() == 201
+  })
+}
+
+test "when three families reserve a grave at once, one gets it" {
+  with_server(() => {
+    id = add_graves(add_section("Lawn"), 1, 2, 4)[0]
+    statuses = tasks.map_index(3, i => reserve(id, :coffin, family: "Family {i}").status())
+    expect statuses.sorted() == [201, 409, 409]
+    expect admin().get("/graves/{id}").text_at("reserved_by")
+      == "Family {statuses.find(201) else -1}"
   })
 }
