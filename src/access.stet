@@ -78,3 +78,13 @@ pub Graves is row_ids.Table {
 }
 
 pub fn graves(_: RecordsStaff) -> sql.Writable<Graves, sql.Everyone> { Graves.rows() }
+
+pub type Burials {}
+Burials is tables.Shared { name = "burial" }
+
+pub Burials is row_ids.Table {
+  Key = Int
+  fn column() -> row_ids.Column { Burials.whole().ids_in("id") }
+}
+
+pub fn burials(_: RecordsStaff) -> sql.Writable<Burials, sql.Everyone> { Burials.rows() }

@@ -1,5 +1,6 @@
 // The tables.
 import server/db
+import server/db_rules
 import server/idempotency_sql
 
 pub type Migrations {}
@@ -53,6 +54,28 @@ pub Migrations is db.Schema {
             check (num_nulls(reserved_by, reserved_for, reserved_on) in (0, 3)));
         create unique index grave_label on grave (section_id, lower(label));
         create index grave_by_section on grave (section_id, id)
+        """,
+    ),
+    db.step(
+      "create_burial",
+      """
+        create table burial (
+          id bigserial primary key,
+          grave_id bigint not null references grave,
+          name text not null,
+          burial_type text not null check (burial_type in ('coffin', 'ashes')),
+          buried_on date not null);
+        create index burial_by_grave on burial (grave_id, buried_on, id)
+        """,
+    ),
+    db_rules.always(
+      "grave_counts_its_burials",
+      "grave",
+      """
+        coffins_buried =
+          (select count(*) from burial where grave_id = grave.id and burial_type = 'coffin')
+        and ashes_buried =
+          (select count(*) from burial where grave_id = grave.id and burial_type = 'ashes')
         """,
     ),
   ]

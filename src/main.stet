@@ -10,6 +10,7 @@ import server/db { Db, Tx }
 import server/http
 import ./access { Role }
 import ./accounts
+import ./burials
 import ./database
 import ./graves
 import ./reservations
@@ -20,6 +21,7 @@ fn add_routes(edit router: http.Router<Text>) {
   sections.add_routes(edit router)
   graves.add_routes(edit router)
   reservations.add_routes(edit router)
+  burials.add_routes(edit router)
   router.health("/healthz", () => true)
 }
 

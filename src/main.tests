@@ -1,5 +1,6 @@
 // These tests run the real server beside an empty database, on a simulated network and clock. The
 // clock starts on 2027-03-01.
+import error
 import json
 import keys { FakeKeys }
 import tasks
@@ -202,5 +203,114 @@ test "when three families reserve a grave at once, one gets it" {
     expect statuses.sorted() == [201, 409, 409]
     expect admin().get("/graves/{id}").text_at("reserved_by")
       == "Family {statuses.find(201) else -1}"
+  })
+}
+
+// ## Burials
+
+fn burial(kind: BurialType, on: Str, by_family_right: Bool) -> Text {
+  json.object()
+    .text("name", "Ada Okafor")
+    .text("burial_type", kind.name)
+    .text("buried_on", on)
+    .put("by_family_right", by_family_right)
+    .finish()
+}
+
+fn bury(grave_id: Int, kind: BurialType, on: Str = "2027-02-01") -> Reply {
+  admin().post("/graves/{grave_id}/burials", burial(kind, on, false))
+}
+
+fn bury_relative(grave_id: Int, kind: BurialType, on: Str = "2027-02-01") -> Reply {
+  admin().post("/graves/{grave_id}/burials", burial(kind, on, true))
+}
+
+test "a grave fills with its own family, and then takes no more" {
+  with_server(() => {
+    id = add_graves(add_section("Lawn"), 1, 2, 1)[0]
+    expect bury(id, :coffin, "2027-03-03").status() == 400
+    expect bury(id, :coffin).json_at("opened_grave") == "true"
+    expect is_refused(bury(id, :coffin), "family_grave")
+    expect is_refused(reserve(id, :coffin), "grave_taken")
+
+    expect bury_relative(id, :coffin).json_at("opened_grave") == "false"
+    expect is_refused(bury_relative(id, :coffin), "no_room")
+    expect status_of(id) == "partly_used"
+    expect bury_relative(id, :ashes).status() == 201
+    expect status_of(id) == "full"
+
+    expect is_refused(admin().patch("/graves/{id}", `{"depth":1}`), "no_room")
+    expect is_refused(admin().delete("/graves/{id}"), "grave_taken")
+  })
+}
+
+test "nobody is buried in another family's reservation, or in an unusable grave" {
+  with_server(() => {
+    ids = add_graves(add_section("Lawn"), 2, 2, 1)
+    _ = reserve(ids[0], :coffin)
+    expect is_refused(bury(ids[0], :coffin), "family_grave")
+    expect bury_relative(ids[0], :coffin).json_at("opened_grave") == "true"
+    expect admin().delete("/graves/{ids[0]}/reservation").status() == 204
+    expect status_of(ids[0]) == "partly_used"
+
+    _ = admin().patch("/graves/{ids[1]}", `{"unusable_reason":"Waterlogged"}`)
+    expect is_refused(bury_relative(ids[1], :coffin), "grave_unusable")
+  })
+}
+
+test "the earliest burial opened the grave, in whatever order they were entered" {
+  with_server(() => {
+    id = add_graves(add_section("Lawn"), 1, 2, 1)[0]
+    later = bury(id, :ashes, "2020-05-01").int_at("id")
+    earlier = bury_relative(id, :coffin, "1985-05-01").int_at("id")
+    listed = admin().get("/graves/{id}/burials")
+    expect listed.int_at("items.0.id") == earlier
+      and listed.json_at("items.0.opened_grave") == "true"
+    expect listed.json_at("items.1.opened_grave") == "false"
+
+    expect admin().delete("/burials/{earlier}").status() == 204
+    expect admin().get("/graves/{id}/burials").json_at("items.0.opened_grave") == "true"
+    expect admin().delete("/burials/{later}").status() == 204
+    expect status_of(id) == "free"
+  })
+}
+
+test "funerals and a reservation that race for a grave don't share it or overfill it" {
+  with_server(() => {
+    ids = add_graves(add_section("Lawn"), 2, 2, 1)
+    strangers = tasks.map_index(3, i => {
+      if i == 0 { reserve(ids[0], :coffin).status() } else { bury(ids[0], :coffin).status() }
+    })
+
+    expect strangers.sorted() == [201, 409, 409]
+
+    relatives = tasks.map_index(3, _ => bury_relative(ids[1], :coffin).status())
+    expect relatives.sorted() == [201, 201, 409]
+  })
+}
+
+test "a retry doesn't record a burial twice, even if a reply is lost" {
+  with_server(() => {
+    path = "/graves/{add_graves(add_section("Lawn"), 1, 2, 1)[0]}/burials"
+    (clerk, body) =
+      (admin().with_header("idempotency-key", "k"), burial(:coffin, "2027-02-01", true))
+    _ = simulate(only: [:lost_reply], () => clerk.post(path, body))
+    expect clerk.post(path, body).status() == 201
+    expect admin().get(path).int_at("items.size") == 1
+  })
+}
+
+test "the database refuses an overfilled grave, or a burial that its grave doesn't count" {
+  with_server(() => {
+    _ = bury(add_graves(add_section("Lawn"), 1, 1, 1)[0], :coffin)
+    with db.Pool = db.new_pool(), db.Db = test_db.of_scene() {
+      expect db.execute("update grave set depth = 0") fails error.Error {
+        cause: :constraint("coffins_fit"),
+        ..,
+      }
+
+      expect db.execute("delete from burial") fails error.Error { status: 500, .. }
+      expect db.execute("update grave set depth = 2") == 1
+    }
   })
 }

@@ -1,0 +1,95 @@
+// The routes for burials.
+import error
+import json { Json }
+import sql { Row }
+import time { Date }
+import server/db { Tx }
+import server/http { Created }
+import server/row
+import server/row_ids { Id }
+import server/verbs { Verbs }
+import ./access { Burials, RecordsStaff }
+import ./fields { Name }
+import ./grave { BurialType }
+import ./graves
+
+pub fn add_routes(edit router: http.Router<Text>) {
+  router.query("GET /graves/:id/burials", list_burials)
+  router.change("POST /graves/:id/burials", add_burial)
+  router.change("DELETE /burials/:id", delete_burial)
+}
+
+pub data Burial {
+  id: Id<Burials>,
+  grave_id: Int,
+  name: Text,
+  burial_type: BurialType,
+  buried_on: Date,
+  opened_grave: Bool,  // If it didn't open a new grave, it reused a family one.
+}
+
+pub Burial is Json
+pub Burial is Row
+
+// The earliest burial in a grave is the one that opened it. That isn't stored, since old records
+// may be entered in any order.
+pub fn classified(burials: sql.Rows<Burials>) -> sql.Rows<Burial> {
+  """
+    select id, grave_id, name, burial_type, buried_on,
+      row_number() over (partition by grave_id order by buried_on, id) = 1 as opened_grave
+    from {burials}
+    """
+}
+
+fn in_grave(staff: RecordsStaff, edit tx: Tx, grave_id: Int) -> List<Burial> {
+  rows = classified(access.burials(staff).read_only().where("grave_id = {grave_id}"))
+  tx.all<Burial>("select * from {rows} order by buried_on, id")
+}
+
+data Listed is Json { items: List<Burial> }
+
+fn list_burials(staff: RecordsStaff, edit tx: Tx, id: Int) -> Listed {
+  _ = graves.find(staff, edit tx, id)
+  Listed { items: in_grave(staff, edit tx, id) }
+}
+
+data NewBurial is Json {
+  name: Name,
+  burial_type: BurialType,
+  buried_on: Date,
+  by_family_right: Bool = false,
+}
+
+fn add_burial(staff: RecordsStaff, edit tx: Tx, id: Int, new: NewBurial) -> Created<Burial> {
+  fields.check_has_come("buried_on", new.buried_on)
+  state = graves.find(staff, edit tx, id).state
+  if state.burial_refusal(new.burial_type, new.by_family_right) is some(reason) {
+    fail graves.refused(reason)
+  }
+
+  added = row.required(tx.execute_one<Id<Burials>>("""
+    insert into {access.burials(staff)} (grave_id, name, burial_type, buried_on)
+    values ({id}, {new.name}, {new.burial_type}, {new.buried_on}) returning id
+    """))
+  recount(staff, edit tx, id)
+  Created(row.required(in_grave(staff, edit tx, id).first_where(each => each.id == added)))
+}
+
+// This is for a record that was made by mistake.
+fn delete_burial(staff: RecordsStaff, edit tx: Tx, id: Int) {
+  grave_id = error.found(
+    tx.execute_one<Int>("delete from {access.burials(staff)} where id = {id} returning grave_id")
+  )
+  recount(staff, edit tx, grave_id)
+}
+
+// A grave's row keeps its counts, so that a constraint can stop it from being overfilled.
+fn recount(staff: RecordsStaff, edit tx: Tx, grave_id: Int) {
+  burials = in_grave(staff, edit tx, grave_id)
+  tx.must_change("""
+    update {access.graves(staff)}
+    set coffins_buried = {burials.count(each => each.burial_type == :coffin)},
+      ashes_buried = {burials.count(each => each.burial_type == :ashes)}
+    where id = {grave_id}
+    """)
+}
