@@ -88,3 +88,18 @@ pub Burials is row_ids.Table {
 }
 
 pub fn burials(_: RecordsStaff) -> sql.Writable<Burials, sql.Everyone> { Burials.rows() }
+
+pub data Records {
+  sections: sql.Rows<Sections>,
+  graves: sql.Rows<Graves>,
+  burials: sql.Rows<Burials>,
+}
+
+// Every record, with no caller. package.stet lets only census.stet call this, which returns totals.
+pub fn records_to_count() -> Records {
+  Records {
+    sections: Sections.rows().read_only(),
+    graves: Graves.rows().read_only(),
+    burials: Burials.rows().read_only(),
+  }
+}

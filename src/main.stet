@@ -10,6 +10,7 @@ import server/db { Db, Tx }
 import server/http
 import ./access { Role }
 import ./accounts
+import ./availability
 import ./burials
 import ./database
 import ./graves
@@ -22,6 +23,7 @@ fn add_routes(edit router: http.Router<Text>) {
   graves.add_routes(edit router)
   reservations.add_routes(edit router)
   burials.add_routes(edit router)
+  availability.add_routes(edit router)
   router.health("/healthz", () => true)
 }
 

@@ -314,3 +314,30 @@ test "the database refuses an overfilled grave, or a burial that its grave doesn
     }
   })
 }
+
+// ## Availability
+
+test "only free graves are available, and a faith's aren't general supply" {
+  with_server(() => {
+    (lawn, east) = (add_section("Lawn"), add_section("East", "Muslim"))
+    _ = add_section("Extension")
+    ids = add_graves(lawn, 5, 2, 4)
+    _ = add_graves(lawn, 3, 0, 2)
+    _ = add_graves(east, 7, 1, 0)
+    _ = reserve(ids[0], :coffin)
+    _ = bury(ids[1], :ashes)
+    _ = admin().patch("/graves/{ids[2]}", `{"unusable_reason":"Tree roots"}`)
+
+    director = add_account("director", :funeral_director)
+    expect director.get("/availability").body
+      == """
+        \{"general":\{"graves":5,"for_coffin":2,"for_ashes":5},"sections":[
+        \{"id":1,"name":"Lawn","faith":null,"free":\{"graves":5,"for_coffin":2,"for_ashes":5}},
+        \{"id":2,"name":"East","faith":"Muslim","free":\{"graves":7,"for_coffin":7,"for_ashes":0}},
+        \{"id":3,"name":"Extension","faith":null,"free":\{"graves":0,"for_coffin":0,"for_ashes":0}}]}
+        """.replace("\n", "")
+
+    _ = admin().patch("/sections/{lawn}", `{"faith":"Quaker"}`)
+    expect director.get("/availability").int_at("general.graves") == 0
+  })
+}

@@ -1,0 +1,81 @@
+// Counts graves, and says which of them are supply.
+import sql { Row }
+import ./grave { BurialType, Grave }
+
+// Some graves that are all alike.
+pub data Group is Row { grave: Grave, count: Size }
+
+pub data Section { id: Int, name: Text, faith: Text?, groups: List<Group> }
+
+// The sections that are open to anyone.
+pub fn general(sections: [Section]) -> List<Section> {
+  sections.filter(section => section.faith is none)
+}
+
+// Numbers of graves, by the types of burial that they're made for.
+pub data Stock { coffin_only: Size = 0, either: Size = 0, ashes_only: Size = 0 }
+
+// How many of them can take this type of burial.
+pub fn Stock.taking(self, kind: BurialType) -> Int {
+  match kind {
+    :coffin => @coffin_only + @either
+    :ashes => @ashes_only + @either
+  }
+}
+
+pub fn Stock.total(self) -> Int { @coffin_only + @either + @ashes_only }
+
+// Whether a family with no grave of its own could have this one.
+spec fn is_open_to_newcomers(grave: Grave, kind: BurialType) -> Bool {
+  not grave.is_reserved
+    and not grave.is_unusable
+    and grave.coffins_buried == 0
+    and grave.ashes_buried == 0
+    and (if kind == :coffin { grave.depth > 0 } else { grave.ashes_spaces > 0 })
+}
+
+spec fn open_to_newcomers(groups: [Group], kind: BurialType) -> Int {
+  groups.sum(group => if is_open_to_newcomers(group.grave, kind) { group.count } else { 0 })
+}
+
+fn Stock.add_free(edit self, groups: [Group]) {
+  claim @taking(:coffin) == (old self).taking(:coffin) + open_to_newcomers(groups, :coffin)
+  claim @taking(:ashes) == (old self).taking(:ashes) + open_to_newcomers(groups, :ashes)
+
+  for group in groups {
+    if group.grave.status() != :free { continue }
+    match (group.grave.room(:coffin) > 0, group.grave.room(:ashes) > 0) {
+      (true, true) => @either += group.count
+      (true, false) => @coffin_only += group.count
+      (false, true) => @ashes_only += group.count
+      (false, false) => panic("the database refuses a grave that has no space")
+    }
+  }
+}
+
+pub fn free_stock(sections: [Section]) -> Stock {
+  // Room in a family's grave is never supply.
+  claim result.taking(:coffin)
+    == sections.sum(section => open_to_newcomers(section.groups, :coffin))
+  claim result.taking(:ashes) == sections.sum(section => open_to_newcomers(section.groups, :ashes))
+
+  var stock = Stock {}
+  for section in sections { stock.add_free(section.groups) }
+  stock
+}
+
+spec fn open_to_anyone(sections: [Section], kind: BurialType) -> Int {
+  sections.sum(section => if section.faith is none {
+    open_to_newcomers(section.groups, kind)
+  } else {
+    0
+  })
+}
+
+pub fn general_stock(sections: [Section]) -> Stock {
+  // Room in a dedicated section is never general supply.
+  claim result.taking(:coffin) == open_to_anyone(sections, :coffin)
+  claim result.taking(:ashes) == open_to_anyone(sections, :ashes)
+
+  free_stock(general(sections))
+}
