@@ -1,0 +1,124 @@
+// Works out how long a stock of free graves will last.
+import ./grave { BurialType }
+import ./supply { Stock }
+
+pub const horizon_months = 100 * 12
+
+// A trend is followed for this long, and demand then stays where it has got to.
+pub const trend_years = 10
+
+// How much a demand grows in a year, in thousandths of its recent rate. At the steepest fall that's
+// allowed, half of the demand is left when the trend ends.
+pub const steepest_fall = -50
+pub const steepest_rise = 200
+pub type Change = Int where steepest_fall <= it <= steepest_rise
+
+// Demand in a year to come, in thousandths of its recent rate. The next twelve months are year 0.
+pub fn level(change: Change, year: Size) -> Int {
+  claim 500 <= result <= 3000
+  claim if change == 0 { result == 1000 }
+
+  1000 + change * min(year + 1, trend_years)
+}
+
+// The free graves that were recently taken for one type of burial. Some were made only for that
+// type, and some for either.
+pub data Takings { of_own: Size = 0, of_either: Size = 0, change: Change = 0 }
+
+pub fn Takings.total(self) -> Int { @of_own + @of_either }
+
+// The graves that were taken over a number of months.
+pub data Pace { coffin: Takings, ashes: Takings, months: Months }
+pub type Months = Int where 1 <= it <= 60
+
+pub fn Pace.of(self, kind: BurialType) -> Takings {
+  match kind {
+    :coffin => @coffin
+    :ashes => @ashes
+  }
+}
+
+fn other(kind: BurialType) -> BurialType {
+  match kind {
+    :coffin => :ashes
+    :ashes => :coffin
+  }
+}
+
+// Graves are counted in parts that are small enough for a month's demand to be a whole number.
+fn Pace.parts_per_grave(self) -> Int { 1000 * @months }
+
+spec fn wanted_in(takings: Takings, month: Int) -> Int {
+  (takings.of_own + takings.of_either) * (1000 + takings.change * min(month / 12 + 1, 10))
+}
+
+spec fn wanted_by(takings: Takings, months: Int) -> Int {
+  if months <= 0 {
+    0
+  } else {
+    wanted_by(takings, months - 1) + wanted_in(takings, months - 1)
+  }
+}
+
+// Takes a month's demand from the sorts of grave that it has been going to. When one of those runs
+// out, the rest falls on the other. Returns false if there wasn't enough.
+fn serve(edit own: Size, edit either: Size, takings: Takings, month: Size) -> Bool {
+  claim result == (wanted_in(takings, month) <= old own + old either)
+  claim own + either == max(old own + old either - wanted_in(takings, month), 0)
+  claim own <= old own and either <= old either
+
+  rate = level(takings.change, month / 12)
+  wanted = takings.total() * rate
+  if wanted > own + either {
+    own = 0
+    either = 0
+    return false
+  }
+
+  from_own = max(min(takings.of_own * rate, own), wanted - either)
+  own -= from_own
+  either -= wanted - from_own
+  true
+}
+
+// Returns the number of whole months for which there's a free grave for every burial of this type,
+// up to the horizon. Coffins and ashes compete for the graves that take either.
+pub fn months_covered(stock: Stock, pace: Pace, kind: BurialType) -> Int {
+  spec parts = stock.taking(kind) * 1000 * pace.months
+  spec mine = pace.of(kind)
+  spec theirs = pace.of(other(kind))
+
+  claim 0 <= result <= horizon_months
+
+  // The free graves cover the projected demand for all of those months.
+  claim wanted_by(mine, result) <= parts
+
+  // There's no false alarm: one more month of the two types' demand is more than they cover.
+  claim result == horizon_months
+    or wanted_by(mine, result + 1) + wanted_by(theirs, result + 1) > parts
+
+  // Whatever the trend, the town is never promised more than twice the time that the graves would
+  // last at the recent rate.
+  claim result * mine.total() <= 2 * stock.taking(kind) * pace.months
+
+  unit = pace.parts_per_grave()
+  (own_graves, other_graves) = match kind {
+    :coffin => (stock.coffin_only, stock.ashes_only)
+    :ashes => (stock.ashes_only, stock.coffin_only)
+  }
+
+  var own: Size = own_graves * unit
+  var others: Size = other_graves * unit
+  var either: Size = stock.either * unit
+  for month in 0..horizon_months {
+    invariant own + either <= parts - wanted_by(mine, month)
+    invariant own + either >= parts - wanted_by(mine, month) - wanted_by(theirs, month)
+    invariant own + either <= parts - 500 * month * mine.total()
+
+    // The other type goes first, so that a close call comes out early.
+    _ = serve(edit others, edit either, pace.of(other(kind)), month)
+    if not serve(edit own, edit either, pace.of(kind), month) { return month }
+  }
+
+  horizon_months
+}
