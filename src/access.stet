@@ -18,9 +18,11 @@ pub Role is Json
 pub Role is Row
 
 // A type needs its rank written as a number.
+const trustee_rank = 1
 const records_rank = 2
-expect records_rank == Int(Role.records)
+expect trustee_rank == Int(Role.trustee) and records_rank == Int(Role.records)
 
+pub type Trustee = verbs.HasRole<Text, trustee_rank>
 pub type RecordsStaff = verbs.HasRole<Text, records_rank>
 pub type Admin = Staff<Text>
 

@@ -1,8 +1,11 @@
-// Reads the records as totals, with no names in them. The database only groups graves that are
-// alike, and supply.stet decides what each group counts as.
+// Reads the records as totals, with no names in them. The database groups graves and events
+// that are alike, and supply.stet and demand.stet decide what each group counts as.
 import sql { Row }
+import time { Date }
 import server/db { Tx }
-import ./access
+import ./access { Trustee }
+import ./burials
+import ./demand { Events }
 import ./supply { Group, Section }
 
 data Heading is Row { id: Int, name: Text, faith: Text? }
@@ -33,4 +36,44 @@ pub fn sections(edit tx: Tx) -> List<Section> {
   }
 
   by_id.values()
+}
+
+pub type History { by_section: Map<Int, List<Events>> }
+
+pub fn History.of(self, section_id: Int) -> List<Events> { @by_section.get(section_id) else [] }
+
+data EventsInSection is Row { section_id: Int, events: Events }
+
+// A reservation that's dated after its grave's first burial took no free grave, so it's left out.
+// Everything from ten or more years ago is grouped together.
+pub fn history(_: Trustee, edit tx: Tx, today: Date) -> History {
+  records = access.records_to_count()
+  rows = tx.all<EventsInSection>("""
+    select section_id, event, burial_type, depth > 0 and ashes_spaces > 0 as grave_takes_either,
+      least(extract(year from age({today}::date, day))::int, 10) as years_ago,
+      min(day) as earliest, count(*) as count
+    from (
+      select section_id, depth, ashes_spaces, burial_type, buried_on as day,
+        case
+          when not opened_grave then 'burial_in_family_grave'
+          when reserved_on <= buried_on then 'burial_in_reserved_grave'
+          else 'burial_in_free_grave'
+        end as event
+      from (select * from {burials.classified(records.burials)}) as classified
+        join {records.graves} on grave.id = grave_id
+      union all
+      select section_id, depth, ashes_spaces, reserved_for, reserved_on, 'reservation'
+      from {records.graves}
+      where reserved_on is not null and not exists (
+        select 1 from {records.burials} where grave_id = grave.id and buried_on < grave.reserved_on)
+    ) as events
+    group by 1, 2, 3, 4, 5
+    """)
+
+  var by_section = Map<Int, List<Events>>()
+  for each in rows {
+    by_section.get_or_insert(each.section_id, []).push(each.events)
+  }
+
+  History { by_section }
 }

@@ -13,6 +13,7 @@ import ./accounts
 import ./availability
 import ./burials
 import ./database
+import ./forecast
 import ./graves
 import ./reservations
 import ./sections
@@ -24,6 +25,7 @@ fn add_routes(edit router: http.Router<Text>) {
   reservations.add_routes(edit router)
   burials.add_routes(edit router)
   availability.add_routes(edit router)
+  forecast.add_routes(edit router)
   router.health("/healthz", () => true)
 }
 

@@ -341,3 +341,65 @@ test "only free graves are available, and a faith's aren't general supply" {
     expect director.get("/availability").int_at("general.graves") == 0
   })
 }
+
+// ## The forecast
+
+fn forecast() -> Reply { admin().get("/forecast") }
+
+test "every grave is counted once, and a family's room is shown apart" {
+  with_server(() => {
+    lawn = add_section("Lawn")
+    ids = add_graves(lawn, 6, 2, 0)
+    _ = reserve(ids[0], :coffin)
+    _ = bury(ids[1], :coffin)
+    for _ in 0..2 { _ = bury_relative(ids[2], :coffin) }
+    _ = bury(ids[3], :coffin)
+    _ = admin().patch("/graves/{ids[3]}", `{"unusable_reason":"Subsidence"}`)
+
+    report = forecast()
+    expect report.json_at("sections.0.graves")
+      == `{"total":6,"free":2,"reserved":1,"partly_used":1,"full":1,"unusable":1}`
+    expect report.int_at("sections.0.coffin.free_graves") == 2
+    expect report.int_at("sections.0.coffin.room_in_family_graves") == 3
+  })
+}
+
+test "a grave is taken once, by its reservation or else by its first burial" {
+  with_server(() => {
+    ids = add_graves(add_section("Lawn"), 6, 3, 0)
+    _ = reserve(ids[0], :coffin, "2010-01-01")
+    _ = bury_relative(ids[0], :coffin, "2026-01-01")
+    _ = reserve(ids[1], :coffin, "2025-01-01")
+    for on in ["2025-01-01", "2026-01-01"] { _ = bury_relative(ids[1], :coffin, on) }
+    _ = reserve(ids[2], :coffin, "2025-06-01")
+    _ = bury_relative(ids[2], :coffin, "2025-05-01")
+
+    // The last five years begin on 2022-03-02.
+    _ = bury(ids[3], :coffin, "2022-03-02")
+    _ = bury(ids[4], :coffin, "2022-03-01")
+    _ = bury_relative(ids[4], :coffin, "2027-03-02")
+
+    report = forecast()
+    expect report.int_at("sections.0.coffin.demand.new_grave_burials.recent") == 4
+    expect report.int_at("sections.0.coffin.demand.family_grave_burials.recent") == 2
+    expect report.int_at("sections.0.coffin.demand.reservations.recent") == 1
+    expect report.json_at("sections.0.coffin.demand.free_graves_taken")
+      == `{"recent":3,"per_year":0.6,"projected":[0.6,0.6,0.6,0.6,0.6,0.6,0.6,0.6,0.6,0.6]}`
+  })
+}
+
+test "a faith's sections are added up apart from the general ones" {
+  with_server(() => {
+    _ = add_graves(add_section("Lawn"), 1, 1, 0)
+    _ = add_graves(add_section("Hill"), 2, 1, 0)
+    _ = bury(add_graves(add_section("East", "Muslim"), 5, 1, 0)[0], :coffin)
+    _ = add_graves(add_section("Far East", "muslim"), 8, 1, 0)
+
+    report = forecast()
+    expect report.int_at("general.coffin.free_graves") == 3
+    expect report.int_at("general.coffin.demand.free_graves_taken.recent") == 0
+    expect report.int_at("faiths.size") == 1 and report.text_at("faiths.0.faith") == "Muslim"
+    expect report.int_at("faiths.0.coffin.free_graves") == 12
+    expect report.int_at("faiths.0.coffin.demand.free_graves_taken.recent") == 1
+  })
+}

@@ -1,6 +1,7 @@
 // Counts graves, and says which of them are supply.
+import json { Json }
 import sql { Row }
-import ./grave { BurialType, Grave }
+import ./grave { BurialType, Grave, Status }
 
 // Some graves that are all alike.
 pub data Group is Row { grave: Grave, count: Size }
@@ -10,6 +11,55 @@ pub data Section { id: Int, name: Text, faith: Text?, groups: List<Group> }
 // The sections that are open to anyone.
 pub fn general(sections: [Section]) -> List<Section> {
   sections.filter(section => section.faith is none)
+}
+
+pub data Counts {
+  total: Size = 0,
+  free: Size = 0,
+  reserved: Size = 0,
+  partly_used: Size = 0,
+  full: Size = 0,
+  unusable: Size = 0,
+}
+
+pub Counts is Json
+
+spec fn with_status(groups: [Group], status: Status) -> Int {
+  groups.sum(group => if group.grave.status() == status { group.count } else { 0 })
+}
+
+pub fn counts(groups: [Group]) -> Counts {
+  // Every grave is counted exactly once, under its own status.
+  claim result.total == groups.sum(group => group.count)
+  claim result.total
+    == result.free + result.reserved + result.partly_used + result.full + result.unusable
+  claim result.free == with_status(groups, :free)
+  claim result.reserved == with_status(groups, :reserved)
+  claim result.partly_used == with_status(groups, :partly_used)
+  claim result.full == with_status(groups, :full)
+  claim result.unusable == with_status(groups, :unusable)
+
+  var counted = Counts {}
+  for group in groups {
+    counted.total += group.count
+    match group.grave.status() {
+      :free => counted.free += group.count
+      :reserved => counted.reserved += group.count
+      :partly_used => counted.partly_used += group.count
+      :full => counted.full += group.count
+      :unusable => counted.unusable += group.count
+    }
+  }
+
+  counted
+}
+
+// How many more burials of this type fit in graves that families hold. That's never supply.
+pub fn family_room(groups: [Group], kind: BurialType) -> Int {
+  groups.sum(group => match group.grave.status() {
+    :reserved | :partly_used => group.grave.room(kind) * group.count
+    :free | :full | :unusable => 0
+  })
 }
 
 // Numbers of graves, by the types of burial that they're made for.

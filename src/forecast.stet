@@ -1,0 +1,141 @@
+// The trustees' report, for each section, for each faith, and for the general sections together.
+import format { Flat }
+import json { Json }
+import time { Date }
+import unicode
+import server/db { Tx }
+import server/http
+import server/verbs { Verbs }
+import ./access { Trustee }
+import ./census { History }
+import ./demand { Events }
+import ./grave { BurialType }
+import ./projection { Change }
+import ./supply { Counts, Section, Stock }
+
+pub fn add_routes(edit router: http.Router<Text>) { router.query("GET /forecast", show_forecast) }
+
+data Forecast is Json {
+  as_of: Date,
+  general: Report,
+  faiths: List<FaithReport>,
+  sections: List<SectionReport>,
+}
+
+data FaithReport is Json { faith: Text, report: Flat<Report> }
+
+data SectionReport { id: Int, name: Text, faith: Text?, report: Flat<Report> }
+SectionReport is Json { writes_null = true }
+
+data Report is Json { graves: Counts, months_observed: Int, coffin: TypeReport, ashes: TypeReport }
+
+data TypeReport is Json { free_graves: Int, room_in_family_graves: Int, demand: Demands }
+
+data Demands is Json {
+  new_grave_burials: Demand,
+  family_grave_burials: Demand,
+  reservations: Demand,
+  free_graves_taken: Demand,
+}
+
+type Rate = Decimal(1)
+
+// `projected` has a number for each of the next ten years.
+data Demand is Json { recent: Int, per_year: Rate, projected: List<Rate> }
+
+fn show_forecast(trustee: Trustee, edit tx: Tx) -> Forecast {
+  today = time.date(Clock.now())
+  sections = census.sections(edit tx)
+  history = census.history(trustee, edit tx, today)
+
+  var faiths = List<FaithReport>()
+  for key, members in sections.group_by(faith_key) {
+    if key is none { continue }
+    faith = members[0].faith else panic("these sections have a faith")
+    ground = Ground.of(members, supply.free_stock(members), history)
+    faiths.push(FaithReport { faith, report: Flat(ground.report(today)) })
+  }
+
+  general = Ground.of(supply.general(sections), supply.general_stock(sections), history)
+  Forecast {
+    as_of: today,
+    general: general.report(today),
+    faiths,
+    sections: sections.map(section => {
+      ground = Ground.of([section], supply.free_stock([section]), history)
+      SectionReport {
+        id: section.id,
+        name: section.name,
+        faith: section.faith,
+        report: Flat(ground.report(today)),
+      }
+    }),
+  }
+}
+
+// "Muslim" and "muslim" are one faith.
+fn faith_key(section: Section) -> Text? { section.faith.map(faith => unicode.name_key(faith)) }
+
+// One section, or several taken together.
+data Ground { groups: List<supply.Group>, free: Stock, events: List<Events> }
+
+fn Ground.of(sections: [Section], free: Stock, history: History) -> Ground {
+  Ground {
+    groups: sections.flat_map(section => section.groups),
+    free,
+    events: sections.flat_map(section => history.of(section.id)),
+  }
+}
+
+fn Ground.report(self, today: Date) -> Report {
+  months = demand.months_observed(@events, today)
+  Report {
+    graves: supply.counts(@groups),
+    months_observed: months,
+    coffin: @type_report(:coffin, months),
+    ashes: @type_report(:ashes, months),
+  }
+}
+
+fn Ground.type_report(self, kind: BurialType, months: Int) -> TypeReport {
+  change = 0
+  TypeReport {
+    free_graves: @free.taking(kind),
+    room_in_family_graves: supply.family_room(@groups, kind),
+    demand: Demands {
+      new_grave_burials: Demand.of(
+        demand.recent(@events, kind, :new_grave_burials),
+        months,
+        change,
+      ),
+      family_grave_burials: Demand.of(
+        demand.recent(@events, kind, :family_grave_burials),
+        months,
+        change,
+      ),
+      reservations: Demand.of(demand.recent(@events, kind, :reservations), months, change),
+      free_graves_taken: Demand.of(
+        demand.recent(@events, kind, :free_graves_taken),
+        months,
+        change,
+      ),
+    },
+  }
+}
+
+fn Demand.of(recent: Int, months: Int, change: Change) -> Demand {
+  Demand {
+    recent,
+    per_year: yearly(recent, months, 1000),
+    projected: List.filled_by(
+      projection.trend_years,
+      year => yearly(recent, months, projection.level(change, year)),
+    ),
+  }
+}
+
+// `level` is in thousandths of the recent rate.
+fn yearly(recent: Int, months: Int, level: Int) -> Rate {
+  Rate.from_ratio(recent * 12 * level, months * 1000, :half_up)
+    else panic("a count of rows fits a Rate")
+}
