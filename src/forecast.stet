@@ -8,9 +8,10 @@ import server/http
 import server/verbs { Verbs }
 import ./access { Trustee }
 import ./census { History }
-import ./demand { Events }
+import ./demand
 import ./grave { BurialType }
-import ./projection { Change }
+import ./outlook { Ground, Outlook }
+import ./projection { Change, Trend }
 import ./supply { Counts, Section, Stock }
 
 pub fn add_routes(edit router: http.Router<Text>) { router.query("GET /forecast", show_forecast) }
@@ -29,7 +30,12 @@ SectionReport is Json { writes_null = true }
 
 data Report is Json { graves: Counts, months_observed: Int, coffin: TypeReport, ashes: TypeReport }
 
-data TypeReport is Json { free_graves: Int, room_in_family_graves: Int, demand: Demands }
+data TypeReport is Json {
+  outlook: Flat<Outlook>,
+  free_graves: Int,
+  room_in_family_graves: Int,
+  demand: Demands,
+}
 
 data Demands is Json {
   new_grave_burials: Demand,
@@ -52,22 +58,22 @@ fn show_forecast(trustee: Trustee, edit tx: Tx) -> Forecast {
   for key, members in sections.group_by(faith_key) {
     if key is none { continue }
     faith = members[0].faith else panic("these sections have a faith")
-    ground = Ground.of(members, supply.free_stock(members), history)
-    faiths.push(FaithReport { faith, report: Flat(ground.report(today)) })
+    ground = ground_of(members, supply.free_stock(members), history)
+    faiths.push(FaithReport { faith, report: Flat(Report.of(ground, Trend {}, today)) })
   }
 
-  general = Ground.of(supply.general(sections), supply.general_stock(sections), history)
+  general = ground_of(supply.general(sections), supply.general_stock(sections), history)
   Forecast {
     as_of: today,
-    general: general.report(today),
+    general: Report.of(general, Trend {}, today),
     faiths,
     sections: sections.map(section => {
-      ground = Ground.of([section], supply.free_stock([section]), history)
+      ground = ground_of([section], supply.free_stock([section]), history)
       SectionReport {
         id: section.id,
         name: section.name,
         faith: section.faith,
-        report: Flat(ground.report(today)),
+        report: Flat(Report.of(ground, Trend {}, today)),
       }
     }),
   }
@@ -76,10 +82,7 @@ fn show_forecast(trustee: Trustee, edit tx: Tx) -> Forecast {
 // "Muslim" and "muslim" are one faith.
 fn faith_key(section: Section) -> Text? { section.faith.map(faith => unicode.name_key(faith)) }
 
-// One section, or several taken together.
-data Ground { groups: List<supply.Group>, free: Stock, events: List<Events> }
-
-fn Ground.of(sections: [Section], free: Stock, history: History) -> Ground {
+fn ground_of(sections: [Section], free: Stock, history: History) -> Ground {
   Ground {
     groups: sections.flat_map(section => section.groups),
     free,
@@ -87,38 +90,31 @@ fn Ground.of(sections: [Section], free: Stock, history: History) -> Ground {
   }
 }
 
-fn Ground.report(self, today: Date) -> Report {
-  months = demand.months_observed(@events, today)
+fn Report.of(ground: Ground, trend: Trend, today: Date) -> Report {
   Report {
-    graves: supply.counts(@groups),
-    months_observed: months,
-    coffin: @type_report(:coffin, months),
-    ashes: @type_report(:ashes, months),
+    graves: supply.counts(ground.groups),
+    months_observed: demand.months_observed(ground.events, today),
+    coffin: TypeReport.of(ground, :coffin, trend, today),
+    ashes: TypeReport.of(ground, :ashes, trend, today),
   }
 }
 
-fn Ground.type_report(self, kind: BurialType, months: Int) -> TypeReport {
-  change = 0
+fn TypeReport.of(ground: Ground, kind: BurialType, trend: Trend, today: Date) -> TypeReport {
+  (events, change) = (ground.events, trend.of(kind))
+  months = demand.months_observed(events, today)
   TypeReport {
-    free_graves: @free.taking(kind),
-    room_in_family_graves: supply.family_room(@groups, kind),
+    outlook: Flat(ground.outlook(kind, trend, today)),
+    free_graves: ground.free.taking(kind),
+    room_in_family_graves: supply.family_room(ground.groups, kind),
     demand: Demands {
-      new_grave_burials: Demand.of(
-        demand.recent(@events, kind, :new_grave_burials),
-        months,
-        change,
-      ),
+      new_grave_burials: Demand.of(demand.recent(events, kind, :new_grave_burials), months, change),
       family_grave_burials: Demand.of(
-        demand.recent(@events, kind, :family_grave_burials),
+        demand.recent(events, kind, :family_grave_burials),
         months,
         change,
       ),
-      reservations: Demand.of(demand.recent(@events, kind, :reservations), months, change),
-      free_graves_taken: Demand.of(
-        demand.recent(@events, kind, :free_graves_taken),
-        months,
-        change,
-      ),
+      reservations: Demand.of(demand.recent(events, kind, :reservations), months, change),
+      free_graves_taken: Demand.of(demand.recent(events, kind, :free_graves_taken), months, change),
     },
   }
 }

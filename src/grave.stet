@@ -24,6 +24,13 @@ pub data Grave {
 
 pub Grave is Row
 
+pub fn Grave.is_made_for(self, kind: BurialType) -> Bool {
+  match kind {
+    :coffin => @depth > 0
+    :ashes => @ashes_spaces > 0
+  }
+}
+
 // How many more burials of this type fit.
 pub fn Grave.room(self, kind: BurialType) -> Int {
   match kind {

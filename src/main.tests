@@ -5,7 +5,7 @@ import json
 import keys { FakeKeys }
 import tasks
 import server/db { Schema }
-import server/scenarios { Reply, TestClient, anonymous, as_user }
+import server/scenarios { Reply, TestClient, anonymous, as_user, day, kill, start, wait }
 import server/test_db
 import ./grave { BurialType }
 
@@ -401,5 +401,63 @@ test "a faith's sections are added up apart from the general ones" {
     expect report.int_at("faiths.size") == 1 and report.text_at("faiths.0.faith") == "Muslim"
     expect report.int_at("faiths.0.coffin.free_graves") == 12
     expect report.int_at("faiths.0.coffin.demand.free_graves_taken.recent") == 1
+  })
+}
+
+// Returns the outlook, the years remaining and the closing year.
+fn outlook_at(path: Str) -> Text {
+  report = forecast()
+  "{report.text_at("{path}.outlook")} {report.json_at("{path}.years_remaining")} {report.json_at("{path}.closing_year")}"
+}
+
+test "reservations and new graves shorten the years remaining, and family burials don't" {
+  with_server(() => {
+    ids = add_graves(add_section("Lawn"), 23, 3, 0)
+    _ = bury(ids[0], :coffin, "2026-03-15")
+    _ = bury(ids[1], :coffin)
+    expect outlook_at("sections.0.coffin") == "runs_out 10.5 2037"  // 21 graves at 2 a year
+
+    _ = bury_relative(ids[0], :coffin)
+    expect outlook_at("sections.0.coffin") == "runs_out 10.5 2037"
+
+    _ = reserve(ids[2], :coffin)
+    expect outlook_at("sections.0.coffin") == "runs_out 6.6 2033"  // 20 graves at 3 a year
+
+    _ = bury_relative(ids[2], :coffin)
+    expect outlook_at("general.coffin") == "runs_out 6.6 2033"
+    expect outlook_at("general.ashes") == "not_offered null null"
+  })
+}
+
+test "a section with no recent demand, or with nothing left, has no closing year" {
+  with_server(() => {
+    expect outlook_at("general.coffin") == "not_offered null null"
+
+    quiet = add_graves(add_section("Old Ground"), 3, 2, 2)
+    expect outlook_at("sections.0.coffin") == "no_recent_demand null null"
+    _ = bury(quiet[0], :coffin, "1990-01-01")
+    _ = bury_relative(quiet[0], :coffin)
+    expect outlook_at("sections.0.coffin") == "no_recent_demand null null"
+    expect outlook_at("sections.0.ashes") == "no_recent_demand null null"
+
+    _ = bury(add_graves(add_section("Churchyard"), 1, 2, 0)[0], :coffin)
+    expect outlook_at("sections.1.coffin") == "none_free 0.0 null"
+
+    // The general sections will have to take the demand that the churchyard no longer can.
+    expect outlook_at("general.coffin") == "runs_out 10.0 2037"
+
+    _ = bury(add_graves(add_section("Meadow"), 30, 1, 0)[0], :coffin, "2022-04-01")
+    expect outlook_at("sections.2.coffin") == "over_100_years null null"
+  })
+}
+
+test "demand stops being recent as the years pass" {
+  with_server(() => {
+    _ = bury(add_graves(add_section("Lawn"), 3, 1, 0)[0], :coffin, "2022-03-20")
+    expect outlook_at("sections.0.coffin") == "runs_out 10.0 2037"
+    kill()
+    wait(day * 30)
+    start([])
+    expect outlook_at("sections.0.coffin") == "no_recent_demand null null"
   })
 }

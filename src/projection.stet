@@ -13,6 +13,15 @@ pub const steepest_fall = -50
 pub const steepest_rise = 200
 pub type Change = Int where steepest_fall <= it <= steepest_rise
 
+pub data Trend { coffin: Change = 0, ashes: Change = 0 }
+
+pub fn Trend.of(self, kind: BurialType) -> Change {
+  match kind {
+    :coffin => @coffin
+    :ashes => @ashes
+  }
+}
+
 // Demand in a year to come, in thousandths of its recent rate. The next twelve months are year 0.
 pub fn level(change: Change, year: Size) -> Int {
   claim 500 <= result <= 3000
