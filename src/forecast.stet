@@ -10,8 +10,9 @@ import ./access { Trustee }
 import ./census { History }
 import ./demand
 import ./grave { BurialType }
-import ./outlook { Ground, Outlook }
+import ./outlook { Ground, Outlook, Years }
 import ./projection { Change, Trend }
+import ./shift
 import ./supply { Counts, Section, Stock }
 
 pub fn add_routes(edit router: http.Router<Text>) { router.query("GET /forecast", show_forecast) }
@@ -30,12 +31,18 @@ SectionReport is Json { writes_null = true }
 
 data Report is Json { graves: Counts, months_observed: Int, coffin: TypeReport, ashes: TypeReport }
 
-data TypeReport is Json {
+type Percent = Decimal(1)
+
+data TypeReport {
   outlook: Flat<Outlook>,
+  years_remaining_without_shift: Years?,
+  shift_percent_per_year: Percent,
   free_graves: Int,
   room_in_family_graves: Int,
   demand: Demands,
 }
+
+TypeReport is Json { writes_null = true }
 
 data Demands is Json {
   new_grave_burials: Demand,
@@ -54,26 +61,33 @@ fn show_forecast(trustee: Trustee, edit tx: Tx) -> Forecast {
   sections = census.sections(edit tx)
   history = census.history(trustee, edit tx, today)
 
-  var faiths = List<FaithReport>()
+  // One section's burials are too few to show a trend, and a garden for ashes has no coffins to
+  // lose. So a section follows the trend of all those that serve the same people.
+  general = ground_of(supply.general(sections), supply.general_stock(sections), history)
+  general_trend = shift.trend(general.events)
+
+  var faiths = List<FaithReport>(), trends = Map<Text?, Trend>()
+  trends[none] = general_trend
   for key, members in sections.group_by(faith_key) {
-    if key is none { continue }
-    faith = members[0].faith else panic("these sections have a faith")
+    faith = members[0].faith else continue
     ground = ground_of(members, supply.free_stock(members), history)
-    faiths.push(FaithReport { faith, report: Flat(Report.of(ground, Trend {}, today)) })
+    trend = shift.trend(ground.events)
+    trends[key] = trend
+    faiths.push(FaithReport { faith, report: Flat(Report.of(ground, trend, today)) })
   }
 
-  general = ground_of(supply.general(sections), supply.general_stock(sections), history)
   Forecast {
     as_of: today,
-    general: Report.of(general, Trend {}, today),
+    general: Report.of(general, general_trend, today),
     faiths,
     sections: sections.map(section => {
       ground = ground_of([section], supply.free_stock([section]), history)
+      trend = trends.get(faith_key(section)) else panic("every section is general or has a faith")
       SectionReport {
         id: section.id,
         name: section.name,
         faith: section.faith,
-        report: Flat(Report.of(ground, Trend {}, today)),
+        report: Flat(Report.of(ground, trend, today)),
       }
     }),
   }
@@ -104,6 +118,8 @@ fn TypeReport.of(ground: Ground, kind: BurialType, trend: Trend, today: Date) ->
   months = demand.months_observed(events, today)
   TypeReport {
     outlook: Flat(ground.outlook(kind, trend, today)),
+    years_remaining_without_shift: ground.outlook(kind, Trend {}, today).years_remaining,
+    shift_percent_per_year: Percent.units(change),
     free_graves: ground.free.taking(kind),
     room_in_family_graves: supply.family_room(ground.groups, kind),
     demand: Demands {

@@ -461,3 +461,31 @@ test "demand stops being recent as the years pass" {
     expect outlook_at("sections.0.coffin") == "no_recent_demand null null"
   })
 }
+
+test "the shift toward cremation stretches the lawn and shortens the garden, but not a faith's section" {
+  with_server(() => {
+    var lawn = add_graves(add_section("Lawn"), 75, 1, 0)
+    var garden = add_graves(add_section("Garden"), 75, 0, 1)
+    _ = bury(add_graves(add_section("East", "Muslim"), 3, 1, 0)[0], :coffin, "2022-04-01")
+    for i, coffins in [7, 6, 5, 4, 3] {
+      on = "{2022 + i}-04-01"
+      for _ in 0..coffins { _ = bury(lawn.remove(0), :coffin, on) }
+      for _ in coffins..10 { _ = bury(garden.remove(0), :ashes, on) }
+    }
+
+    // Each has 50 graves left, and has taken 5 a year.
+    report = forecast()
+    expect report.json_at("sections.0.coffin.years_remaining_without_shift") == "10.0"
+    expect report.json_at("sections.0.coffin.shift_percent_per_year") == "-5.0"
+    expect report.json_at("sections.0.coffin.demand.new_grave_burials.projected.9") == "2.5"
+    expect report.json_at("sections.1.ashes.demand.new_grave_burials.projected.9") == "7.5"
+
+    // Ten years take 36.25 coffin graves, and the rest go at 2.5 a year.
+    expect outlook_at("sections.0.coffin") == "runs_out 15.5 2042"
+
+    // Eight years take 49 plots, and the last lasts one more month.
+    expect outlook_at("sections.1.ashes") == "runs_out 8.0 2035"
+    expect outlook_at("general.coffin") == "runs_out 15.5 2042"
+    expect outlook_at("sections.2.coffin") == "runs_out 10.0 2037"
+  })
+}
