@@ -4,7 +4,9 @@ import error
 import json
 import keys { FakeKeys }
 import tasks
+import server/access_test { Customer }
 import server/db { Schema }
+import server/request_search
 import server/scenarios { Reply, TestClient, anonymous, as_user, day, kill, start, wait }
 import server/test_db
 import ./grave { BurialType }
@@ -488,4 +490,67 @@ test "the shift toward cremation stretches the lawn and shortens the garden, but
     expect outlook_at("general.coffin") == "runs_out 15.5 2042"
     expect outlook_at("sections.2.coffin") == "runs_out 10.0 2037"
   })
+}
+
+// ## Roles
+
+test "each role reaches what it should, and no more" {
+  with_server(() => {
+    id = add_graves(add_section("Lawn"), 1, 2, 4)[0]
+    callers = [
+      anonymous(),
+      add_account("director", :funeral_director),
+      add_account("trustee", :trustee),
+      add_account("clerk", :records),
+      admin(),
+    ]
+    expect callers.map(it => it.get("/availability").status()) == [401, 200, 200, 200, 200]
+    expect callers.map(it => it.get("/forecast").status()) == [401, 403, 200, 200, 200]
+    expect callers.map(it => it.get("/graves/{id}/burials").status()) == [401, 403, 403, 200, 200]
+    expect callers.map(it => it.get("/accounts").status()) == [401, 403, 403, 403, 200]
+  })
+}
+
+// Sends each route that writes a request that works, for the two searches below to start from.
+fn set_up_cemetery(name: Str) -> Customer {
+  clerk = add_account("{name} clerk", :records)
+  trustee = add_account("{name} trustee", :trustee)
+  director = add_account("{name} director", :funeral_director)
+
+  section = clerk.post("/sections", json.object().text("name", name).finish()).int_at("id")
+  plans = ["A", "B", "C"].map(label => Plan { label: "{name} {label}", depth: 2, ashes_spaces: 1 })
+  added = clerk.post("/sections/{section}/graves", "\{\"graves\":{json.encode(plans)}}")
+  (held, used) = (added.int_at("graves.0.id"), added.int_at("graves.1.id"))
+  _ = clerk.post(
+    "/graves/{held}/reservation",
+    `{"reserved_by":"The Lindqvists","reserved_for":"coffin","reserved_on":"2026-01-01"}`,
+  )
+  _ = clerk.post("/graves/{used}/burials", burial(:coffin, "2026-01-01", false))
+  _ = clerk.post("/graves/{used}/burials", burial(:ashes, "2026-06-01", true))
+  _ = clerk.patch("/graves/{used}", `{"depth":3}`)
+  _ = clerk.patch("/sections/{section}", `{"faith":"Quaker"}`)
+  _ = clerk.post("/sections", json.object().text("name", "{name} extension").finish())
+
+  Customer {
+    people: [admin(), clerk, trustee, director],
+    refused: [
+      (director, "/* except /availability /healthz"),
+      (trustee, "/* except /availability /forecast /healthz"),
+      (clerk, "/accounts/*"),
+    ],
+    never_sees: [
+      ([director, trustee], "select name from burial union select reserved_by from grave"),
+    ],
+  }
+}
+
+// This finds each route by itself, including any that's added later.
+test "funeral directors only see availability, and trustees only that and the forecast" {
+  set_time_limit(5m)
+  access_test.run(with_server, set_up_cemetery, [:shared("/*")], read_rows: test_db.rows)
+}
+
+test "no run of requests breaks a rule or gets a 500" (seed: request_search.Seed) {
+  set_time_limit(5m)
+  request_search.run(with_server, seed, set_up_cemetery)
 }
