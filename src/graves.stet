@@ -79,7 +79,19 @@ fn show_grave(staff: RecordsStaff, edit tx: Tx, id: Int) -> GraveView {
   find(staff, edit tx, id).view()
 }
 
-data Filter is http.Query { label: Name? }
+data Filter is http.Query { label: Name?, status: Status? }
+
+// This has to agree with Grave.status, and main.tests compares both with a model.
+fn having_status(status: Status) -> sql.Where<Graves> {
+  match status {
+    :unusable => "is_unusable"
+    :free => "not is_unusable and coffins_buried + ashes_buried = 0 and not is_reserved"
+    :reserved => "not is_unusable and coffins_buried + ashes_buried = 0 and is_reserved"
+    :partly_used =>
+      "not is_unusable and coffins_buried + ashes_buried between 1 and depth + ashes_spaces - 1"
+    :full => "not is_unusable and coffins_buried = depth and ashes_buried = ashes_spaces"
+  }
+}
 
 fn list_graves(
   staff: RecordsStaff,
@@ -91,6 +103,7 @@ fn list_graves(
   _ = sections.find(staff, edit tx, id)
   var rows = access.graves(staff).where("section_id = {id}")
   if filter.label is some(label) { rows = rows.where("lower(label) = lower({label})") }
+  if filter.status is some(status) { rows = rows.where(having_status(status)) }
 
   page = tx.page<StoredGrave>(rows, "id", paging.page())
   Page { items: page.items.map(stored => stored.view()), next: page.next }

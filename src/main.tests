@@ -554,3 +554,139 @@ test "no run of requests breaks a rule or gets a 500" (seed: request_search.Seed
   set_time_limit(5m)
   request_search.run(with_server, seed, set_up_cemetery)
 }
+
+// ## A model
+// A plain list of graves, written from the spec's words. It calls nothing of the server's.
+
+type Slot = Int where 0 <= it <= 4
+
+// Only the first of these is over five years ago.
+table When  | date: Str {
+  long_ago  | "2001-01-01"
+  last_year | "2026-01-01"
+  this_year | "2027-01-01"
+}
+
+type Action =
+  | reserve(Slot, BurialType, When)
+  | release(Slot)
+  | bury(Slot, BurialType, When, Bool)
+  | undo_burial(Slot)
+  | set_unusable(Slot, Bool)
+
+type Actions = List<Action> where it.size <= 24
+
+data Entry { id: Int = 0, kind: BurialType, when: When }
+
+data ModelGrave {
+  id: Int,
+  is_general: Bool,
+  spaces: [Int; 2],  // For coffins, and for ashes.
+  reservation: Entry? = none,
+  burials: List<Entry> = [],
+  is_unusable: Bool = false,
+}
+
+fn ModelGrave.has_room(self, kind: BurialType) -> Bool {
+  @burials.count(it => it.kind == kind) < @spaces[Int(kind)]
+}
+
+fn ModelGrave.status(self) -> Str {
+  if @is_unusable { return "unusable" }
+  if @burials.is_empty() {
+    return if @reservation is none { "free" } else { "reserved" }
+  }
+
+  if BurialType.all.any(kind => @has_room(kind)) { "partly_used" } else { "full" }
+}
+
+// Takes the action on the server too, and expects the two to agree on whether it's allowed.
+fn act(edit graves: List<ModelGrave>, action: Action) {
+  match action {
+    :reserve(slot, kind, when) => {
+      edit it = graves[slot]
+      is_allowed = it.status() == "free" and it.has_room(kind)
+      expect reserve(it.id, kind, when.date).status() == if is_allowed { 201 } else { 409 }
+      if is_allowed { it.reservation = Entry { kind, when } }
+    }
+    :release(slot) => {
+      status = admin().delete("/graves/{graves[slot].id}/reservation").status()
+      expect status == if graves[slot].reservation.take() is none { 404 } else { 204 }
+    }
+    :bury(slot, kind, when, is_family) => {
+      edit it = graves[slot]
+      is_allowed = not it.is_unusable and it.has_room(kind) and (is_family or it.status() == "free")
+      reply = admin().post("/graves/{it.id}/burials", burial(kind, when.date, is_family))
+      expect reply.status() == if is_allowed { 201 } else { 409 }
+      if is_allowed {
+        it.burials.push(Entry { id: reply.int_at("id"), kind, when })
+      }
+    }
+    :undo_burial(slot) => if not graves[slot].burials.is_empty() {
+      expect admin().delete("/burials/{graves[slot].burials.remove(0).id}").status() == 204
+    }
+    :set_unusable(slot, is_unusable) => {
+      body = if is_unusable { `{"unusable_reason":"Rock"}` } else { `{"unusable_reason":null}` }
+      expect admin().patch("/graves/{graves[slot].id}", body).status() == 200
+      graves[slot].is_unusable = is_unusable
+    }
+  }
+}
+
+fn count_recent(entries: [Entry], kind: BurialType) -> Int {
+  entries.count(it => it.kind == kind and it.when != :long_ago)
+}
+
+fn expect_general_report(general: [ModelGrave], kind: BurialType) {
+  var opened = List<Entry>(), reused = List<Entry>(), taken = List<Entry>()
+  for it in general {
+    in_order = it.burials.sorted_by(entry => Int(entry.when))
+    for i, entry in in_order {
+      if i == 0 { opened.push(entry) } else { reused.push(entry) }
+    }
+
+    var claims = List<Entry>()
+    if it.reservation is some(entry) { claims.push(entry) }
+    taken.extend((claims + in_order).sorted_by(entry => Int(entry.when)).first_items(1))
+  }
+
+  (report, at) = (forecast(), "general.{kind.name}")
+  free = general.count(it => it.status() == "free" and it.has_room(kind))
+  expect admin().get("/availability").int_at("general.for_{kind.name}") == free
+  expect report.int_at("{at}.free_graves") == free
+  expect report.int_at("{at}.demand.new_grave_burials.recent") == count_recent(opened, kind)
+  expect report.int_at("{at}.demand.family_grave_burials.recent") == count_recent(reused, kind)
+  expect report.int_at("{at}.demand.free_graves_taken.recent") == count_recent(taken, kind)
+  expect (report.json_at("{at}.closing_year") == "null")
+    == (free == 0 or count_recent(taken, kind) == 0)
+}
+
+test "the server agrees with a plain list of graves" (actions: Actions) {
+  set_time_limit(2m)
+  with_server(() => {
+    (lawn, east) = (add_section("Lawn"), add_section("East", "Muslim"))
+    var graves = List<ModelGrave>()
+    for (section, depth, ashes) in [
+      (lawn, 2, 1),
+      (lawn, 1, 1),
+      (lawn, 1, 0),
+      (lawn, 0, 2),
+      (east, 1, 1),
+    ] {
+      id = add_graves(section, 1, depth, ashes)[0]
+      graves.push(ModelGrave { id, is_general: section == lawn, spaces: [depth, ashes] })
+    }
+
+    for action in actions { act(edit graves, action) }
+
+    for it in graves { expect status_of(it.id) == it.status() }
+
+    (general, report) = (graves.filter(it => it.is_general), forecast())
+    for kind in BurialType.all { expect_general_report(general, kind) }
+    for status in ["free", "reserved", "partly_used", "full", "unusable"] {
+      count = general.count(it => it.status() == status)
+      expect report.int_at("sections.0.graves.{status}") == count
+      expect admin().get("/sections/{lawn}/graves?status={status}").int_at("items.size") == count
+    }
+  })
+}
