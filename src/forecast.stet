@@ -15,7 +15,10 @@ import ./projection { Change, Trend }
 import ./shift
 import ./supply { Counts, Section, Stock }
 
-pub fn add_routes(edit router: http.Router<Text>) { router.query("GET /forecast", show_forecast) }
+pub fn add_routes(edit router: http.Router<Text>) {
+  // Hundreds of sections, each projected month by month, can come near the usual limit.
+  router.with(http.Options { cpu: 5s }, group => group.query("GET /forecast", show_forecast))
+}
 
 data Forecast is Json {
   as_of: Date,

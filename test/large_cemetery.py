@@ -1,0 +1,83 @@
+#!/usr/bin/env python3
+"""Runs the built server on a city's cemetery, and sends it the largest request that it allows."""
+import json
+import os
+import subprocess
+import time
+import urllib.request
+
+TOKEN = "a token for the large cemetery"
+SECTIONS, GRAVES_EACH = 500, 200
+
+
+def call(path, body=None):
+    data = None if body is None else json.dumps(body, ensure_ascii=False).encode()
+    headers = {"authorization": f"Bearer {TOKEN}", "content-type": "application/json"}
+    request = urllib.request.Request(os.environ["URL"] + path, data, headers)
+    with urllib.request.urlopen(request, timeout=60) as reply:
+        return reply.read()
+
+
+def timed(path, body=None):
+    began = time.monotonic()
+    reply = call(path, body)
+    print(f"{path}: {len(reply)} bytes in {time.monotonic() - began:.2f} s")
+    return json.loads(reply)
+
+
+def wait_for_server():
+    for _ in range(300):
+        try:
+            return call("/healthz")
+        except OSError:
+            time.sleep(0.1)
+    raise SystemExit("the server didn't start")
+
+
+def fill():
+    """Every tenth section is dedicated. In each, half the graves are used, and a quarter twice."""
+    statements = f"""
+        insert into section (name, faith)
+        select 'Section ' || n, case when n % 10 = 0 then 'Faith ' || n end
+        from generate_series(1, {SECTIONS}) n;
+
+        insert into grave (section_id, label, depth, ashes_spaces, coffins_buried, ashes_buried)
+        select section.id, n, 1 + n % 3, 1 + n % 5, (n % 2 = 0)::int, (n % 4 = 0)::int
+        from section, generate_series(1, {GRAVES_EACH}) n order by 1, n;
+
+        insert into burial (grave_id, name, burial_type, buried_on)
+        select id, 'Someone', 'coffin', current_date - 200 - (id * 7919 % 20000)::int
+        from grave where coffins_buried = 1
+        union all
+        select id, 'Someone', 'ashes', current_date - (id * 7919 % 20000)::int / 2
+        from grave where ashes_buried = 1
+        """
+    subprocess.run(["psql", os.environ["DATABASE_URL"], "-q", "-c", statements], check=True)
+
+
+server = subprocess.Popen([os.environ["PROGRAM"]], env={**os.environ, "ADMIN_TOKEN": TOKEN})
+try:
+    wait_for_server()
+    fill()
+
+    general_free = SECTIONS * 9 // 10 * GRAVES_EACH // 2
+    assert timed("/availability")["general"]["for_coffin"] == general_free
+
+    forecast = timed("/forecast")
+    assert forecast["general"]["coffin"]["free_graves"] == general_free
+    assert forecast["general"]["coffin"]["outlook"] == "runs_out"
+    assert len(forecast["faiths"]) == SECTIONS // 10 and len(forecast["sections"]) == SECTIONS
+    for section in forecast["sections"]:
+        counts = section["graves"]
+        assert counts.pop("total") == sum(counts.values()) == GRAVES_EACH
+
+    wide = "\U00020000"
+    graves = [
+        {"label": f"{n:04}" + wide * 196, "depth": 100, "ashes_spaces": 100, "unusable_reason": wide * 200}
+        for n in range(1000)
+    ]
+    assert len(timed("/sections/1/graves", {"graves": graves})["graves"]) == 1000
+    assert len(timed("/sections/1/graves?status=unusable")["items"]) == 200
+finally:
+    server.terminate()
+    server.wait()
