@@ -6,6 +6,8 @@
   depth 0. Each grave also has a number of spaces for ashes.
 - **Does a reservation count as demand?** Taken as yes: it uses up a free grave on the day that it's
   made, and the burial that follows doesn't use up another.
+- **Is a family's burial "demand" for a closing year?** Taken as no. A section whose only recent
+  burials were in graves that families already held has no recent demand.
 - **May records staff see the forecast?** Taken as yes. Trustees can't see or change the records.
 - **Should the service check the faith of someone buried in a dedicated section?** Taken as no. That
   is left to staff, and nobody's faith is stored.
@@ -14,8 +16,32 @@
 1. Every grave is counted as exactly one of free, reserved, partly used, full or unusable.
 2. Room in a family's grave or a dedicated section never counts as general supply.
 3. A section with no recent demand gets no projected closing year.
-4. The town is never promised more years than its free graves can cover.
+4. The town is never promised more years than its free graves can cover at the projected demand.
 5. No grave is given to two families, or given more burials than it has room for.
 6. A grave is used up once, however many of its family are buried in it.
 7. Funeral directors see current availability and nothing else, and only records staff change the
    records.
+
+## Other rules
+- An unusable grave counts only as unusable, even if it's reserved or used, and takes no burial.
+- A reserved grave is partly used or full once someone is buried in it. A grave is full only when it
+  has room for neither a coffin nor ashes.
+- Only a free grave can be reserved, so enter an old reservation before the grave's burials.
+- A released reservation is forgotten, and no longer counts as demand. Reservations don't expire.
+- The earliest burial in a grave opened it. If two are on one day, the first that was entered did.
+- Deleting a burial is for correcting a mistake. There's no record of an exhumation.
+- A date may be no later than tomorrow in UTC. To hold a grave for a coming funeral, reserve it.
+- A grave can't be deleted while it's reserved or used, or made too small for what it holds. A
+  section can't be deleted while it has graves.
+- A grave has at most 100 spaces of each type, and at least one in all. A name, a label or a reason
+  has 1 to 200 characters, with no space at either end.
+- Section names, labels within a section, and faiths are compared without regard to case.
+- Where the first record is under five years old, demand is averaged over the time since then, but
+  over no less than three months.
+- The shift is measured across all the general sections, and across each faith's, and a section
+  follows that of its group. It needs 30 burials from three different years, with both types in the
+  last five. It may run either way, and a type's demand falls by at most 5% or rises by at most 20%
+  of its recent rate each year.
+- Demand goes to the sort of grave that it has been going to. When those run out, it takes any other
+  free grave in the section that suits it.
+- ADMIN_TOKEN signs in as account 1, and only changing that setting revokes it.

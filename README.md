@@ -1,4 +1,88 @@
 # Years of Burial Space
 
 An HTTP service on Postgres that keeps a cemetery's records, and estimates when each section will
-run out of new graves.
+run out of new graves. It allows for reservations, shared family graves and the shift toward
+cremation.
+
+## Running it
+Build it with `stet build`, which writes tmp/main. It needs Postgres 14 or later, creates its own
+tables, and listens on 127.0.0.1:8080 unless HOST or PORT is set.
+
+    export ADMIN_TOKEN=$(openssl rand -hex 16)
+    DATABASE_URL=postgres://... tmp/main
+
+To try it on a development database, run `kit/bin/with-database tmp/main` instead. Then:
+
+    api() { curl -s -H "Authorization: Bearer $ADMIN_TOKEN" "127.0.0.1:8080$@"; echo; }
+    api /sections --json '{"name": "Lawn"}'
+    api /sections/1/graves --json '{"graves": [
+      {"label": "A1", "depth": 2, "ashes_spaces": 4}, {"label": "A2", "depth": 2, "ashes_spaces": 4},
+      {"label": "A3", "depth": 1, "ashes_spaces": 0}, {"label": "P1", "depth": 0, "ashes_spaces": 2}]}'
+    api /graves/1/burials --json '{"name": "Ada Okafor", "burial_type": "coffin", "buried_on": "2025-11-03"}'
+    api /graves/2/reservation --json '{"reserved_by": "Per Lind", "reserved_for": "coffin", "reserved_on": "2026-04-20"}'
+    api /availability
+    api /forecast
+    api /accounts --json '{"name": "Hale & Sons", "role": "funeral_director"}'
+    api /accounts/2/token -X POST
+
+## Routes
+Each role may also use the routes of the roles above it in this table.
+
+| Role | Route | What it takes |
+|-|-|-|
+| `funeral_director` | `GET /availability` | |
+| `trustee` | `GET /forecast` | |
+| `records` | `GET`, `POST /sections` | `name`, and `faith` if it's dedicated to one |
+| | `PATCH`, `DELETE /sections/:id` | The same |
+| | `POST /sections/:id/graves` | `graves`: up to 1,000 of `label`, `depth`, `ashes_spaces` and an optional `unusable_reason` |
+| | `GET /sections/:id/graves` | `?status=` and `?label=` |
+| | `GET`, `PATCH`, `DELETE /graves/:id` | A grave's fields, or `section_id` |
+| | `POST`, `DELETE /graves/:id/reservation` | `reserved_by`, `reserved_for` (`coffin` or `ashes`) and `reserved_on` |
+| | `GET`, `POST /graves/:id/burials` | `name`, `burial_type`, `buried_on`, and `by_family_right: true` if the grave is reserved or used |
+| | `DELETE /burials/:id` | |
+| `admin` | `GET`, `POST /accounts` | `name` and `role` |
+| | `POST`, `DELETE /accounts/:id/token` | |
+
+`depth` is the number of coffins that a grave holds. Lists of sections, graves and accounts come in
+pages: pass a reply's `next` as `?after=`. Send an `idempotency-key` header to make a write to the
+records safe to retry. `GET /healthz` needs no token.
+
+## The forecast
+It has a report for each section, for each faith's sections together, and for the general sections
+together. A section's own figure assumes that it keeps its present share of demand. When one section
+fills, its demand goes to the others, so **plan new ground by the combined figures.**
+
+A report counts graves by status, and then gives these for `coffin` and for `ashes`:
+
+- `outlook` is `runs_out`, `over_100_years`, `no_recent_demand`, `none_free` or `not_offered`. Only
+  `runs_out` has a `closing_year`. `years_remaining` is rounded down, and is 0 for `none_free`.
+- `demand` has the last five years' count, the yearly rate and the next ten years, for burials that
+  opened a new grave, burials that reused a family one, reservations, and free graves taken. A free
+  grave is taken once, by its reservation or else by its first burial, and only that uses up supply.
+- `shift_percent_per_year` comes from a straight line through up to ten years of the share of burials
+  that were of ashes. It's followed for ten years and then held. `years_remaining_without_shift`
+  shows how much depends on it.
+- `free_graves` can take that type of burial. One that takes either is counted under both, and the
+  two types compete for it. `room_in_family_graves` is shown, but is never supply.
+
+## What's proved, and what's tested
+Proved, for any graves and events that are read from the database:
+
+- Every grave is counted under exactly one of free, reserved, partly used, full or unusable.
+- The supply for coffins or for ashes is just the usable graves that take them and that nobody has
+  reserved or is buried in. General supply leaves out every dedicated section.
+- Burials in a grave that a family already held aren't counted as taking a free one.
+- With no free grave taken in the last five years, there's no closing year. If there are free graves,
+  and they'd go in under 50 years at those five years' rate, there is one.
+- The months that are worked out are covered by the free graves, at that type's projected demand.
+  Whatever the shift, the years remaining are at most twice what those five years' rate would give.
+- The check on a reservation passes only a free grave. The check on a burial passes only a usable
+  grave with room, and a family's grave only with `by_family_right`.
+
+The database refuses an overfilled grave, and one whose counts differ from its burials.
+
+Only tested: the SQL that groups graves and says which burial opened one; that the routes use those
+checks and report those numbers; who may call each route; races and retries; measuring the shift and
+the months observed; how coffins and ashes share graves; and turning months into a closing year.
+The tests compare the server with a plain model, and run it on 100,000 graves in 500 sections, where
+the forecast takes about half a second.
