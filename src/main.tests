@@ -552,7 +552,7 @@ test "funeral directors only see availability, and trustees only that and the fo
 
 test "no run of requests breaks a rule or gets a 500" (seed: request_search.Seed) {
   set_time_limit(5m)
-  request_search.run(with_server, seed, set_up_cemetery)
+  request_search.run(with_server, seed, set_up_cemetery, requests: 200)
 }
 
 // ## A model
