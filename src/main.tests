@@ -4,6 +4,7 @@ import error
 import json
 import keys { FakeKeys }
 import tasks
+import time
 import server/access_test { Customer }
 import server/db { Schema }
 import server/request_search
@@ -489,6 +490,76 @@ test "the shift toward cremation stretches the lawn and shortens the garden, but
     expect outlook_at("sections.1.ashes") == "runs_out 8.0 2035"
     expect outlook_at("general.coffin") == "runs_out 15.5 2042"
     expect outlook_at("sections.2.coffin") == "runs_out 10.0 2037"
+  })
+}
+
+// ## A busy year
+
+fn months_ago(months: Int) -> Text {
+  "{time.date(Clock.now()).plus_months(-months) else panic("that's a date")}"
+}
+
+// Makes the first burial in each of the next few graves, and takes those off the list.
+fn open_graves(edit free: List<Int>, count: Int, kind: BurialType, on: Str) {
+  for _ in 0..count { expect bury(free.remove(0), kind, on).status() == 201 }
+}
+
+// Returns the yearly rate of free graves taken, and the years remaining with and without the shift.
+fn pace_at(path: Str) -> Text {
+  report = forecast()
+  ["demand.free_graves_taken.per_year", "years_remaining", "years_remaining_without_shift"]
+    .map(field => report.json_at("{path}.{field}"))
+    .join(" ")
+}
+
+test "a new garden's plots last no longer for being counted with an old lawn" {
+  with_server(() => {
+    var lawn = add_graves(add_section("Lawn"), 600, 2, 0)
+    var garden = add_graves(add_section("Garden"), 150, 0, 2)
+    for year in 0..8 {
+      open_graves(edit lawn, 30, :coffin, months_ago(6 + 12 * year))
+    }
+
+    open_graves(edit garden, 30, :ashes, months_ago(11))
+
+    expect pace_at("sections.1.ashes") == "30.0 2.8 4.0"
+    expect pace_at("general.ashes") == "30.0 2.8 4.0"
+  })
+}
+
+test "reopened ground lasts no longer for having an old burial on its books" {
+  with_server(() => {
+    var free = add_graves(add_section("Old Ground"), 241, 2, 0)
+    open_graves(edit free, 1, :coffin, "1950-06-01")
+    open_graves(edit free, 40, :coffin, months_ago(11))
+
+    expect pace_at("sections.0.coffin") == "40.0 5.0 5.0"
+    expect outlook_at("general.coffin") == "runs_out 5.0 2032"
+    expect forecast().int_at("sections.0.months_observed") == 60
+  })
+}
+
+test "a rising demand is projected from where it has got to, and a falling one from its average" {
+  with_server(() => {
+    lawn_id = add_section("Lawn")
+    var lawn = add_graves(lawn_id, 1000, 2, 0)
+    _ = post_graves(lawn_id, List.filled_by(35, i => Plan {
+      label: "{i}",
+      depth: 2,
+      ashes_spaces: 0,
+    }))
+
+    var garden = add_graves(add_section("Garden"), 765, 0, 2)
+    for year in 0..10 {
+      open_graves(edit garden, 50 - 3 * year, :ashes, months_ago(6 + 12 * year))
+      open_graves(edit lawn, 50 + 3 * year, :coffin, months_ago(6 + 12 * year))
+    }
+
+    report = forecast()
+    expect report.int_at("sections.1.ashes.demand.free_graves_taken.recent") == 220
+    expect report.json_at("sections.1.ashes.demand.free_graves_taken.projected.0") == "53.2"
+    expect pace_at("sections.1.ashes") == "50.0 6.4 8.0"
+    expect pace_at("sections.0.coffin") == "56.0 9.7 7.0"
   })
 }
 
