@@ -51,11 +51,11 @@ pub fn recent(history: [Events], burial_type: BurialType, kind: Kind) -> Int {
   history.sum(events => if events.is_recent(burial_type, kind) { events.count } else { 0 })
 }
 
-// How many free graves went to this type of burial in the last five years.
-pub spec fn recently_taken(history: [Events], burial_type: BurialType) -> Int {
+// How many free graves went to this type of burial in the last so many years.
+pub spec fn taken_within(history: [Events], burial_type: BurialType, years: Int) -> Int {
   history.sum(events => {
     took_grave = events.event == :reservation or events.event == :burial_in_free_grave
-    if took_grave and events.burial_type == burial_type and events.years_ago < 5 {
+    if took_grave and events.burial_type == burial_type and events.years_ago < years {
       events.count
     } else {
       0
@@ -65,7 +65,7 @@ pub spec fn recently_taken(history: [Events], burial_type: BurialType) -> Int {
 
 pub fn takings(history: [Events], burial_type: BurialType, change: Change) -> Takings {
   // A burial in a grave that its family already held never uses up another.
-  claim result.of_own + result.of_either == recently_taken(history, burial_type)
+  claim result.of_own + result.of_either == taken_within(history, burial_type, 5)
   claim result.change == change
 
   var taken = Takings { change }

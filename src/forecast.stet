@@ -117,6 +117,12 @@ fn Report.of(ground: Ground, trend: Trend, today: Date) -> Report {
 }
 
 fn TypeReport.of(ground: Ground, kind: BurialType, trend: Trend, today: Date) -> TypeReport {
+  // In every report, the free graves cover the years without the shift at last year's pace.
+  spec taken_last_year = demand.taken_within(ground.events, kind, 1)
+  claim if taken_last_year >= 5 and result.years_remaining_without_shift is some(years) {
+    years.units * taken_last_year <= 10 * result.free_graves
+  }
+
   (events, change) = (ground.events, trend.of(kind))
   months = demand.months_observed(events, today)
   TypeReport {

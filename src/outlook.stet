@@ -15,6 +15,16 @@ pub type Years = Decimal(1)
 pub data Outlook { outlook: Verdict, years_remaining: Years? = none, closing_year: Int? = none }
 pub Outlook is Json { writes_null = true }
 
+// Whether this promises no longer than `free` graves would last at `per_year`.
+spec fn Outlook.promises_at_most(self, free: Int, per_year: Int) -> Bool {
+  match @outlook {
+    :not_offered | :none_free => free == 0
+    :runs_out => @years_remaining is some(years) and years.units * per_year <= 10 * free
+    :over_100_years => 100 * per_year <= free
+    :no_recent_demand => false
+  }
+}
+
 pub fn Ground.pace(self, trend: Trend, today: Date) -> Pace {
   Pace {
     coffin: demand.takings(@events, :coffin, trend.coffin),
@@ -24,7 +34,8 @@ pub fn Ground.pace(self, trend: Trend, today: Date) -> Pace {
 }
 
 pub fn Ground.outlook(self, kind: BurialType, trend: Trend, today: Date) -> Outlook {
-  spec taken = demand.recently_taken(@events, kind)
+  spec taken = demand.taken_within(@events, kind, 5)
+  spec taken_last_year = demand.taken_within(@events, kind, 1)
   spec free = @free.taking(kind)
 
   // With no recent demand there's no closing year.
@@ -37,6 +48,12 @@ pub fn Ground.outlook(self, kind: BurialType, trend: Trend, today: Date) -> Outl
 
   // Whatever the trend, the years are at most twice what's free, divided by that rate.
   claim if result.years_remaining is some(years) { years.units * taken <= 10 * 2 * free * 5 }
+
+  // Quiet years don't hide a busy one. Unless the shift is away from this type, the town is never
+  // promised longer than what's free would last if it went as it did in the last twelve months.
+  claim if taken_last_year >= 5 and trend.of(kind) >= 0 {
+    result.promises_at_most(free, taken_last_year)
+  }
 
   if @free.taking(kind) == 0 {
     is_offered = @groups.any(group => group.grave.is_made_for(kind))
