@@ -1,7 +1,8 @@
 # Notes
 
 ## Open questions about the spec
-- **What is "recent"?** Taken as the last five years.
+- **What is "recent"?** Taken as the last five years, though a busy last twelve months set the rate
+  by themselves.
 - **What is a grave's depth?** Taken as the number of coffins that it holds, so a plot for ashes has
   depth 0. Each grave also has a number of spaces for ashes.
 - **Does a reservation count as demand?** Taken as yes: it uses up a free grave on the day that it's
@@ -21,6 +22,10 @@
 6. A grave is used up once, however many of its family are buried in it.
 7. Funeral directors see current availability and nothing else, and only records staff change the
    records.
+8. If five or more free graves went to a type of burial in the last twelve months, its years
+   remaining without the shift are never more than its free graves divided by that number.
+9. Burials in graves that families already held never give a section a closing year, however many
+   there are.
 
 ## Other rules
 - An unusable grave counts only as unusable, even if it's reserved or used, and takes no burial.
@@ -36,12 +41,14 @@
 - A grave has at most 100 spaces of each type, and at least one in all. A name, a label or a reason
   has 1 to 200 characters, with no space at either end.
 - Section names, labels within a section, and faiths are compared without regard to case.
-- Where the first record is under five years old, demand is averaged over the time since then, but
-  over no less than three months.
+- Where the first record is under five years old, the average is over the time since then, but over
+  no less than three months.
+- The last twelve months' count is compared with the exact average, so 10 is above a 9.97 that would
+  be shown as 10.0.
 - The shift is measured across all the general sections, and across each faith's, and a section
   follows that of its group. It needs 30 burials from three different years, with both types in the
   last five. It may run either way, and a type's demand falls by at most 5% or rises by at most 20%
-  of its recent rate each year.
-- Demand goes to the sort of grave that it has been going to. When those run out, it takes any other
-  free grave in the section that suits it.
+  of its yearly rate each year.
+- Demand goes to the sorts of grave that it went to in the time that sets its rate. When those run
+  out, it takes any other free grave in the section that suits it.
 - ADMIN_TOKEN signs in as account 1, and only changing that setting revokes it.

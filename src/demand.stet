@@ -9,6 +9,9 @@ pub const recent_years = 5
 // Records that began only days ago would otherwise give a wild yearly rate.
 const fewest_months = 3
 
+// With fewer than this, a busy year would be chance.
+const fewest_in_busy_year = 5
+
 // Each grave that's in use was taken once, by its first reservation or burial. Those are the events
 // that use up a free grave.
 pub table Event            | takes_free_grave: Bool | opens_grave: Bool {
@@ -43,12 +46,34 @@ fn Kind.includes(self, event: Event) -> Bool {
   }
 }
 
-fn Events.is_recent(self, burial_type: BurialType, kind: Kind) -> Bool {
-  @years_ago < recent_years and @burial_type == burial_type and kind.includes(@event)
+fn Events.is_within(self, burial_type: BurialType, kind: Kind, years: Int) -> Bool {
+  @years_ago < years and @burial_type == burial_type and kind.includes(@event)
+}
+
+pub fn count_within(history: [Events], burial_type: BurialType, kind: Kind, years: Int) -> Int {
+  history.sum(events => if events.is_within(burial_type, kind, years) { events.count } else { 0 })
 }
 
 pub fn recent(history: [Events], burial_type: BurialType, kind: Kind) -> Int {
-  history.sum(events => if events.is_recent(burial_type, kind) { events.count } else { 0 })
+  count_within(history, burial_type, kind, recent_years)
+}
+
+pub fn last_twelve_months(history: [Events], burial_type: BurialType, kind: Kind) -> Int {
+  count_within(history, burial_type, kind, 1)
+}
+
+// What sets a demand's rate: its events in the last `years`, spread over `months`.
+pub data Period { years: Int, months: Months }
+
+// The records can't say whether a busy year will last, so it's assumed to. The two rates are
+// compared before any rounding.
+pub fn period(history: [Events], burial_type: BurialType, kind: Kind, observed: Months) -> Period {
+  latest = last_twelve_months(history, burial_type, kind)
+  if latest >= fewest_in_busy_year and latest * observed > recent(history, burial_type, kind) * 12 {
+    Period { years: 1, months: 12 }
+  } else {
+    Period { years: recent_years, months: observed }
+  }
 }
 
 // How many free graves went to this type of burial in the last so many years.
@@ -63,14 +88,31 @@ pub spec fn taken_within(history: [Events], burial_type: BurialType, years: Int)
   })
 }
 
-pub fn takings(history: [Events], burial_type: BurialType, change: Change) -> Takings {
-  // A burial in a grave that its family already held never uses up another.
-  claim result.of_own + result.of_either == taken_within(history, burial_type, 5)
+pub fn takings(
+  history: [Events],
+  burial_type: BurialType,
+  observed: Months,
+  change: Change,
+) -> Takings {
+  spec in_five_years = taken_within(history, burial_type, 5)
+  spec in_last_year = taken_within(history, burial_type, 1)
+
+  // The rate is that of the last twelve months if they were busy, and otherwise of the last five
+  // years. A burial in a grave that its family already held never uses up another.
+  claim if in_last_year >= 5 and in_last_year * observed > in_five_years * 12 {
+    result.of_own + result.of_either == in_last_year and result.months == 12
+  } else {
+    result.of_own + result.of_either == in_five_years and result.months == observed
+  }
+
   claim result.change == change
 
-  var taken = Takings { change }
-  for events in history {
-    if not events.is_recent(burial_type, :free_graves_taken) { continue }
+  Period { years, months } = period(history, burial_type, :free_graves_taken, observed)
+  var taken = Takings { months, change }
+  for at, events in history {
+    invariant taken.of_own + taken.of_either == taken_within(history[..at], burial_type, years)
+
+    if not events.is_within(burial_type, :free_graves_taken, years) { continue }
     if events.grave_takes_either {
       taken.of_either += events.count
     } else {

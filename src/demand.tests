@@ -21,7 +21,26 @@ test "each event goes to its own kinds of demand, for five years" {
   ]
   expect Kind.all.map(kind => recent(history, :coffin, kind)) == [110, 1000, 1, 11]
   expect Kind.all.all(kind => recent(history, :ashes, kind) == 0)
-  expect takings(history, :coffin, 0) == Takings { of_either: 11 }
+  expect takings(history, :coffin, 60, 0) == Takings { of_either: 11, months: 60 }
+}
+
+// Returns the months of the period that sets the rate.
+fn rate_months(last_year: Size, earlier: Size, observed: Months) -> Int {
+  history = [coffins(:reservation, last_year), coffins(:reservation, earlier, years_ago: 1)]
+  period(history, :coffin, :reservations, observed).months
+}
+
+test "the last twelve months set the rate if they had five or more, and were above the average" {
+  expect rate_months(5, 0, 60) == 12
+  expect rate_months(4, 0, 60) == 60
+  expect rate_months(10, 39, 60) == 12
+  expect rate_months(10, 40, 60) == 60
+
+  // An average of 9.97 would be shown as 10.0, but 10 is above it.
+  expect rate_months(10, 39, 59) == 12
+
+  // Ten in six months are already 20 a year.
+  expect rate_months(10, 0, 6) == 6
 }
 
 fn months_since(first: Str) -> Int {

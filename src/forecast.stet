@@ -8,10 +8,10 @@ import server/http
 import server/verbs { Verbs }
 import ./access { Trustee }
 import ./census { History }
-import ./demand
+import ./demand { Events, Kind }
 import ./grave { BurialType }
 import ./outlook { Ground, Outlook, Years }
-import ./projection { Change, Trend }
+import ./projection { Change, Months, Trend }
 import ./shift
 import ./supply { Counts, Section, Stock }
 
@@ -132,31 +132,35 @@ fn TypeReport.of(ground: Ground, kind: BurialType, trend: Trend, today: Date) ->
     free_graves: ground.free.taking(kind),
     room_in_family_graves: supply.family_room(ground.groups, kind),
     demand: Demands {
-      new_grave_burials: Demand.of(demand.recent(events, kind, :new_grave_burials), months, change),
-      family_grave_burials: Demand.of(
-        demand.recent(events, kind, :family_grave_burials),
-        months,
-        change,
-      ),
-      reservations: Demand.of(demand.recent(events, kind, :reservations), months, change),
-      free_graves_taken: Demand.of(demand.recent(events, kind, :free_graves_taken), months, change),
+      new_grave_burials: Demand.of(events, kind, :new_grave_burials, months, change),
+      family_grave_burials: Demand.of(events, kind, :family_grave_burials, months, change),
+      reservations: Demand.of(events, kind, :reservations, months, change),
+      free_graves_taken: Demand.of(events, kind, :free_graves_taken, months, change),
     },
   }
 }
 
-fn Demand.of(recent: Int, months: Int, change: Change) -> Demand {
+fn Demand.of(
+  events: [Events],
+  burial_type: BurialType,
+  kind: Kind,
+  observed: Months,
+  change: Change,
+) -> Demand {
+  period = demand.period(events, burial_type, kind, observed)
+  count = demand.count_within(events, burial_type, kind, period.years)
   Demand {
-    recent,
-    per_year: yearly(recent, months, 1000),
+    recent: demand.recent(events, burial_type, kind),
+    per_year: yearly(count, period.months, 1000),
     projected: List.filled_by(
       projection.trend_years,
-      year => yearly(recent, months, projection.level(change, year)),
+      year => yearly(count, period.months, projection.level(change, year)),
     ),
   }
 }
 
 // `level` is in thousandths of the recent rate.
-fn yearly(recent: Int, months: Int, level: Int) -> Rate {
-  Rate.from_ratio(recent * 12 * level, months * 1000, :half_up)
+fn yearly(count: Int, months: Int, level: Int) -> Rate {
+  Rate.from_ratio(count * 12 * level, months * 1000, :half_up)
     else panic("a count of rows fits a Rate")
 }

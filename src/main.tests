@@ -476,18 +476,18 @@ test "the shift toward cremation stretches the lawn and shortens the garden, but
       for _ in coffins..10 { _ = bury(garden.remove(0), :ashes, on) }
     }
 
-    // Each has 50 graves left, and has taken 5 a year.
+    // Each has 50 graves left, and has taken 5 a year, but the garden took 7 in the last year.
     report = forecast()
     expect report.json_at("sections.0.coffin.years_remaining_without_shift") == "10.0"
     expect report.json_at("sections.0.coffin.shift_percent_per_year") == "-5.0"
     expect report.json_at("sections.0.coffin.demand.new_grave_burials.projected.9") == "2.5"
-    expect report.json_at("sections.1.ashes.demand.new_grave_burials.projected.9") == "7.5"
+    expect report.json_at("sections.1.ashes.demand.new_grave_burials.projected.9") == "10.5"
 
     // Ten years take 36.25 coffin graves, and the rest go at 2.5 a year.
     expect outlook_at("sections.0.coffin") == "runs_out 15.5 2042"
 
-    // Eight years take 49 plots, and the last lasts one more month.
-    expect outlook_at("sections.1.ashes") == "runs_out 8.0 2035"
+    // Six years take 49.35 plots, and the rest don't last another month.
+    expect outlook_at("sections.1.ashes") == "runs_out 6.0 2033"
     expect outlook_at("general.coffin") == "runs_out 15.5 2042"
     expect outlook_at("sections.2.coffin") == "runs_out 10.0 2037"
   })

@@ -3,7 +3,7 @@ import json { Json }
 import time { Date }
 import ./demand { Events }
 import ./grave { BurialType }
-import ./projection { Pace, Trend }
+import ./projection { Pace, Takings, Trend }
 import ./supply { Group, Stock }
 
 // One section, or several taken together.
@@ -26,10 +26,10 @@ spec fn Outlook.promises_at_most(self, free: Int, per_year: Int) -> Bool {
 }
 
 pub fn Ground.pace(self, trend: Trend, today: Date) -> Pace {
+  observed = demand.months_observed(@events, today)
   Pace {
-    coffin: demand.takings(@events, :coffin, trend.coffin),
-    ashes: demand.takings(@events, :ashes, trend.ashes),
-    months: demand.months_observed(@events, today),
+    coffin: demand.takings(@events, :coffin, observed, trend.coffin),
+    ashes: demand.takings(@events, :ashes, observed, trend.ashes),
   }
 }
 
@@ -67,12 +67,28 @@ pub fn Ground.outlook(self, kind: BurialType, trend: Trend, today: Date) -> Outl
   pace = @pace(trend, today)
   if pace.of(kind).total() == 0 { return Outlook { outlook: :no_recent_demand } }
 
+  // The rate is no lower than the last five years', or than a busy last year's.
+  spec mine = pace.of(kind)
+  prove taken * mine.months <= 60 * mine.total()
+  prove if taken_last_year >= 5 { taken_last_year * mine.months <= 12 * mine.total() }
+
   months = projection.months_covered(@free, pace, kind)
+  proof lasts_no_longer(months, 2 * free, mine, taken, 60)
+  proof lasts_no_longer(months, free, mine, taken_last_year, 12)
   if months == projection.horizon_months { return Outlook { outlook: :over_100_years } }
 
   Outlook {
     outlook: :runs_out,
     years_remaining: Years.units(months * 10 / 12),  // This rounds down.
     closing_year: today.year + (today.month - 1 + months) / 12,
+  }
+}
+
+// Graves that cover some months at the rate of `takings` also cover them at any lower rate.
+proof fn lasts_no_longer(months: Int, graves: Int, takings: Takings, count: Int, period: Int) {
+  require months >= 0, period > 0
+  claim if months * takings.total() <= graves * takings.months
+      and count * takings.months <= period * takings.total() {
+    months * count <= graves * period
   }
 }

@@ -30,15 +30,14 @@ pub fn level(change: Change, year: Size) -> Int {
   1000 + change * min(year + 1, trend_years)
 }
 
-// The free graves that were recently taken for one type of burial. Some were made only for that
-// type, and some for either.
-pub data Takings { of_own: Size = 0, of_either: Size = 0, change: Change = 0 }
+// The free graves that were taken for one type of burial over a number of months. Some were made
+// only for that type, and some for either.
+pub data Takings { of_own: Size = 0, of_either: Size = 0, months: Months = 12, change: Change = 0 }
+pub type Months = Int where 1 <= it <= 60
 
 pub fn Takings.total(self) -> Int { @of_own + @of_either }
 
-// The graves that were taken over a number of months.
-pub data Pace { coffin: Takings, ashes: Takings, months: Months }
-pub type Months = Int where 1 <= it <= 60
+pub data Pace { coffin: Takings, ashes: Takings }
 
 pub fn Pace.of(self, kind: BurialType) -> Takings {
   match kind {
@@ -54,29 +53,35 @@ fn other(kind: BurialType) -> BurialType {
   }
 }
 
-// Graves are counted in parts that are small enough for a month's demand to be a whole number.
-fn Pace.parts_per_grave(self) -> Int { 1000 * @months }
+// Graves are counted in parts that are small enough for a month's demand of either type to be a
+// whole number.
+fn Pace.parts_per_grave(self) -> Int { 1000 * @coffin.months * @ashes.months }
 
-spec fn wanted_in(takings: Takings, month: Int) -> Int {
+// A month's demand for one type of burial, in those parts.
+spec fn wanted_in(pace: Pace, kind: BurialType, month: Int) -> Int {
+  takings = pace.of(kind)
   (takings.of_own + takings.of_either) * (1000 + takings.change * min(month / 12 + 1, 10))
+    * pace.of(other(kind)).months
 }
 
-spec fn wanted_by(takings: Takings, months: Int) -> Int {
+spec fn wanted_by(pace: Pace, kind: BurialType, months: Int) -> Int {
   if months <= 0 {
     0
   } else {
-    wanted_by(takings, months - 1) + wanted_in(takings, months - 1)
+    wanted_by(pace, kind, months - 1) + wanted_in(pace, kind, months - 1)
   }
 }
 
 // Takes a month's demand from the sorts of grave that it has been going to. When one of those runs
 // out, the rest falls on the other. Returns false if there wasn't enough.
-fn serve(edit own: Size, edit either: Size, takings: Takings, month: Size) -> Bool {
-  claim result == (wanted_in(takings, month) <= old own + old either)
-  claim own + either == max(old own + old either - wanted_in(takings, month), 0)
+fn serve(edit own: Size, edit either: Size, pace: Pace, kind: BurialType, month: Size) -> Bool {
+  claim result == (wanted_in(pace, kind, month) <= old own + old either)
+  claim own + either == max(old own + old either - wanted_in(pace, kind, month), 0)
   claim own <= old own and either <= old either
 
-  rate = level(takings.change, month / 12)
+  // Each grave that was taken asks for this many parts a month.
+  takings = pace.of(kind)
+  rate = level(takings.change, month / 12) * pace.of(other(kind)).months
   wanted = takings.total() * rate
   if wanted > own + either {
     own = 0
@@ -93,22 +98,25 @@ fn serve(edit own: Size, edit either: Size, takings: Takings, month: Size) -> Bo
 // Returns the number of whole months for which there's a free grave for every burial of this type,
 // up to the horizon. Coffins and ashes compete for the graves that take either.
 pub fn months_covered(stock: Stock, pace: Pace, kind: BurialType) -> Int {
-  spec parts = stock.taking(kind) * 1000 * pace.months
+  spec parts = stock.taking(kind) * 1000 * pace.coffin.months * pace.ashes.months
   spec mine = pace.of(kind)
   spec theirs = pace.of(other(kind))
 
   claim 0 <= result <= horizon_months
 
   // The free graves cover the projected demand for all of those months.
-  claim wanted_by(mine, result) <= parts
+  claim wanted_by(pace, kind, result) <= parts
 
   // There's no false alarm: one more month of the two types' demand is more than they cover.
   claim result == horizon_months
-    or wanted_by(mine, result + 1) + wanted_by(theirs, result + 1) > parts
+    or wanted_by(pace, kind, result + 1) + wanted_by(pace, other(kind), result + 1) > parts
 
   // Whatever the trend, the town is never promised more than twice the time that the graves would
   // last at the recent rate.
-  claim result * mine.total() <= 2 * stock.taking(kind) * pace.months
+  claim result * mine.total() <= 2 * stock.taking(kind) * mine.months
+
+  // If demand isn't falling, it's never promised more than that time.
+  claim if mine.change >= 0 { result * mine.total() <= stock.taking(kind) * mine.months }
 
   unit = pace.parts_per_grave()
   (own_graves, other_graves) = match kind {
@@ -120,13 +128,17 @@ pub fn months_covered(stock: Stock, pace: Pace, kind: BurialType) -> Int {
   var others: Size = other_graves * unit
   var either: Size = stock.either * unit
   for month in 0..horizon_months {
-    invariant own + either <= parts - wanted_by(mine, month)
-    invariant own + either >= parts - wanted_by(mine, month) - wanted_by(theirs, month)
-    invariant own + either <= parts - 500 * month * mine.total()
+    invariant own + either <= parts - wanted_by(pace, kind, month)
+    invariant own + either
+      >= parts - wanted_by(pace, kind, month) - wanted_by(pace, other(kind), month)
+    invariant own + either <= parts - 500 * month * mine.total() * theirs.months
+    invariant if mine.change >= 0 {
+      own + either <= parts - 1000 * month * mine.total() * theirs.months
+    }
 
     // The other type goes first, so that a close call comes out early.
-    _ = serve(edit others, edit either, pace.of(other(kind)), month)
-    if not serve(edit own, edit either, pace.of(kind), month) { return month }
+    _ = serve(edit others, edit either, pace, other(kind), month)
+    if not serve(edit own, edit either, pace, kind, month) { return month }
   }
 
   horizon_months
