@@ -57,7 +57,7 @@ data Demands is Json {
 type Rate = Decimal(1)
 
 // `projected` has a number for each of the next ten years.
-data Demand is Json { recent: Int, per_year: Rate, projected: List<Rate> }
+data Demand is Json { recent: Int, last_twelve_months: Int, per_year: Rate, projected: List<Rate> }
 
 fn show_forecast(trustee: Trustee, edit tx: Tx) -> Forecast {
   today = time.date(Clock.now())
@@ -151,6 +151,7 @@ fn Demand.of(
   count = demand.count_within(events, burial_type, kind, period.years)
   Demand {
     recent: demand.recent(events, burial_type, kind),
+    last_twelve_months: demand.last_twelve_months(events, burial_type, kind),
     per_year: yearly(count, period.months, 1000),
     projected: List.filled_by(
       projection.trend_years,

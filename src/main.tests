@@ -387,7 +387,7 @@ test "a grave is taken once, by its reservation or else by its first burial" {
     expect report.int_at("sections.0.coffin.demand.family_grave_burials.recent") == 2
     expect report.int_at("sections.0.coffin.demand.reservations.recent") == 1
     expect report.json_at("sections.0.coffin.demand.free_graves_taken")
-      == `{"recent":3,"per_year":0.6,"projected":[0.6,0.6,0.6,0.6,0.6,0.6,0.6,0.6,0.6,0.6]}`
+      == `{"recent":3,"last_twelve_months":0,"per_year":0.6,"projected":[0.6,0.6,0.6,0.6,0.6,0.6,0.6,0.6,0.6,0.6]}`
   })
 }
 
@@ -512,6 +512,10 @@ fn pace_at(path: Str) -> Text {
     .join(" ")
 }
 
+fn taken_last_year(path: Str) -> Int {
+  forecast().int_at("{path}.demand.free_graves_taken.last_twelve_months")
+}
+
 test "a new garden's plots last no longer for being counted with an old lawn" {
   with_server(() => {
     var lawn = add_graves(add_section("Lawn"), 600, 2, 0)
@@ -522,8 +526,10 @@ test "a new garden's plots last no longer for being counted with an old lawn" {
 
     open_graves(edit garden, 30, :ashes, months_ago(11))
 
-    expect pace_at("sections.1.ashes") == "30.0 2.8 4.0"
-    expect pace_at("general.ashes") == "30.0 2.8 4.0"
+    for path in ["sections.1.ashes", "general.ashes"] {
+      expect taken_last_year(path) == 30
+      expect pace_at(path) == "30.0 2.8 4.0"
+    }
   })
 }
 
@@ -560,6 +566,77 @@ test "a rising demand is projected from where it has got to, and a falling one f
     expect report.json_at("sections.1.ashes.demand.free_graves_taken.projected.0") == "53.2"
     expect pace_at("sections.1.ashes") == "50.0 6.4 8.0"
     expect pace_at("sections.0.coffin") == "56.0 9.7 7.0"
+  })
+}
+
+test "a busy year takes five, and each kind of demand is judged by itself" {
+  with_server(() => {
+    var free = add_graves(add_section("Lawn"), 45, 2, 0)
+    open_graves(edit free, 1, :coffin, "1950-06-01")
+    open_graves(edit free, 4, :coffin, months_ago(6))
+    expect pace_at("sections.0.coffin") == "0.8 50.0 50.0"
+
+    _ = reserve(free[0], :coffin, months_ago(6))
+    expect pace_at("sections.0.coffin") == "5.0 7.7 7.7"
+    expect forecast().json_at("sections.0.coffin.demand.new_grave_burials.per_year") == "0.8"
+    expect forecast().json_at("sections.0.coffin.demand.reservations.per_year") == "0.2"
+  })
+}
+
+test "the last twelve months run from the day after a year ago until tomorrow" {
+  with_server(() => {
+    for i, on in ["2026-03-01", "2026-03-02", "2027-03-01", "2027-03-02"] {
+      var free = add_graves(add_section(on), 111, 2, 0)
+      open_graves(edit free, 1, :coffin, "1950-06-01")
+      open_graves(edit free, 10, :coffin, on)
+      expect taken_last_year("sections.{i}.coffin") == if i == 0 { 0 } else { 10 }
+      expect pace_at("sections.{i}.coffin")
+        == if i == 0 { "2.0 50.0 50.0" } else { "10.0 10.0 10.0" }
+    }
+  })
+}
+
+test "demand that has only moved to a new section isn't counted twice" {
+  with_server(() => {
+    var old_ground = add_graves(add_section("Old"), 200, 2, 0)
+    var new_ground = add_graves(add_section("New"), 240, 2, 0)
+    for months in [18, 30, 42, 54, 66] {
+      open_graves(edit old_ground, 40, :coffin, months_ago(months))
+    }
+
+    open_graves(edit new_ground, 40, :coffin, months_ago(11))
+
+    expect pace_at("general.coffin") == "40.0 5.0 5.0"
+  })
+}
+
+test "a busy year in families' graves gives no closing year" {
+  with_server(() => {
+    for id in add_graves(add_section("Lawn"), 30, 2, 0).first_items(10) {
+      _ = bury(id, :coffin, "1950-06-01")
+      _ = bury_relative(id, :coffin, months_ago(6))
+    }
+
+    expect forecast().json_at("sections.0.coffin.demand.family_grave_burials.per_year") == "10.0"
+    expect outlook_at("sections.0.coffin") == "no_recent_demand null null"
+  })
+}
+
+test "a busy year says which sorts of grave the demand goes to" {
+  with_server(() => {
+    lawn = add_section("Lawn")
+    var plots = add_graves(lawn, 620, 0, 2), graves = add_graves(lawn, 142, 2, 2)
+    for year in 0..6 {
+      open_graves(edit graves, 12, :coffin, months_ago(6 + 12 * year))
+    }
+
+    open_graves(edit graves, 10, :ashes, months_ago(18))
+    open_graves(edit plots, 20, :ashes, months_ago(6))
+
+    // Ashes no longer take the 60 graves that are left for coffins.
+    report = forecast()
+    expect report.json_at("sections.0.coffin.years_remaining_without_shift") == "5.0"
+    expect report.json_at("sections.0.ashes.years_remaining_without_shift") == "30.0"
   })
 }
 
