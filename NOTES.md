@@ -1,6 +1,10 @@
 # Notes
 
 ## Open questions about the spec
+- **May family burials move a closing year through the shift?** Taken as yes. They're part of how the
+  shift is measured, so where free graves are also being taken, they can change the years remaining,
+  and can turn `over_100_years` into a closing year. Hiding that year would break rule 4. So rule 9
+  is read as saying that they're never demand for free graves.
 - **What is "recent"?** Taken as the last five years, though a busy last twelve months set the rate
   by themselves.
 - **What is a grave's depth?** Taken as the number of coffins that it holds, so a plot for ashes has
@@ -25,7 +29,7 @@
 8. If five or more free graves went to a type of burial in the last twelve months, its years
    remaining without the shift are never more than its free graves divided by that number.
 9. Burials in graves that families already held never give a section a closing year, however many
-   there are.
+   there are. The first question above has the one exception.
 
 ## Other rules
 - An unusable grave counts only as unusable, even if it's reserved or used, and takes no burial.
@@ -44,7 +48,7 @@
 - Where the first record is under five years old, the average is over the time since then, but over
   no less than three months.
 - The last twelve months' count is compared with the exact average, so 10 is above a 9.97 that would
-  be shown as 10.0.
+  be shown as 10.0. On 29 February, those months begin on 1 March.
 - The shift is measured across all the general sections, and across each faith's, and a section
   follows that of its group. It needs 30 burials from three different years, with both types in the
   last five. It may run either way, and a type's demand falls by at most 5% or rises by at most 20%

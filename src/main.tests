@@ -622,6 +622,24 @@ test "a busy year in families' graves gives no closing year" {
   })
 }
 
+test "family burials still count in the shift, which can bring the end within 100 years" {
+  with_server(() => {
+    lawn = add_section("Lawn")
+    var plots = add_graves(lawn, 160, 0, 2)
+    held = add_graves(lawn, 40, 2, 2)
+    for id in held { _ = bury(id, :coffin, "1950-06-01") }
+    for year in 0..5 {
+      open_graves(edit plots, 1, :ashes, months_ago(6 + 12 * year))
+    }
+
+    expect outlook_at("sections.0.ashes") == "over_100_years null null"
+
+    for id in held[..30] { _ = bury_relative(id, :coffin, months_ago(42)) }
+    for id in held[30..] { _ = bury_relative(id, :ashes, months_ago(6)) }
+    expect pace_at("sections.0.ashes") == "1.0 79.7 null"
+  })
+}
+
 test "a busy year says which sorts of grave the demand goes to" {
   with_server(() => {
     lawn = add_section("Lawn")
