@@ -56,14 +56,28 @@ A report counts graves by status, and then gives these for `coffin` and for `ash
 
 - `outlook` is `runs_out`, `over_100_years`, `no_recent_demand`, `none_free` or `not_offered`. Only
   `runs_out` has a `closing_year`. `years_remaining` is rounded down, and is 0 for `none_free`.
-- `demand` has the last five years' count, the yearly rate and the next ten years, for burials that
-  opened a new grave, burials that reused a family one, reservations, and free graves taken. A free
-  grave is taken once, by its reservation or else by its first burial, and only that uses up supply.
+- `demand` has the last five years' count (`recent`), `last_twelve_months`, the yearly rate and the
+  next ten years, for burials that opened a new grave, burials that reused a family one, reservations,
+  and free graves taken. A free grave is taken once, by its reservation or else by its first burial,
+  and only that uses up supply.
 - `shift_percent_per_year` comes from a straight line through up to ten years of the share of burials
   that were of ashes. It's followed for ten years and then held. `years_remaining_without_shift`
   shows how much depends on it.
 - `free_graves` can take that type of burial. One that takes either is counted under both, and the
   two types compete for it. `room_in_family_graves` is shown, but is never supply.
+
+### The yearly rate
+The rate is the average over `months_observed`, which is at most five years. But **if the last twelve
+months' count is five or more, and is above that average, then it is the rate.** Every report applies
+that to each burial type and each kind of demand separately, and the shift goes on top. The twelve
+months run from the day after a year ago, and include tomorrow. Where they set the rate of free graves
+taken, they also say whether that demand goes to graves for the one type or for either.
+
+The records can't say whether a busy year will last, so the rule warns early. It has two limits:
+
+- One busy year brings the closing year nearer until that year has passed, even if it was chance.
+- A rise that is only months old isn't yet fully counted, since the twelve months include the quieter
+  ones before it. So a section that has just opened may show fewer years than the combined report.
 
 ## What's proved, and what's tested
 Proved, for any graves and events that are read from the database:
@@ -76,13 +90,17 @@ Proved, for any graves and events that are read from the database:
   and they'd go in under 50 years at those five years' rate, there is one.
 - The months that are worked out are covered by the free graves, at that type's projected demand.
   Whatever the shift, the years remaining are at most twice what those five years' rate would give.
+- If five or more free graves went to a type of burial in the last twelve months, its years remaining
+  without the shift are at most its free graves divided by that number. So are those with the shift,
+  unless it's away from that type.
 - The check on a reservation passes only a free grave. The check on a burial passes only a usable
   grave with room, and a family's grave only with `by_family_right`.
 
 The database refuses an overfilled grave, and one whose counts differ from its burials.
 
-Only tested: the SQL that groups graves and says which burial opened one; that the routes use those
-checks and report those numbers; who may call each route; races and retries; measuring the shift and
-the months observed; how coffins and ashes share graves; and turning months into a closing year.
-The tests compare the server with a plain model, and run it on 100,000 graves in 500 sections, where
-the forecast takes about half a second.
+Only tested: the SQL that groups graves, says which burial opened one and says how many years ago
+each event was; that the routes use those checks and report those numbers; who may call each route;
+races and retries; measuring the shift and the months observed; the counts and rates under `demand`;
+which sorts of grave a demand goes to, and how coffins and ashes share them; and turning months into
+a closing year. The tests compare the server with plain models, and run it on 100,000 graves in 500
+sections, where the forecast takes about half a second.
