@@ -78,5 +78,35 @@ pub Migrations is db.Schema {
           (select count(*) from burial where grave_id = grave.id and burial_type = 'ashes')
         """,
     ),
+
+    // The routes have always kept these rules, so an older build can run beside them.
+    db.step(
+      "add_reservation_fits",
+      """
+        alter table grave add constraint reservation_fits
+          check (case reserved_for when 'coffin' then depth > 0 when 'ashes' then ashes_spaces > 0 end)
+          not valid
+        """,
+    ).ignorable(),
+    db.step("validate_reservation_fits", "alter table grave validate constraint reservation_fits")
+      .ignorable(),
+    db_rules.on_update(
+      "reservation_is_not_overwritten",
+      "grave",
+      """
+        not old.is_reserved or not new.is_reserved
+        or (new.reserved_by = old.reserved_by and new.reserved_for = old.reserved_for
+          and new.reserved_on = old.reserved_on)
+        """,
+    ).ignorable(),
+    db_rules.on_update(
+      "only_a_free_grave_is_reserved",
+      "grave",
+      """
+        old.is_reserved or not new.is_reserved
+        or (old.coffins_buried + old.ashes_buried = 0 and not old.is_unusable)
+        """,
+    ).ignorable(),
+    db_rules.on_delete("reserved_grave_is_not_deleted", "grave", "not old.is_reserved").ignorable(),
   ]
 }

@@ -3,6 +3,7 @@
 import error
 import json
 import keys { FakeKeys }
+import sql
 import tasks
 import time
 import server/access_test { Customer }
@@ -315,6 +316,93 @@ test "the database refuses an overfilled grave, or a burial that its grave doesn
       expect db.execute("delete from burial") fails error.Error { status: 500, .. }
       expect db.execute("update grave set depth = 2") == 1
     }
+  })
+}
+
+test "the database keeps a reservation, and keeps its grave fit for it" {
+  with_server(() => {
+    ids = add_graves(add_section("Lawn"), 2, 2, 2)
+    _ = reserve(ids[0], :coffin)
+    _ = reserve(ids[1], :ashes)
+    with db.Pool = db.new_pool(), db.Db = test_db.of_scene() {
+      expect db.execute("update grave set depth = 0 where id = {ids[0]}") fails error.Error {
+        cause: :constraint("reservation_fits"),
+        ..,
+      }
+
+      expect db.execute("update grave set ashes_spaces = 0 where id = {ids[1]}") fails error.Error {
+        cause: :constraint("reservation_fits"),
+        ..,
+      }
+
+      expect db.execute("update grave set reserved_by = 'Lind'") fails error.Error {
+        status: 500,
+        ..,
+      }
+
+      expect db.execute("update grave set reserved_for = 'ashes'") fails error.Error {
+        status: 500,
+        ..,
+      }
+
+      expect db.execute("update grave set reserved_on = '2001-01-01'") fails error.Error {
+        status: 500,
+        ..,
+      }
+
+      expect db.execute("delete from grave") fails error.Error { status: 500, .. }
+    }
+
+    // Room that the reservation isn't for can go, and ground that has flooded can be marked.
+    expect admin().patch("/graves/{ids[0]}", `{"depth":1,"ashes_spaces":0}`).status() == 200
+    expect admin()
+        .patch("/graves/{ids[1]}", `{"depth":0,"unusable_reason":"Flooded"}`)
+        .text_at("reserved_by")
+      == "Okafor"
+    expect admin().delete("/graves/{ids[0]}/reservation").status() == 204
+    expect reserve(ids[0], :coffin, family: "Lind").status() == 201
+  })
+}
+
+fn reserve_by_sql(grave_id: Int) -> Int {
+  with db.Pool = db.new_pool(), db.Db = test_db.of_scene() {
+    db.execute("""
+      update grave set reserved_by = 'Lind', reserved_for = 'coffin', reserved_on = '2027-01-01'
+      where id = {grave_id}
+      """)
+  }
+}
+
+test "the database lets only a free grave be reserved" {
+  with_server(() => {
+    ids = add_graves(add_section("Lawn"), 4, 2, 2)
+    _ = bury(ids[0], :coffin)
+    _ = bury(ids[1], :ashes)
+    _ = admin().patch("/graves/{ids[2]}", `{"unusable_reason":"Tree roots"}`)
+    for id in ids[..3] {
+      expect reserve_by_sql(id) fails error.Error { status: 500, .. }
+    }
+
+    expect reserve_by_sql(ids[3]) == 1
+  })
+}
+
+test "a cemetery that already has reservations takes on the rules about them" {
+  records: Sql = """
+    insert into section (name) values ('Lawn');
+    with buried as (
+      insert into burial (grave_id, name, burial_type, buried_on)
+      values (1, 'Ada Okafor', 'coffin', '2021-01-01'))
+    insert into grave (section_id, label, depth, ashes_spaces, coffins_buried, unusable_reason,
+      reserved_by, reserved_for, reserved_on)
+    values (1, 'A', 2, 0, 1, null, 'Okafor', 'coffin', '2020-01-01'),
+      (1, 'B', 0, 2, 0, 'Flooded', 'Berg', 'ashes', '2020-01-01'),
+      (1, 'C', 1, 0, 0, null, null, null, null)
+    """
+  test_db.run(main, database.Migrations.steps[..7], inserts: [records], () => {
+    expect reserve_by_sql(1) fails error.Error { status: 500, .. }
+    expect bury_relative(1, :coffin).status() == 201
+    expect reserve(3, :coffin).status() == 201
   })
 }
 
