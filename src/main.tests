@@ -11,6 +11,7 @@ import server/db { Schema }
 import server/request_search
 import server/scenarios { Reply, TestClient, anonymous, as_user, day, kill, start, wait }
 import server/test_db
+import server/two_worlds
 import ./grave { BurialType }
 
 with scenarios
@@ -762,6 +763,49 @@ test "each role reaches what it should, and no more" {
     expect callers.map(it => it.get("/forecast").status()) == [401, 403, 200, 200, 200]
     expect callers.map(it => it.get("/graves/{id}/burials").status()) == [401, 403, 403, 200, 200]
     expect callers.map(it => it.get("/accounts").status()) == [401, 403, 403, 403, 200]
+  })
+}
+
+// Uses up four graves that are alike, in a busy year.
+fn take_lately(ids: [Int]) -> Reply {
+  _ = reserve(ids[0], :coffin, "2027-01-01", family: "The Lindqvists")
+  _ = bury(ids[1], :coffin, "2027-02-01")
+  _ = bury_relative(ids[1], :ashes, "2027-03-01")
+  _ = bury(ids[2], :ashes, "2026-09-01")
+  bury(ids[3], :coffin, "2026-06-01")
+}
+
+// Leaves as many graves free, with other names and dates, no recent demand and one grave fewer.
+fn take_long_ago(ids: [Int]) -> Reply {
+  _ = admin().patch("/graves/{ids[0]}", `{"unusable_reason":"Tree roots","label":"By the yew"}`)
+  _ = admin().delete("/graves/{ids[1]}")
+  _ = reserve(ids[2], :ashes, "1999-01-01", family: "The Bergs")
+  admin().post(
+    "/graves/{ids[4]}/burials",
+    `{"name":"Per Lind","burial_type":"ashes","buried_on":"1950-06-01"}`,
+  )
+}
+
+test "a funeral director can't tell whose the other graves are, or when or how fast they went" {
+  set_time_limit(5m)
+  two_worlds.run(with_server, worlds => {
+    director = add_account("director", :funeral_director)
+    lawn = add_graves(add_section("Lawn"), 6, 2, 1)
+    east = add_graves(add_section("East", "Muslim"), 5, 1, 1)
+    _ = worlds.secretly_either(
+      owner: admin(),
+      outsiders: [director, anonymous()],
+      () => {
+        _ = take_lately(lawn)
+        take_long_ago(east)
+      },
+      () => {
+        _ = take_long_ago(lawn)
+        take_lately(east)
+      },
+    )
+    expect director.get("/availability").int_at("general.graves") == 2
+    for outsider in [director, anonymous()] { _ = outsider.delete("/sections/1") }
   })
 }
 

@@ -24,7 +24,7 @@ pub data Counts {
 
 pub Counts is Json
 
-spec fn with_status(groups: [Group], status: Status) -> Int {
+pub spec fn with_status(groups: [Group], status: Status) -> Int {
   groups.sum(group => if group.grave.status() == status { group.count } else { 0 })
 }
 
@@ -84,13 +84,14 @@ spec fn is_open_to_newcomers(grave: Grave, kind: BurialType) -> Bool {
     and (if kind == :coffin { grave.depth > 0 } else { grave.ashes_spaces > 0 })
 }
 
-spec fn open_to_newcomers(groups: [Group], kind: BurialType) -> Int {
+pub spec fn open_to_newcomers(groups: [Group], kind: BurialType) -> Int {
   groups.sum(group => if is_open_to_newcomers(group.grave, kind) { group.count } else { 0 })
 }
 
 fn Stock.add_free(edit self, groups: [Group]) {
   claim @taking(:coffin) == (old self).taking(:coffin) + open_to_newcomers(groups, :coffin)
   claim @taking(:ashes) == (old self).taking(:ashes) + open_to_newcomers(groups, :ashes)
+  claim @total() == (old self).total() + with_status(groups, :free)
 
   for group in groups {
     if group.grave.status() != :free { continue }
@@ -108,15 +109,24 @@ pub fn free_stock(sections: [Section]) -> Stock {
   claim result.taking(:coffin)
     == sections.sum(section => open_to_newcomers(section.groups, :coffin))
   claim result.taking(:ashes) == sections.sum(section => open_to_newcomers(section.groups, :ashes))
+  claim result.total() == sections.sum(section => with_status(section.groups, :free))
 
   var stock = Stock {}
   for section in sections { stock.add_free(section.groups) }
   stock
 }
 
-spec fn open_to_anyone(sections: [Section], kind: BurialType) -> Int {
+pub spec fn open_to_anyone(sections: [Section], kind: BurialType) -> Int {
   sections.sum(section => if section.faith is none {
     open_to_newcomers(section.groups, kind)
+  } else {
+    0
+  })
+}
+
+pub spec fn free_in_general(sections: [Section]) -> Int {
+  sections.sum(section => if section.faith is none {
+    with_status(section.groups, :free)
   } else {
     0
   })
@@ -126,6 +136,7 @@ pub fn general_stock(sections: [Section]) -> Stock {
   // Room in a dedicated section is never general supply.
   claim result.taking(:coffin) == open_to_anyone(sections, :coffin)
   claim result.taking(:ashes) == open_to_anyone(sections, :ashes)
+  claim result.total() == free_in_general(sections)
 
   free_stock(general(sections))
 }
