@@ -2,7 +2,7 @@
 import sql { Row }
 import time { Date }
 import ./grave { BurialType }
-import ./projection { Change, Months, Takings }
+import ./projection { Change, Months, Rate, Takings }
 
 pub const recent_years = 5
 
@@ -88,24 +88,30 @@ pub spec fn taken_within(history: [Events], burial_type: BurialType, years: Int)
   })
 }
 
+// The rate is that of the last twelve months if they were busy, and otherwise of the last five
+// years. A burial in a grave that its family already held never uses up another.
+pub spec fn rate_taken(
+  history: [Events],
+  burial_type: BurialType,
+  observed: Int,
+  change: Change,
+) -> Rate {
+  in_five_years = taken_within(history, burial_type, 5)
+  in_last_year = taken_within(history, burial_type, 1)
+  if in_last_year >= 5 and in_last_year * observed > in_five_years * 12 {
+    Rate { count: in_last_year, period: 12, change }
+  } else {
+    Rate { count: in_five_years, period: observed, change }
+  }
+}
+
 pub fn takings(
   history: [Events],
   burial_type: BurialType,
   observed: Months,
   change: Change,
 ) -> Takings {
-  spec in_five_years = taken_within(history, burial_type, 5)
-  spec in_last_year = taken_within(history, burial_type, 1)
-
-  // The rate is that of the last twelve months if they were busy, and otherwise of the last five
-  // years. A burial in a grave that its family already held never uses up another.
-  claim if in_last_year >= 5 and in_last_year * observed > in_five_years * 12 {
-    result.of_own + result.of_either == in_last_year and result.months == 12
-  } else {
-    result.of_own + result.of_either == in_five_years and result.months == observed
-  }
-
-  claim result.change == change
+  claim result.rate() == rate_taken(history, burial_type, observed, change)
 
   Period { years, months } = period(history, burial_type, :free_graves_taken, observed)
   var taken = Takings { months, change }

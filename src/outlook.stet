@@ -3,7 +3,7 @@ import json { Json }
 import time { Date }
 import ./demand { Events }
 import ./grave { BurialType }
-import ./projection { Pace, Takings, Trend }
+import ./projection { Pace, Rate, Takings, Trend }
 import ./supply { Group, Stock }
 
 // One section, or several taken together.
@@ -25,6 +25,27 @@ spec fn Outlook.promises_at_most(self, free: Int, per_year: Int) -> Bool {
   }
 }
 
+// The most months that a trustee could take this to promise, by its years or by its closing year.
+pub spec fn Outlook.months_promised(self, today: Date) -> Int {
+  by_years = if @years_remaining is some(years) { (years.units * 12).ceil_div(10) } else { 0 }
+  by_closing = if @closing_year is some(year) {
+    (year - today.year) * 12 - (today.month - 1)
+  } else {
+    0
+  }
+
+  if @outlook == :over_100_years { 100 * 12 } else { max(by_years, by_closing) }
+}
+
+// Whether this gives `months` from today as tenths of a year, rounded down, and as the year in
+// which they end.
+spec fn Outlook.ends_after(self, months: Int, today: Date) -> Bool {
+  @years_remaining is some(years)
+    and years.units * 12 <= months * 10 < (years.units + 1) * 12
+    and @closing_year is some(year)
+    and year * 12 <= today.year * 12 + (today.month - 1) + months < (year + 1) * 12
+}
+
 pub fn Ground.pace(self, trend: Trend, today: Date) -> Pace {
   observed = demand.months_observed(@events, today)
   Pace {
@@ -37,6 +58,30 @@ pub fn Ground.outlook(self, kind: BurialType, trend: Trend, today: Date) -> Outl
   spec taken = demand.taken_within(@events, kind, 5)
   spec taken_last_year = demand.taken_within(@events, kind, 1)
   spec free = @free.taking(kind)
+  spec change = trend.of(kind)
+  spec projected = demand.rate_taken(@events, kind, demand.months_observed(@events, today), change)
+  spec average = Rate { count: taken, period: 60, change }
+  spec last_year = Rate { count: taken_last_year, period: 12, change }
+
+  // The years remaining and the closing year are those of the months that the free graves cover.
+  claim if free > 0 and taken > 0 {
+    covered = projection.months_covered(@free, @pace(trend, today), kind)
+    if covered < 100 * 12 {
+      result.ends_after(covered, today)
+    } else {
+      result.outlook == :over_100_years
+    }
+  }
+
+  claim (result.outlook == :no_recent_demand) == (free > 0 and taken == 0)
+  claim (result.outlook is :none_free | :not_offered) == (free == 0)
+
+  // The town is never promised more than its free graves cover at the projected demand, whichever
+  // way the shift runs. However the rate is chosen, that's no less than the last five years'
+  // average or a busy last year, with the shift on top.
+  claim projected.is_met(free, result.months_promised(today))
+  claim average.is_met(free, result.months_promised(today))
+  claim if taken_last_year >= 5 { last_year.is_met(free, result.months_promised(today)) }
 
   // With no recent demand there's no closing year.
   claim if taken == 0 { result.closing_year is none }
@@ -75,6 +120,18 @@ pub fn Ground.outlook(self, kind: BurialType, trend: Trend, today: Date) -> Outl
   months = projection.months_covered(@free, pace, kind)
   proof lasts_no_longer(months, 2 * free, mine, taken, 60)
   proof lasts_no_longer(months, free, mine, taken_last_year, 12)
+  outlook = Outlook.after(months, today)
+  spec promised = outlook.months_promised(today)
+  proof projection.in_whole_graves(pace, kind, free, months)
+  proof projection.meets_less(projected, free, months, projected, promised)
+  proof projection.meets_less(projected, free, months, average, promised)
+  proof projection.meets_less(projected, free, months, last_year, promised)
+  outlook
+}
+
+fn Outlook.after(months: Size, today: Date) -> Outlook {
+  claim result.months_promised(today) <= months
+
   if months == projection.horizon_months { return Outlook { outlook: :over_100_years } }
 
   Outlook {

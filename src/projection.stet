@@ -1,4 +1,6 @@
 // Works out how long a stock of free graves will last.
+part proofs/projection
+
 import ./grave { BurialType }
 import ./supply { Stock }
 
@@ -26,8 +28,31 @@ pub fn Trend.of(self, kind: BurialType) -> Change {
 pub fn level(change: Change, year: Size) -> Int {
   claim 500 <= result <= 3000
   claim if change == 0 { result == 1000 }
+  claim result == level_in(change, 12 * year)
 
   1000 + change * min(year + 1, trend_years)
+}
+
+// The projected demand in a month to come, in thousandths of its recent rate.
+pub spec fn level_in(change: Int, month: Int) -> Int { 1000 + change * min(month / 12 + 1, 10) }
+
+// The projected demand in all of the next `months`, in thousandths of a month's recent demand.
+pub spec fn level_over(change: Change, months: Int) -> Int {
+  claim result >= 0
+
+  if months <= 0 {
+    0
+  } else {
+    level_over(change, months - 1) + level_in(change, months - 1)
+  }
+}
+
+// A demand that has been taking `count` graves every `period` months.
+pub spec data Rate { count: Int, period: Int, change: Change }
+
+// Whether there are enough graves for that demand, as it's projected, in the next `months`.
+pub spec fn Rate.is_met(self, graves: Int, months: Int) -> Bool {
+  @count * level_over(@change, months) <= 1000 * graves * @period
 }
 
 // The free graves that were taken for one type of burial over a number of months. Some were made
@@ -36,6 +61,10 @@ pub data Takings { of_own: Size = 0, of_either: Size = 0, months: Months = 12, c
 pub type Months = Int where 1 <= it <= 60
 
 pub fn Takings.total(self) -> Int { @of_own + @of_either }
+
+pub spec fn Takings.rate(self) -> Rate {
+  Rate { count: @of_own + @of_either, period: @months, change: @change }
+}
 
 pub data Pace { coffin: Takings, ashes: Takings }
 
