@@ -1,5 +1,5 @@
 // Works out how long a stock of free graves will last.
-part proofs/projection
+part proofs/projection, proofs/sharing
 
 import ./grave { BurialType }
 import ./supply { Stock }
@@ -107,6 +107,10 @@ fn serve(edit own: Size, edit either: Size, pace: Pace, kind: BurialType, month:
   claim result == (wanted_in(pace, kind, month) <= old own + old either)
   claim own + either == max(old own + old either - wanted_in(pace, kind, month), 0)
   claim own <= old own and either <= old either
+  claim either == max(
+    old either - (wanted_in(pace, kind, month) - min(own_wanted_in(pace, kind, month), old own)),
+    0,
+  )
 
   // Each grave that was taken asks for this many parts a month.
   takings = pace.of(kind)
@@ -135,6 +139,10 @@ pub fn months_covered(stock: Stock, pace: Pace, kind: BurialType) -> Int {
 
   // The free graves cover the projected demand for all of those months.
   claim wanted_by(pace, kind, result) <= parts
+
+  // They do so with just this type's share of the graves that take either.
+  claim wanted_by(pace, kind, result)
+    <= own_parts(stock, pace, kind) + share(stock, pace, kind, result)
 
   // There's no false alarm: one more month of the two types' demand is more than they cover.
   claim result == horizon_months
@@ -165,10 +173,28 @@ pub fn months_covered(stock: Stock, pace: Pace, kind: BurialType) -> Int {
       own + either <= parts - 1000 * month * mine.total() * theirs.months
     }
 
+    invariant shares_out(stock, pace, kind, month, own, others, either)
+
     // The other type goes first, so that a close call comes out early.
     _ = serve(edit others, edit either, pace, other(kind), month)
     if not serve(edit own, edit either, pace, kind, month) { return month }
   }
 
   horizon_months
+}
+
+// A grave that takes either type is never promised to both: all that's promised for coffins and all
+// that's promised for ashes fit in the free graves together.
+pub proof fn no_grave_is_promised_twice(stock: Stock, pace: Pace) {
+  claim if months_covered(stock, pace, :coffin) returns for_coffins
+      and months_covered(stock, pace, :ashes) returns for_ashes {
+    wanted_by(pace, :coffin, for_coffins) + wanted_by(pace, :ashes, for_ashes)
+      <= (stock.coffin_only + stock.either + stock.ashes_only) * 1000 * pace.coffin.months
+        * pace.ashes.months
+  }
+
+  if months_covered(stock, pace, :coffin) returns for_coffins
+      and months_covered(stock, pace, :ashes) returns for_ashes {
+    shares_fit(stock, pace, for_coffins, for_ashes)
+  }
 }
