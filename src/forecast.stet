@@ -108,6 +108,11 @@ fn ground_of(sections: [Section], free: Stock, history: History) -> Ground {
 }
 
 fn Report.of(ground: Ground, trend: Trend, today: Date) -> Report {
+  claim result.graves == supply.counts(ground.groups)
+  claim result.months_observed == demand.months_observed(ground.events, today)
+  claim result.coffin == TypeReport.of(ground, :coffin, trend, today)
+  claim result.ashes == TypeReport.of(ground, :ashes, trend, today)
+
   Report {
     graves: supply.counts(ground.groups),
     months_observed: demand.months_observed(ground.events, today),
@@ -117,6 +122,25 @@ fn Report.of(ground: Ground, trend: Trend, today: Date) -> Report {
 }
 
 fn TypeReport.of(ground: Ground, kind: BurialType, trend: Trend, today: Date) -> TypeReport {
+  spec rate = demand.rate_taken(
+    ground.events,
+    kind,
+    demand.months_observed(ground.events, today),
+    trend.of(kind),
+  )
+
+  claim result.outlook.value == ground.outlook(kind, trend, today)
+  claim result.years_remaining_without_shift
+    == ground.outlook(kind, Trend {}, today).years_remaining
+  claim result.shift_percent_per_year.units == trend.of(kind)
+  claim result.free_graves == ground.free.taking(kind)
+  claim if supply.none_overfilled(ground.groups) {
+    result.room_in_family_graves == supply.left_to_families(ground.groups, kind)
+  }
+
+  // The demand that's shown is the one that the years come from.
+  claim result.demand.free_graves_taken.shows_takings(ground.events, kind, rate)
+
   // In every report, the free graves cover the years without the shift at last year's pace.
   spec taken_last_year = demand.taken_within(ground.events, kind, 1)
   claim if taken_last_year >= 5 and result.years_remaining_without_shift is some(years) {
@@ -140,6 +164,26 @@ fn TypeReport.of(ground: Ground, kind: BurialType, trend: Trend, today: Date) ->
   }
 }
 
+// Whether this is the yearly rate to the nearest tenth. `level` is in thousandths of it.
+spec fn is_yearly(shown: Rate, count: Int, months: Int, level: Int) -> Bool {
+  2 * (shown.units * months * 100 - count * 12 * level).abs() <= months * 100
+}
+
+spec fn Demand.shows_takings(
+  self,
+  events: [Events],
+  kind: BurialType,
+  rate: projection.Rate,
+) -> Bool {
+  @recent == demand.taken_within(events, kind, 5)
+    and @last_twelve_months == demand.taken_within(events, kind, 1)
+    and is_yearly(@per_year, rate.count, rate.period, 1000)
+    and @projected.size == 10
+    and every year, shown in @projected {
+      is_yearly(shown, rate.count, rate.period, projection.level_in(rate.change, 12 * year))
+    }
+}
+
 fn Demand.of(
   events: [Events],
   burial_type: BurialType,
@@ -147,6 +191,14 @@ fn Demand.of(
   observed: Months,
   change: Change,
 ) -> Demand {
+  claim if kind == :free_graves_taken {
+    result.shows_takings(
+      events,
+      burial_type,
+      demand.rate_taken(events, burial_type, observed, change),
+    )
+  }
+
   period = demand.period(events, burial_type, kind, observed)
   count = demand.count_within(events, burial_type, kind, period.years)
   Demand {
@@ -162,6 +214,8 @@ fn Demand.of(
 
 // `level` is in thousandths of the recent rate.
 fn yearly(count: Int, months: Int, level: Int) -> Rate {
+  claim if months > 0 { is_yearly(result, count, months, level) }
+
   Rate.from_ratio(count * 12 * level, months * 1000, :half_up)
     else panic("a count of rows fits a Rate")
 }

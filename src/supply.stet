@@ -54,8 +54,29 @@ pub fn counts(groups: [Group]) -> Counts {
   counted
 }
 
+// The spaces for this type that are left in usable graves that are reserved or have a burial.
+pub spec fn left_to_families(groups: [Group], kind: BurialType) -> Int {
+  groups.sum(group => {
+    Grave { depth, ashes_spaces, coffins_buried, ashes_buried, is_reserved, is_unusable } =
+      group.grave
+    is_held = is_reserved or coffins_buried > 0 or ashes_buried > 0
+    left = if kind == :coffin { depth - coffins_buried } else { ashes_spaces - ashes_buried }
+    if is_held and not is_unusable { left * group.count } else { 0 }
+  })
+}
+
+// The database refuses an overfilled grave.
+pub spec fn none_overfilled(groups: [Group]) -> Bool {
+  every group in groups {
+    group.grave.coffins_buried <= group.grave.depth
+      and group.grave.ashes_buried <= group.grave.ashes_spaces
+  }
+}
+
 // How many more burials of this type fit in graves that families hold. That's never supply.
 pub fn family_room(groups: [Group], kind: BurialType) -> Int {
+  claim if none_overfilled(groups) { result == left_to_families(groups, kind) }
+
   groups.sum(group => match group.grave.status() {
     :reserved | :partly_used => group.grave.room(kind) * group.count
     :free | :full | :unusable => 0
