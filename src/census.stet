@@ -40,7 +40,16 @@ pub fn sections(edit tx: Tx) -> List<Section> {
 
 pub type History { by_section: Map<Int, List<Events>> }
 
-pub fn History.of(self, section_id: Int) -> List<Events> { @by_section.get(section_id) else [] }
+// The events in these sections, and in no others.
+pub spec fn History.within(self, sections: [Section]) -> [Events] {
+  sections.flat_map(section => @by_section.get(section.id) else [])
+}
+
+pub fn History.of(self, sections: [Section]) -> List<Events> {
+  claim result == @within(sections)
+
+  sections.flat_map(section => @by_section.get(section.id) else [])
+}
 
 data EventsInSection is Row { section_id: Int, events: Events }
 

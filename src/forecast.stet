@@ -13,7 +13,7 @@ import ./grave { BurialType }
 import ./outlook { Ground, Outlook, Years }
 import ./projection { Change, Months, Trend }
 import ./shift
-import ./supply { Counts, Section, Stock }
+import ./supply { Counts, Section }
 
 pub fn add_routes(edit router: http.Router<Text>) {
   // Hundreds of sections, each projected month by month, can come near the usual limit.
@@ -60,51 +60,141 @@ type Rate = Decimal(1)
 data Demand is Json { recent: Int, last_twelve_months: Int, per_year: Rate, projected: List<Rate> }
 
 fn show_forecast(trustee: Trustee, edit tx: Tx) -> Forecast {
+  // The reply is the forecast for the records that were read, as of the day that dated their
+  // events.
+  claim if succeeds {
+    last census.sections(_) returned sections
+      and last census.history(_, _, day) returned history
+      and result == Forecast.of(sections, history, day)
+  }
+
+  claim before census.history(_, _, day) {
+    any Clock.now() returned now { day == time.date(now) }
+  }
+
   today = time.date(Clock.now())
   sections = census.sections(edit tx)
-  history = census.history(trustee, edit tx, today)
+  Forecast.of(sections, census.history(trustee, edit tx, today), today)
+}
 
-  // One section's burials are too few to show a trend, and a garden for ashes has no coffins to
-  // lose. So a section follows the trend of all those that serve the same people.
-  general = ground_of(supply.general(sections), supply.general_stock(sections), history)
-  general_trend = shift.trend(general.events)
-
-  var faiths = List<FaithReport>(), trends = Map<Text?, Trend>()
-  trends[none] = general_trend
-  for key, members in sections.group_by(faith_key) {
-    faith = members[0].faith else continue
-    ground = ground_of(members, supply.free_stock(members), history)
-    trend = shift.trend(ground.events)
-    trends[key] = trend
-    faiths.push(FaithReport { faith, report: Flat(Report.of(ground, trend, today)) })
-  }
+fn Forecast.of(sections: [Section], history: History, today: Date) -> Forecast {
+  claim result.as_of == today
+  claim result.general == general_report(sections, history, today)
+  claim result.faiths == faith_reports(by_faith(sections).values(), history, today)
+  claim result.sections == section_reports(sections, history, today)
 
   Forecast {
     as_of: today,
-    general: Report.of(general, general_trend, today),
-    faiths,
-    sections: sections.map(section => {
-      ground = ground_of([section], supply.free_stock([section]), history)
-      trend = trends.get(faith_key(section)) else panic("every section is general or has a faith")
-      SectionReport {
-        id: section.id,
-        name: section.name,
-        faith: section.faith,
-        report: Flat(Report.of(ground, trend, today)),
-      }
-    }),
+    general: general_report(sections, history, today),
+    faiths: faith_reports(by_faith(sections).values(), history, today),
+    sections: section_reports(sections, history, today),
   }
 }
 
-// "Muslim" and "muslim" are one faith.
-fn faith_key(section: Section) -> Text? { section.faith.map(faith => unicode.name_key(faith)) }
+fn general_report(sections: [Section], history: History, today: Date) -> Report {
+  spec members = sections.filter(section => section.faith is none)
 
-fn ground_of(sections: [Section], free: Stock, history: History) -> Ground {
+  // It has the graves, the events and the shift of just the sections with no faith.
+  claim result == Report.of(ground_of(members, history), trend_in(members, history), today)
+  claim result.coffin.free_graves == supply.open_to_anyone(sections, :coffin)
+  claim result.ashes.free_graves == supply.open_to_anyone(sections, :ashes)
+
+  general = supply.general(sections)
+  Report.of(ground_of(general, history), trend_in(general, history), today)
+}
+
+fn faith_reports(groups: [List<Section>], history: History, today: Date) -> List<FaithReport> {
+  spec dedicated = groups.filter(members => members.first()?.faith is not none)
+
+  // Each faith has one report, with the graves, the events and the shift of just its sections.
+  claim result.size == dedicated.size
+  claim every i, members in dedicated {
+    result[i].faith == members[0].faith
+      and result[i].report.value
+        == Report.of(ground_of(members, history), trend_in(members, history), today)
+  }
+
+  groups.filter(members => members.first()?.faith is not none).map(members => FaithReport {
+    faith: members[0].faith else panic("these sections are dedicated"),
+    report: Flat(Report.of(ground_of(members, history), trend_in(members, history), today)),
+  })
+}
+
+// One section's burials are too few to show a trend, and a garden for ashes has no coffins to
+// lose. So a section follows the trend of all those that serve the same people.
+fn section_reports(sections: [Section], history: History, today: Date) -> List<SectionReport> {
+  claim result.size == sections.size
+  claim every i, section in sections {
+    result[i].id == section.id
+      and result[i].name == section.name
+      and result[i].faith == section.faith
+  }
+
+  // Each has its own graves and events, and the shift of its faith's sections or the general ones.
+  claim every i, section in sections {
+    peers = sections.filter(other => faith_key(other) == faith_key(section))
+    result[i].report.value
+      == Report.of(ground_of([section], history), trend_in(peers, history), today)
+  }
+
+  groups = by_faith(sections)
+  var trends = Map<Text?, Trend>()
+  for key, members in groups {
+    invariant every known, trend in trends {
+      groups.get(known) is some(peers) and trend == trend_in(peers, history)
+    }
+
+    trends[key] = trend_in(members, history)
+  }
+
+  sections.map(section => {
+    trend = trends.get(faith_key(section)) else panic("every section is general or has a faith")
+    SectionReport {
+      id: section.id,
+      name: section.name,
+      faith: section.faith,
+      report: Flat(Report.of(ground_of([section], history), trend, today)),
+    }
+  })
+}
+
+// The general sections are under none.
+fn by_faith(sections: [Section]) -> Map<Text?, List<Section>> {
+  claim every section in sections { result.has(faith_key(section)) }
+  claim every key, members in result {
+    members.size > 0 and members == sections.filter(section => faith_key(section) == key)
+  }
+
+  sections.group_by(faith_key)
+}
+
+// "Muslim" and "muslim" are one faith.
+fn faith_key(section: Section) -> Text? {
+  claim if section.faith is some(faith) {
+    result == unicode.name_key(faith)
+  } else {
+    result is none
+  }
+
+  section.faith.map(faith => unicode.name_key(faith))
+}
+
+fn ground_of(sections: [Section], history: History) -> Ground {
+  claim result.groups == sections.flat_map(section => section.groups)
+  claim result.free == supply.free_stock(sections)
+  claim result.events == history.within(sections)
+
   Ground {
     groups: sections.flat_map(section => section.groups),
-    free,
-    events: sections.flat_map(section => history.of(section.id)),
+    free: supply.free_stock(sections),
+    events: history.of(sections),
   }
+}
+
+fn trend_in(sections: [Section], history: History) -> Trend {
+  claim result == shift.trend(history.of(sections))
+
+  shift.trend(history.of(sections))
 }
 
 fn Report.of(ground: Ground, trend: Trend, today: Date) -> Report {
