@@ -61,6 +61,15 @@ data NewBurial is Json {
 }
 
 fn add_burial(staff: RecordsStaff, edit tx: Tx, id: Int, new: NewBurial) -> Created<Burial> {
+  // The database can't know whether the family agreed, so nothing is written until this grave has
+  // passed the check for this burial.
+  claim never uses db.Db.write except [db.Tx.execute_one, recount]
+  claim before db.Tx.execute_one(_, _) {
+    last graves.find(_, _, grave_id) returned found
+      and grave_id == id
+      and found.state.burial_refusal(new.burial_type, new.by_family_right) is none
+  }
+
   fields.check_has_come("buried_on", new.buried_on)
   state = graves.find(staff, edit tx, id).state
   if state.burial_refusal(new.burial_type, new.by_family_right) is some(reason) {
