@@ -5,7 +5,7 @@ import json
 import keys { FakeKeys }
 import sql
 import tasks
-import time
+import time { Date }
 import server/access_test { Customer }
 import server/db { Schema }
 import server/request_search
@@ -13,6 +13,7 @@ import server/scenarios { Reply, TestClient, anonymous, as_user, day, kill, star
 import server/test_db
 import server/two_worlds
 import ./grave { BurialType }
+import ./model { Entry, ModelGrave }
 
 with scenarios
 
@@ -854,7 +855,7 @@ test "no run of requests breaks a rule or gets a 500" (seed: request_search.Seed
 }
 
 // ## A model
-// A plain list of graves, written from the spec's words. It calls nothing of the server's.
+// model.tests has a plain list of graves.
 
 type Slot = Int where 0 <= it <= 4
 
@@ -874,29 +875,7 @@ type Action =
 
 type Actions = List<Action> where it.size <= 24
 
-data Entry { id: Int = 0, kind: BurialType, when: When }
-
-data ModelGrave {
-  id: Int,
-  is_general: Bool,
-  spaces: [Int; 2],  // For coffins, and for ashes.
-  reservation: Entry? = none,
-  burials: List<Entry> = [],
-  is_unusable: Bool = false,
-}
-
-fn ModelGrave.has_room(self, kind: BurialType) -> Bool {
-  @burials.count(it => it.kind == kind) < @spaces[Int(kind)]
-}
-
-fn ModelGrave.status(self) -> Str {
-  if @is_unusable { return "unusable" }
-  if @burials.is_empty() {
-    return if @reservation is none { "free" } else { "reserved" }
-  }
-
-  if BurialType.all.any(kind => @has_room(kind)) { "partly_used" } else { "full" }
-}
+fn When.day(self) -> Date { Date.parse(@date) else panic("that's a date") }
 
 // Takes the action on the server too, and expects the two to agree on whether it's allowed.
 fn act(edit graves: List<ModelGrave>, action: Action) {
@@ -905,7 +884,7 @@ fn act(edit graves: List<ModelGrave>, action: Action) {
       edit it = graves[slot]
       is_allowed = it.status() == "free" and it.has_room(kind)
       expect reserve(it.id, kind, when.date).status() == if is_allowed { 201 } else { 409 }
-      if is_allowed { it.reservation = Entry { kind, when } }
+      if is_allowed { it.reservation = Entry { kind, on: when.day() } }
     }
     :release(slot) => {
       status = admin().delete("/graves/{graves[slot].id}/reservation").status()
@@ -917,7 +896,7 @@ fn act(edit graves: List<ModelGrave>, action: Action) {
       reply = admin().post("/graves/{it.id}/burials", burial(kind, when.date, is_family))
       expect reply.status() == if is_allowed { 201 } else { 409 }
       if is_allowed {
-        it.burials.push(Entry { id: reply.int_at("id"), kind, when })
+        it.burials.push(Entry { id: reply.int_at("id"), kind, on: when.day() })
       }
     }
     :undo_burial(slot) => if not graves[slot].burials.is_empty() {
@@ -932,20 +911,18 @@ fn act(edit graves: List<ModelGrave>, action: Action) {
 }
 
 fn count_recent(entries: [Entry], kind: BurialType) -> Int {
-  entries.count(it => it.kind == kind and it.when != :long_ago)
+  entries.count(it => it.kind == kind and it.on != When.long_ago.day())
 }
 
 fn expect_general_report(general: [ModelGrave], kind: BurialType) {
   var opened = List<Entry>(), reused = List<Entry>(), taken = List<Entry>()
   for it in general {
-    in_order = it.burials.sorted_by(entry => Int(entry.when))
+    in_order = it.burials.sorted_by(entry => entry.on)
     for i, entry in in_order {
       if i == 0 { opened.push(entry) } else { reused.push(entry) }
     }
 
-    var claims = List<Entry>()
-    if it.reservation is some(entry) { claims.push(entry) }
-    taken.extend((claims + in_order).sorted_by(entry => Int(entry.when)).first_items(1))
+    if it.taken_by() is some(entry) { taken.push(entry) }
   }
 
   (report, at) = (forecast(), "general.{kind.name}")
@@ -956,7 +933,7 @@ fn expect_general_report(general: [ModelGrave], kind: BurialType) {
   expect report.int_at("{at}.demand.family_grave_burials.recent") == count_recent(reused, kind)
   expect report.int_at("{at}.demand.free_graves_taken.recent") == count_recent(taken, kind)
   expect report.int_at("{at}.demand.free_graves_taken.last_twelve_months")
-    == taken.count(it => it.kind == kind and it.when == :this_year)
+    == taken.count(it => it.kind == kind and it.on == When.this_year.day())
   expect (report.json_at("{at}.closing_year") == "null")
     == (free == 0 or count_recent(taken, kind) == 0)
 }
@@ -974,14 +951,14 @@ test "the server agrees with a plain list of graves" (actions: Actions) {
       (east, 1, 1),
     ] {
       id = add_graves(section, 1, depth, ashes)[0]
-      graves.push(ModelGrave { id, is_general: section == lawn, spaces: [depth, ashes] })
+      graves.push(ModelGrave { id, section, spaces: [depth, ashes] })
     }
 
     for action in actions { act(edit graves, action) }
 
     for it in graves { expect status_of(it.id) == it.status() }
 
-    (general, report) = (graves.filter(it => it.is_general), forecast())
+    (general, report) = (graves.filter(it => it.section == lawn), forecast())
     for kind in BurialType.all { expect_general_report(general, kind) }
     for status in ["free", "reserved", "partly_used", "full", "unusable"] {
       count = general.count(it => it.status() == status)
