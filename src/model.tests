@@ -1,5 +1,6 @@
 // A plain model of the cemetery, written from the spec's words and the README's. It calls nothing
 // of the server's. main.tests compares the two.
+import json { Json }
 import time { Date }
 import ./grave { BurialType }
 
@@ -34,4 +35,174 @@ pub fn ModelGrave.taken_by(self) -> Entry? {
   var claims = List<Entry>()
   if @reservation is some(entry) { claims.push(entry) }
   (claims + @burials).sorted_by(entry => entry.on).first()
+}
+
+// Whether it has the spaces for its burials and its reservation.
+pub fn ModelGrave.is_large_enough(self) -> Bool {
+  BurialType.all.all(kind => @room(kind) >= 0)
+    and (@reservation.map(entry => @spaces[Int(entry.kind)] > 0) else true)
+}
+
+// ## The forecast
+
+type Tenths = Decimal(1)
+
+// The parts of a report that are compared, under the reply's names.
+pub data ModelReport {
+  graves: Map<Text, Int>,
+  months_observed: Int,
+  coffin: ModelType,
+  ashes: ModelType,
+}
+
+pub ModelReport is Json
+
+pub data ModelType {
+  outlook: Text,
+  years_remaining: Tenths?,
+  closing_year: Int?,
+  years_remaining_without_shift: Tenths?,
+  shift_percent_per_year: Tenths,
+  free_graves: Int,
+  room_in_family_graves: Int,
+}
+
+// Tomorrow is in the last twelve months too.
+fn whole_months(from: Date, today: Date) -> Int {
+  months = (today.year - from.year) * 12 + today.month - from.month
+  max(if today.day < from.day { months - 1 } else { months }, 0)
+}
+
+fn Entry.age(self, today: Date) -> Int { whole_months(@on, today) / 12 }
+
+// Whether the changes are those of the least-squares line through these graves' burials, to the
+// nearest thousandth. The server works in floats, so an exact half may go either way.
+pub fn is_shift_of(changes: [Int; 2], graves: [ModelGrave], today: Date) -> Bool {
+  burials = graves.flat_map(it => it.burials).filter(it => it.age(today) < 10)
+  coffins = burials.count(it => it.kind == :coffin and it.age(today) < 5)
+  ashes = burials.count(it => it.kind == :ashes and it.age(today) < 5)
+  years = Set.of(burials.map(it => it.age(today)))
+  if burials.size < 30 or years.size < 3 or coffins == 0 or ashes == 0 { return changes == [0, 0] }
+
+  // The share of ashes rises by `rise / run` a year.
+  of_ashes = burials.filter(it => it.kind == :ashes)
+  ages = burials.sum(it => it.age(today))
+  rise = ages * of_ashes.size - burials.size * of_ashes.sum(it => it.age(today))
+  run = burials.size * burials.sum(it => it.age(today).pow(2)) - ages * ages
+
+  // Neither type falls by more than 5%, or rises by more than 20%.
+  moved = (1000 * rise * (coffins + ashes)).clamp(
+    -run * min(50 * ashes, 200 * coffins),
+    run * min(50 * coffins, 200 * ashes),
+  )
+  2 * (changes[0] * coffins * run + moved).abs() <= coffins * run
+    and 2 * (changes[1] * ashes * run - moved).abs() <= ashes * run
+}
+
+// One type of burial's free graves that take nothing else, and the graves that it has been taking.
+data Need { free_own: Int, taken: Int, taken_own: Int, months: Int }
+
+fn ModelGrave.is_only_for(self, kind: BurialType) -> Bool { @spaces[1 - Int(kind)] == 0 }
+
+fn Need.of(graves: [ModelGrave], kind: BurialType, observed: Int, today: Date) -> Need {
+  of_kind = graves.filter(it => it.taken_by()?.kind == kind)
+  recent = of_kind.filter(it => it.taken_by() is some(entry) and entry.age(today) < 5)
+  last_year = of_kind.filter(it => it.taken_by() is some(entry) and entry.age(today) < 1)
+  is_busy = last_year.size >= 5 and last_year.size * observed > recent.size * 12
+  taken = if is_busy { last_year } else { recent }
+  Need {
+    free_own: graves.count(it => it.status() == "free" and it.is_only_for(kind)),
+    taken: taken.size,
+    taken_own: taken.count(it => it.is_only_for(kind)),
+    months: if is_busy { 12 } else { observed },
+  }
+}
+
+// Returns none if they last 100 years. This adds up demand from the start, where the server takes
+// each month's from a stock. In the month when the shared graves run out, the other type goes
+// first.
+fn months_left(needs: [Need], changes: [Int; 2], free_shared: Int, kind: BurialType) -> Int? {
+  (mine, theirs) = (Int(kind), 1 - Int(kind))
+  grave = 1000 * needs[0].months * needs[1].months
+  var wanted = [0, 0], wanted_own = [0, 0], asked = [0, 0], got = 0
+  for month in 0..1200 {
+    for i, need in needs {
+      for_each_taken = grave / 1000 / need.months * (1000 + changes[i] * min(month / 12 + 1, 10))
+      wanted[i] += need.taken * for_each_taken
+      wanted_own[i] += need.taken_own * for_each_taken
+      asked[i] = wanted[i] - min(wanted_own[i], need.free_own * grave)
+    }
+
+    got = max(got, min(asked[mine], free_shared * grave - asked[theirs]))
+    if wanted[mine] > needs[mine].free_own * grave + got { return month }
+  }
+
+  none
+}
+
+fn ModelType.of(
+  graves: [ModelGrave],
+  kind: BurialType,
+  changes: [Int; 2],
+  observed: Int,
+  today: Date,
+) -> ModelType {
+  needs = BurialType.all.map(each => Need.of(graves, each, observed, today))
+  free = graves.count(it => it.status() == "free" and it.has_room(kind))
+  free_shared = free - needs[Int(kind)].free_own
+  without_years = ModelType {
+    outlook: "not_offered",
+    years_remaining: none,
+    closing_year: none,
+    years_remaining_without_shift: none,
+    shift_percent_per_year: Tenths.units(changes[Int(kind)]),
+    free_graves: free,
+    room_in_family_graves: graves
+      .filter(it => not it.is_unusable and it.taken_by() is not none)
+      .sum(it => it.room(kind)),
+  }
+
+  if graves.all(it => it.spaces[Int(kind)] == 0) { return without_years }
+  if free == 0 {
+    return ModelType {
+      ..without_years,
+      outlook: "none_free",
+      years_remaining: 0,
+      years_remaining_without_shift: 0,
+    }
+  }
+
+  if needs[Int(kind)].taken == 0 {
+    return ModelType { ..without_years, outlook: "no_recent_demand" }
+  }
+
+  months = months_left(needs, changes, free_shared, kind)
+  ModelType {
+    ..without_years,
+    outlook: if months is none { "over_100_years" } else { "runs_out" },
+    years_remaining: months.map(in_years),
+    closing_year: months.map(n => (today.plus_months(n) else panic("that's a date")).year),
+    years_remaining_without_shift: months_left(needs, [0, 0], free_shared, kind).map(in_years),
+  }
+}
+
+fn in_years(months: Int) -> Tenths { Tenths.units(months * 10 / 12) }
+
+// `changes` is the shift for coffins and for ashes, in thousandths a year.
+pub fn ModelReport.of(graves: [ModelGrave], changes: [Int; 2], today: Date) -> ModelReport {
+  first = graves.filter_map(it => it.taken_by()?.on).min()
+  observed = first.map(day => (whole_months(day, today) + 1).clamp(3, 60)) else 60
+
+  var counts = Map<Text, Int>()
+  counts["total"] = graves.size
+  for status in ["free", "reserved", "partly_used", "full", "unusable"] {
+    counts[status] = graves.count(it => it.status() == status)
+  }
+
+  ModelReport {
+    graves: counts,
+    months_observed: observed,
+    coffin: ModelType.of(graves, :coffin, changes, observed, today),
+    ashes: ModelType.of(graves, :ashes, changes, observed, today),
+  }
 }
