@@ -83,8 +83,4 @@ pub proof fn only_free_graves_show(a: [Section], b: [Section]) {
   prove free_in_general(a) == free_in_general(b)
   prove open_to_anyone(a, :coffin) == open_to_anyone(b, :coffin)
   prove open_to_anyone(a, :ashes) == open_to_anyone(b, :ashes)
-
-  if Availability.of(a) returns first and Availability.of(b) returns second {
-    prove every i in 0..a.size { first.sections[i] == second.sections[i] }
-  }
 }

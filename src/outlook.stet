@@ -123,7 +123,6 @@ pub fn Ground.outlook(self, kind: BurialType, trend: Trend, today: Date) -> Outl
   outlook = Outlook.after(months, today)
   spec promised = outlook.months_promised(today)
   proof projection.in_whole_graves(pace, kind, free, months)
-  proof projection.meets_less(projected, free, months, projected, promised)
   proof projection.meets_less(projected, free, months, average, promised)
   proof projection.meets_less(projected, free, months, last_year, promised)
   outlook

@@ -150,7 +150,10 @@ pub fn months_covered(stock: Stock, pace: Pace, kind: BurialType) -> Int {
 
   // Whatever the trend, the town is never promised more than twice the time that the graves would
   // last at the recent rate.
-  claim result * mine.total() <= 2 * stock.taking(kind) * mine.months
+  claim result * mine.total() <= 2 * stock.taking(kind) * mine.months by {
+    // Without this, the proof takes a long search.
+    at_half_rate(pace, kind, stock.taking(kind), result)
+  }
 
   // If demand isn't falling, it's never promised more than that time.
   claim if mine.change >= 0 { result * mine.total() <= stock.taking(kind) * mine.months }

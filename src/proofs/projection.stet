@@ -9,10 +9,6 @@ proof fn in_parts(pace: Pace, kind: BurialType, months: Int) {
   if months > 0 { in_parts(pace, kind, months - 1) }
 }
 
-proof fn cancel(a: Int, b: Int, factor: Int) {
-  claim if factor > 0 and a * factor <= b * factor { a <= b }
-}
-
 // This restates in whole graves what `months_covered` claims in parts of them.
 pub proof fn in_whole_graves(pace: Pace, kind: BurialType, graves: Int, months: Int) {
   claim if wanted_by(pace, kind, months) <= graves * 1000 * pace.coffin.months * pace.ashes.months {
@@ -20,18 +16,15 @@ pub proof fn in_whole_graves(pace: Pace, kind: BurialType, graves: Int, months: 
   }
 
   in_parts(pace, kind, months)
-  rate = pace.of(kind).rate()
-  cancel(
-    rate.count * level_over(rate.change, months),
-    1000 * graves * rate.period,
-    pace.of(other(kind)).months,
-  )
 }
 
-proof fn level_adds_up(change: Change, fewer: Int, months: Int) {
-  claim if fewer <= months { level_over(change, fewer) <= level_over(change, months) }
-
-  if fewer < months and months > 0 { level_adds_up(change, fewer, months - 1) }
+// Demand never falls below half of its recent rate, which is 500 thousandths.
+proof fn at_half_rate(pace: Pace, kind: BurialType, graves: Int, months: Int) {
+  spec (mine, theirs) = (pace.of(kind), pace.of(other(kind)))
+  claim if 500 * months * mine.total() * theirs.months
+      <= graves * 1000 * pace.coffin.months * pace.ashes.months {
+    months * mine.total() <= 2 * graves * mine.months
+  }
 }
 
 // Graves that meet a demand for some months also meet a slower one, and for fewer months.
@@ -43,6 +36,4 @@ pub proof fn meets_less(rate: Rate, graves: Int, months: Int, slower: Rate, fewe
       and fewer <= months {
     slower.is_met(graves, fewer)
   }
-
-  level_adds_up(rate.change, fewer, months)
 }
