@@ -5,6 +5,8 @@
   shift is measured, so where free graves are also being taken, they can change the years remaining,
   and can turn `over_100_years` into a closing year. Hiding that year would break rule 4. So rule 9
   is read as saying that they're never demand for free graves.
+- **May a reserved grave be marked unusable?** Taken as yes, since ground can flood whoever holds it.
+  The reservation stays on it. What's refused as unfit for a reservation is having no space of its type.
 - **What is "recent"?** Taken as the last five years, though a busy last twelve months set the rate
   by themselves.
 - **What is a grave's depth?** Taken as the number of coffins that it holds, so a plot for ashes has
@@ -21,11 +23,13 @@
 1. Every grave is counted as exactly one of free, reserved, partly used, full or unusable.
 2. Room in a family's grave or a dedicated section never counts as general supply.
 3. A section with no recent demand gets no projected closing year.
-4. The town is never promised more years than its free graves can cover at the projected demand.
-5. No grave is given to two families, or given more burials than it has room for.
+4. The town is never promised more years than its free graves can cover at the projected demand. A
+   grave that takes either type of burial isn't promised to both.
+5. No grave is given to two families, or given more burials than it has room for. Until a reservation
+   is released, it isn't overwritten, and its grave keeps a space of its type.
 6. A grave is used up once, however many of its family are buried in it.
-7. Funeral directors see current availability and nothing else, and only records staff change the
-   records.
+7. Funeral directors see current availability and nothing else: no reply to them depends on people's
+   names, on dates or on demand. Only records staff change the records.
 8. If five or more free graves went to a type of burial in the last twelve months, its years
    remaining without the shift are never more than its free graves divided by that number.
 9. Burials in graves that families already held never give a section a closing year, however many

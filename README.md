@@ -80,27 +80,62 @@ The records can't say whether a busy year will last, so the rule warns early. It
   ones before it. So a section that has just opened may show fewer years than the combined report.
 
 ## What's proved, and what's tested
-Proved, for any graves and events that are read from the database:
+The numbers are those of the rules in NOTES.md.
 
-- Every grave is counted under exactly one of free, reserved, partly used, full or unusable.
+### Proved
+These hold for any graves and events that are read from the database.
+
+- Every grave is counted under exactly one of free, reserved, partly used, full or unusable (1).
 - The supply for coffins or for ashes is just the usable graves that take them and that nobody has
-  reserved or is buried in. General supply leaves out every dedicated section.
-- Burials in a grave that a family already held aren't counted as taking a free one.
-- With no free grave taken in the last five years, there's no closing year. If there are free graves,
-  and they'd go in under 50 years at those five years' rate, there is one.
-- The months that are worked out are covered by the free graves, at that type's projected demand.
-  Whatever the shift, the years remaining are at most twice what those five years' rate would give.
+  reserved or is buried in. General supply leaves out every dedicated section (2).
+  `room_in_family_graves` is the spaces left in usable graves that are reserved or used, given that
+  none is overfilled.
+- The general report is made from the graves, events and shift of just the sections with no faith.
+  Each faith has one report, made from those of just its sections. A section's is made from its own
+  graves and events, and the shift of its faith's sections or of the general ones.
+- Burials in a grave that a family already held aren't counted as taking a free one (6). With no free
+  grave taken in the last five years, there's no closing year (3, 9). If there are free graves, and
+  they'd go in under 50 years at those five years' rate, there is one.
+- `years_remaining` is the months that are worked out, rounded down to a tenth of a year, and
+  `closing_year` is the year of the first month after them. The free graves cover those years, the
+  time until that year begins, and the 100 years of `over_100_years`, at the projected demand and
+  whichever way the shift runs (4). That demand is the one shown as `free_graves_taken`, before it's
+  rounded. It's no less than the last five years' average with the shift on top.
+- The demand in the coffins' months and in the ashes' months fits in the free graves together, so a
+  grave that takes either isn't promised to both (4).
 - If five or more free graves went to a type of burial in the last twelve months, its years remaining
-  without the shift are at most its free graves divided by that number. So are those with the shift,
-  unless it's away from that type.
+  without the shift are at most its free graves divided by that number (8). Those with the shift are
+  covered at that number with the shift on top.
 - The check on a reservation passes only a free grave. The check on a burial passes only a usable
-  grave with room, and a family's grave only with `by_family_right`.
+  grave with room, and a family's grave only with `by_family_right`. The route that adds a burial
+  writes it only after its grave has passed that check (5).
+- `GET /availability` gives the true numbers of free graves. Two cemeteries with the same sections,
+  and the same numbers free in each, get the same reply, whatever their other graves hold. Once it
+  has read the graves it never refuses, and it reads nothing else (7).
 
-The database refuses an overfilled grave, and one whose counts differ from its burials.
+The proofs begin at what src/census.stet returns, and end at the reply before it's written as JSON.
+They take the measured shift and the months observed as given, and say nothing of a call that panics
+or of how long one takes. A director who asks every day can still watch the free graves go.
 
-Only tested: the SQL that groups graves, says which burial opened one and says how many years ago
-each event was; that the routes use those checks and report those numbers; who may call each route;
-races and retries; measuring the shift and the months observed; the counts and rates under `demand`;
-which sorts of grave a demand goes to, and how coffins and ashes share them; and turning months into
-a closing year. The tests compare the server with plain models, and run it on 100,000 graves in 500
-sections, where the forecast takes about half a second.
+### Checked by the database
+Whichever route or program writes, it refuses (5):
+
+- an overfilled grave, or one whose counts differ from its burials;
+- a reservation on a grave that's used or unusable, or a change to one that hasn't been released;
+- deleting a reserved or used grave, or leaving one with no space of the type that it's reserved for.
+
+It can't know whether a family agreed to a burial, or to a release.
+
+### Only tested
+- The SQL that groups graves, says which burial opened one, and says how many years ago each event was.
+- Measuring the shift and the months observed.
+- The other three kinds of `demand`, and which sorts of grave a demand goes to.
+- That the other routes refuse what they should, and that all of them accept and save what's valid.
+- Who may call each route, and races and retries.
+- That nothing a funeral director is sent, on any route, depends on people's names, on dates or on
+  demand. A test compares two histories that leave the same numbers of graves free.
+
+The tests compare the server with plain models. One draws runs of reservations, burials, moved and
+resized graves, changes of faith and passing time, and compares every report's counts, shift and years
+after each step. A script runs the server on 100,000 graves in 500 sections, where the forecast takes
+about half a second.
