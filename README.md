@@ -121,7 +121,7 @@ or of how long one takes. A director who asks every day can still watch the free
 Whichever route or program writes, it refuses (5):
 
 - an overfilled grave, or one whose counts differ from its burials;
-- a reservation on a grave that's used or unusable, or a change to one that hasn't been released;
+- reserving a stored grave that's used or unusable, or changing a reservation without releasing it;
 - deleting a reserved or used grave, or leaving one with no space of the type that it's reserved for.
 
 It can't know whether a family agreed to a burial, or to a release.
