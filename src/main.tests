@@ -161,6 +161,31 @@ test "a grave can be marked unusable, moved and deleted" {
   })
 }
 
+// ## Names that are spelled in two ways
+
+fn plot(label: Str) -> Plan { Plan { label, depth: 1, ashes_spaces: 0 } }
+
+fn post_section(name: Str) -> Reply {
+  admin().post("/sections", json.object().text("name", name).finish())
+}
+
+fn count_labeled(section: Int, label: Str) -> Int {
+  admin().get("/sections/{section}/graves?label={label.percent_encode()}").int_at("items.size")
+}
+
+test "a section or a grave isn't entered twice for being typed in capitals, or on another keyboard" {
+  (first, second) =
+    each(("Große Wiese", "GROSSE WIESE"), ("Φως", "ΦΩΣ"), ("All\u{e9}e 1", "Alle\u{301}e 1"))
+  with_server(() => {
+    section = add_section(first)
+    expect post_graves(section, [plot(first)]).status() == 201
+
+    expect is_refused(post_graves(section, [plot(second)]), "label_taken")
+    expect count_labeled(section, second) == 1
+    expect is_refused(post_section(second), "name_taken")
+  })
+}
+
 // ## Reservations
 
 fn reserve(
