@@ -186,6 +186,75 @@ test "a section or a grave isn't entered twice for being typed in capitals, or o
   })
 }
 
+// A row has ways to type one letter, and no two rows are the same letter.
+table Letter    | ways: [Str; 3] {
+  e             | ["e", "E", "e"]
+  e_acute       | ["\u{e9}", "\u{c9}", "e\u{301}"]
+  e_two_marks   | ["\u{1ec7}", "E\u{323}\u{302}", "e\u{302}\u{323}"]
+  s             | ["s", "S", "ſ"]
+  sharp_s       | ["ß", "SS", "ẞ"]
+  sigma         | ["σ", "Σ", "ς"]
+  alpha_iota    | ["ᾳ", "ΑΙ", "α\u{345}"]
+  short_i       | ["й", "Й", "и\u{306}"]
+  fi            | ["fi", "FI", "ﬁ"]
+  i             | ["i", "I", "i"]
+  i_with_dot    | ["İ", "I\u{307}", "i\u{307}"]
+  i_without_dot | ["ı", "ı", "ı"]
+}
+
+type Way = Int where 0 <= it <= 2
+type Stem = List<(Letter, Way, Way)> where it.size <= 3
+
+// Two names are one if their letters are, on every route that compares them.
+fn expect_compared(first: Str, second: Str, are_one: Bool) {
+  (if_added, if_changed) = if are_one { (409, 409) } else { (201, 200) }
+  (lawn, hill) = (add_section(first, first), add_section("Hill", second))
+  expect forecast().int_at("faiths.size") == if are_one { 1 } else { 2 }
+
+  expect admin().patch("/sections/{hill}", json.object().text("name", second).finish()).status()
+    == if_changed
+  expect admin().patch("/sections/{hill}", `{"name":"Hill"}`).status() == 200
+  expect post_section(second).status() == if_added
+
+  expect post_graves(add_section("Meadow"), [plot(first), plot(second)]).status() == if_added
+  expect post_graves(lawn, [plot(first)]).status() == 201
+  expect count_labeled(lawn, second) == if are_one { 1 } else { 0 }
+
+  path = "/graves/{post_graves(hill, [plot(second)]).int_at("graves.0.id")}"
+  expect admin().patch(path, "\{\"section_id\":{lawn}}").status() == if_changed
+  expect admin().patch(path, "\{\"section_id\":{lawn},\"label\":\"A1\"}").status() == 200
+  expect admin().patch(path, json.object().text("label", second).finish()).status() == if_changed
+  expect admin().delete(path).status() == 204
+  expect post_graves(lawn, [plot(second)]).status() == if_added
+}
+
+test "names, labels and faiths are told apart by their letters, and not by how those were typed" (
+  stem: Stem,
+  ending: (Letter, Way, Way),
+  other_ending: Letter?,
+) {
+  set_time_limit(2m)
+  var first = "", second = ""
+  for (letter, way, other_way) in stem {
+    first.add(letter.ways[way])
+    second.add(letter.ways[other_way])
+  }
+
+  other = other_ending else ending.0
+  first.add(ending.0.ways[ending.1])
+  second.add(other.ways[ending.2])
+  with_server(() => expect_compared(first, second, other == ending.0))
+}
+
+// An ordinary run draws only a few names, so this tries every letter, and the one after it.
+test "each letter is the same however it's typed, and isn't taken for one that's like it" {
+  set_time_limit(2m)
+  (letter, way) = (each(Letter.all), each(0..3))
+  other = Letter.all[(Int(letter) + each(0, 1)) % Letter.all.size]
+  (first, second) = ("Row {letter.ways[way]}", "ROW {other.ways[(way + 1) % 3]}")
+  with_server(() => expect_compared(first, second, other == letter))
+}
+
 // ## Reservations
 
 fn reserve(
