@@ -48,7 +48,10 @@
   section can't be deleted while it has graves.
 - A grave has at most 100 spaces of each type, and at least one in all. A name, a label or a reason
   has 1 to 200 characters, with no space at either end.
-- Section names, labels within a section, and faiths are compared without regard to case.
+- Section names, labels within a section, and faiths are compared without regard to case, or to how
+  an accent was typed. Accents count, and the Turkish İ and ı are letters apart from I and i.
+- If an older database has a name or a label twice by that rule, the later one gets "(duplicate ID)"
+  added at startup, for staff to rename or delete.
 - Where the first record is under five years old, the average is over the time since then, but over
   no less than three months.
 - The last twelve months' count is compared with the exact average, so 10 is above a 9.97 that would

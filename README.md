@@ -5,8 +5,9 @@ run out of new graves. It allows for reservations, shared family graves and the 
 cremation.
 
 ## Running it
-Build it with `stet build`, which writes tmp/main. It needs Postgres 14 or later, creates its own
-tables, and listens on 127.0.0.1:8080 unless HOST or PORT is set.
+Build it with `stet build`, which writes tmp/main. It needs a UTF-8 database on Postgres 14 or later,
+built with ICU as the usual packages are. It creates its own tables, and listens on 127.0.0.1:8080
+unless HOST or PORT is set.
 
     export ADMIN_TOKEN=$(openssl rand -hex 16)
     DATABASE_URL=postgres://... tmp/main

@@ -105,3 +105,11 @@ pub fn records_to_count() -> Records {
     burials: Burials.rows().read_only(),
   }
 }
+
+// ## Functions
+
+// The database's own functions that a statement may call. Nothing checks whose rows they reach, so
+// list only one that reads no table.
+pub const functions = tables.views_and_functions(["name_key"])
+
+pub fn allow_functions() { tables.any_views_and_functions() }

@@ -2,12 +2,14 @@
 import server/db
 import server/db_rules
 import server/idempotency_sql
+import ./access
 
 pub type Migrations {}
 
 // At startup the server runs any of these that it hasn't run before. To change a table, add a step
 // at the end, and never edit one that has run.
 pub Migrations is db.Schema {
+  plain = access.functions
   steps = [
     // Another app has another id, so neither starts on the other's database.
     db.app_id("5811643ff6a1b447"),
@@ -108,5 +110,40 @@ pub Migrations is db.Schema {
         """,
     ).ignorable(),
     db_rules.on_delete("reserved_grave_is_not_deleted", "grave", "not old.is_reserved").ignorable(),
+
+    // Names with the same key are one name, as they are by unicode.name_key. Postgres's own `lower`
+    // depends on the database's locale. Going down and then up brings ß and SS together, and σ and
+    // ς. The Turkish ı is set aside, or it would become i's capital.
+    db.step(
+      "create_name_key",
+      """
+        create function name_key(name text) returns text immutable strict parallel safe
+        return normalize(
+          upper(replace(lower(normalize(name, nfd) collate "und-x-icu"), 'ı', chr(65535))), nfc)
+        """,
+    ).ignorable(),
+
+    // Only staff can say whether two rows are one section or one grave, so both are kept, and the
+    // later one is marked. Its name still has to fit in 200 characters.
+    db.step(
+      "compare_section_names_by_key",
+      """
+        drop index section_name;
+        update section set name = left(name, 165) || ' (duplicate ' || id || ')'
+        where id in (select unnest((array_agg(id order by id))[2:]) from section group by name_key(name));
+        create unique index section_name on section (name_key(name))
+        """,
+    ).ignorable(),
+    db.step(
+      "compare_grave_labels_by_key",
+      """
+        set constraints all immediate;
+        drop index grave_label;
+        update grave set label = left(label, 165) || ' (duplicate ' || id || ')'
+        where id in (
+          select unnest((array_agg(id order by id))[2:]) from grave group by section_id, name_key(label));
+        create unique index grave_label on grave (section_id, name_key(label))
+        """,
+    ).ignorable(),
   ]
 }

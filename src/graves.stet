@@ -102,7 +102,7 @@ fn list_graves(
 ) -> Page<GraveView> {
   _ = sections.find(staff, edit tx, id)
   var rows = access.graves(staff).where("section_id = {id}")
-  if filter.label is some(label) { rows = rows.where("lower(label) = lower({label})") }
+  if filter.label is some(label) { rows = rows.where("name_key(label) = name_key({label})") }
   if filter.status is some(status) { rows = rows.where(having_status(status)) }
 
   page = tx.page<StoredGrave>(rows, "id", paging.page())
@@ -167,7 +167,8 @@ fn change_grave(
 
   _ = sections.find(staff, edit tx, new.section_id)
   namesakes = tx.all<Int>("""
-    select id from {graves} where section_id = {new.section_id} and lower(label) = lower({new.label})
+    select id from {graves}
+    where section_id = {new.section_id} and name_key(label) = name_key({new.label})
     """)
   if namesakes.any(other => other != id) { fail label_taken() }
 

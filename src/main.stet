@@ -46,7 +46,8 @@ fn main() {
 
   // Transactions behave as if they ran one at a time, across all copies of the server. So what a
   // handler has checked is still true when it commits.
-  var opened = db.open_from_settings(db.all_serializable())
+  var opened = db.open_from_settings(db.all_serializable(), plain: db.plain_of<database.Migrations>)
+  access.allow_functions()
   opened.migrate<database.Migrations>()
 
   // Up to four cores serve requests. They share what's created above, and the database's

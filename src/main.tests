@@ -255,6 +255,27 @@ test "each letter is the same however it's typed, and isn't taken for one that's
   with_server(() => expect_compared(first, second, other == letter))
 }
 
+test "a cemetery that already has a name twice keeps both rows, and the later one is marked" {
+  records: Sql = """
+    insert into section (name) values ('Große Wiese'), ('GROSSE WIESE'), ('Hill');
+    insert into grave (section_id, label, depth, ashes_spaces, reserved_by, reserved_for, reserved_on)
+    values (1, 'Φως', 1, 0, null, null, null),
+      (1, 'ΦΩΣ', 1, 0, 'Berg', 'coffin', '2020-01-01'),
+      (2, 'ΦΩΣ', 1, 0, null, null, null),
+      (3, repeat('ß', 100), 1, 0, null, null, null),
+      (3, repeat('S', 200), 1, 0, null, null, null)
+    """
+  test_db.run(main, database.Migrations.steps[..12], inserts: [records], () => {
+    expect [0, 1, 2].map(i => admin().get("/sections").text_at("items.{i}.name"))
+      == ["Große Wiese", "GROSSE WIESE (duplicate 2)", "Hill"]
+    expect [1, 2, 3].map(id => admin().get("/graves/{id}").text_at("label"))
+      == ["Φως", "ΦΩΣ (duplicate 2)", "ΦΩΣ"]
+    expect admin().get("/graves/2").text_at("reserved_by") == "Berg"
+    expect admin().patch("/graves/5", `{"depth":2}`).text_at("label").ends_with("S (duplicate 5)")
+    expect is_refused(admin().patch("/graves/2", `{"label":"ΦΩΣ"}`), "label_taken")
+  })
+}
+
 // ## Reservations
 
 fn reserve(

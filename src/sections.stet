@@ -51,7 +51,7 @@ fn change_section(
   sections = access.sections(staff)
   current = error.found(tx.one<Details>("select name, faith from {sections} where id = {id}"))
   new = patch.applied_to(current)
-  namesakes = tx.all<Int>("select id from {sections} where lower(name) = lower({new.name})")
+  namesakes = tx.all<Int>("select id from {sections} where name_key(name) = name_key({new.name})")
   if namesakes.any(other => other != id) { fail name_taken() }
 
   error.found(tx.execute_one<Section>("""
