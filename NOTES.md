@@ -1,6 +1,21 @@
 # Notes
 
 ## Open questions about the spec
+- **May a reservation be released once someone is buried there?** Taken as yes, to correct a mistake.
+  But the first burial then counts as having taken a free grave on its own day, which rule 9 may not
+  intend. Releasing ten reservations from 1990 that were used last autumn turns `no_recent_demand`
+  into 1.6 years, and they can't be put back without deleting the burials. The alternative is to
+  refuse such a release.
+- **Should the combined report follow ground that opened only months ago?** Taken as no. Beside an
+  old section that's full, a new one that took 30 graves in three months and has 120 left shows 1.0
+  year, and the two together show 4.0. The alternative is to let a busy few months set the rate.
+- **May the shift lower a demand that isn't falling?** Taken as yes, since it follows the share of
+  burials, and any slope counts. Coffins that rose from 20 to 24 a year, while ashes rose faster, are
+  projected to fall to 12, which gives 19.1 years in place of 11.8. A wobble among 40 burials can do
+  as much. The alternative is to give the earlier of the years with and without the shift.
+- **Do families whose graves are full or unusable need new ones?** Taken as not until they take them.
+  Family burials are still projected at 10 a year where `room_in_family_graves` is 0, and twenty
+  flooded reservations take nothing from the free graves. The alternative is to add both to demand.
 - **May family burials move a closing year through the shift?** Taken as yes. They're part of how the
   shift is measured, so where free graves are also being taken, they can change the years remaining,
   and can turn `over_100_years` into a closing year. Hiding that year would break rule 4. So rule 9
@@ -33,7 +48,7 @@
 8. If five or more free graves went to a type of burial in the last twelve months, its years
    remaining without the shift are never more than its free graves divided by that number.
 9. Burials in graves that families already held never give a section a closing year, however many
-   there are. The first question above has the one exception.
+   there are. The questions above give two exceptions: the shift, and a released reservation.
 
 ## Other rules
 - An unusable grave counts only as unusable, even if it's reserved or used, and takes no burial.
@@ -62,4 +77,5 @@
   of its yearly rate each year.
 - Demand goes to the sorts of grave that it went to in the time that sets its rate. When those run
   out, it takes any other free grave in the section that suits it.
-- ADMIN_TOKEN signs in as account 1, and only changing that setting revokes it.
+- ADMIN_TOKEN signs in as account 1, and only changing that setting revokes it. The token routes for
+  account 1 give and revoke a second token, which outlasts such a change.
