@@ -78,7 +78,8 @@ The records can't say whether a busy year will last, so the rule warns early. It
 
 - One busy year brings the closing year nearer until that year has passed, even if it was chance.
 - A rise that is only months old isn't yet fully counted, since the twelve months include the quieter
-  ones before it. So a section that has just opened may show fewer years than the combined report.
+  ones before it. So a section that has just opened may show far fewer years than the combined report,
+  which is then too hopeful.
 
 ## What's proved, and what's tested
 The numbers are those of the rules in NOTES.md.
@@ -94,19 +95,21 @@ These hold for any graves and events that are read from the database.
 - The general report is made from the graves, events and shift of just the sections with no faith.
   Each faith has one report, made from those of just its sections. A section's is made from its own
   graves and events, and the shift of its faith's sections or of the general ones.
-- Burials in a grave that a family already held aren't counted as taking a free one (6). With no free
-  grave taken in the last five years, there's no closing year (3, 9). If there are free graves, and
-  they'd go in under 50 years at those five years' rate, there is one.
+- Burials in a grave that a family already held aren't counted as taking a free one (6). Finding which
+  those are is only tested, and a reservation that has been released no longer shows that it was held.
+- With no free grave taken in the last five years, there's no closing year (3, 9). If there are free
+  graves, and they'd go in under 50 years at those five years' rate, there is one.
 - `years_remaining` is the months that are worked out, rounded down to a tenth of a year, and
   `closing_year` is the year of the first month after them. The free graves cover those years, the
   time until that year begins, and the 100 years of `over_100_years`, at the projected demand and
   whichever way the shift runs (4). That demand is the one shown as `free_graves_taken`, before it's
-  rounded. It's no less than the last five years' average with the shift on top.
+  rounded. It starts from no less than the last five years' average, but the shift may then lower it
+  by up to half, and so nearly double the years.
 - The demand in the coffins' months and in the ashes' months fits in the free graves together, so a
   grave that takes either isn't promised to both (4).
 - If five or more free graves went to a type of burial in the last twelve months, its years remaining
-  without the shift are at most its free graves divided by that number (8). Those with the shift are
-  covered at that number with the shift on top.
+  without the shift are at most its free graves divided by that number (8). Those with the shift
+  start from no less than that number, but may be longer.
 - The check on a reservation passes only a free grave. The check on a burial passes only a usable
   grave with room, and a family's grave only with `by_family_right`. The route that adds a burial
   writes it only after its grave has passed that check (5).
@@ -124,6 +127,7 @@ Whichever route or program writes, it refuses (5):
 - an overfilled grave, or one whose counts differ from its burials;
 - reserving a stored grave that's used or unusable, or changing a reservation without releasing it;
 - deleting a reserved or used grave, or leaving one with no space of the type that it's reserved for.
+  A space that the family has already filled counts.
 
 It can't know whether a family agreed to a burial, or to a release.
 
@@ -133,6 +137,7 @@ It can't know whether a family agreed to a burial, or to a release.
 - The other three kinds of `demand`, and which sorts of grave a demand goes to.
 - That the other routes refuse what they should, and that all of them accept and save what's valid.
 - Who may call each route, and races and retries.
+- That two ways of typing a section's name or a grave's label count as one.
 - That nothing a funeral director is sent, on any route, depends on people's names, on dates or on
   demand. A test compares two histories that leave the same numbers of graves free.
 
