@@ -772,6 +772,8 @@ test "a rising demand is projected from where it has got to, and a falling one f
     expect report.json_at("sections.1.ashes.demand.free_graves_taken.projected.0") == "53.2"
     expect pace_at("sections.1.ashes") == "50.0 6.4 8.0"
     expect pace_at("sections.0.coffin") == "56.0 9.7 7.0"
+    expect shift_at("general.coffin") == "-5.0 9.7"
+    expect shift_at("general.ashes") == "6.4 6.4"
   })
 }
 
@@ -861,6 +863,93 @@ test "a busy year says which sorts of grave the demand goes to" {
     report = forecast()
     expect report.json_at("sections.0.coffin.years_remaining_without_shift") == "5.0"
     expect report.json_at("sections.0.ashes.years_remaining_without_shift") == "30.0"
+  })
+}
+
+// ## A type's own fall
+
+// Adds a section for one type of burial, with each year's first burials, the latest year first.
+// Returns the graves that are still free.
+fn add_ground(
+  name: Str,
+  size: Int,
+  kind: BurialType,
+  yearly: [Int],
+  faith: Str? = none,
+) -> List<Int> {
+  (depth, ashes_spaces) = if kind == :coffin { (2, 0) } else { (0, 2) }
+  var free = add_graves(add_section(name, faith), size, depth, ashes_spaces)
+  for year, count in yearly {
+    open_graves(edit free, count, kind, months_ago(6 + 12 * year))
+  }
+
+  free
+}
+
+fn add_growing_garden() { _ = add_ground("Garden", 600, :ashes, [60, 50, 40, 30, 20]) }
+
+// Returns the shift and the years remaining.
+fn shift_at(path: Str) -> Text {
+  report = forecast()
+  "{report.json_at("{path}.shift_percent_per_year")} {report.json_at("{path}.years_remaining")}"
+}
+
+test "a steady lawn lasts no longer because a garden for ashes has opened" {
+  with_server(() => {
+    _ = add_ground("Lawn", 600, :coffin, [30; 8])
+    var garden = add_graves(add_section("Garden"), 150, 0, 2)
+    open_graves(edit garden, 30, :ashes, months_ago(11))
+
+    for path in ["sections.0.coffin", "general.coffin"] {
+      expect shift_at(path) == "0.0 12.0"
+      expect forecast().json_at("{path}.demand.free_graves_taken.projected")
+        == "[30.0,30.0,30.0,30.0,30.0,30.0,30.0,30.0,30.0,30.0]"
+    }
+
+    expect shift_at("general.ashes") == "20.0 2.8"
+  })
+}
+
+test "a type falls no faster than its own graves taken, in the general sections or in a faith's" {
+  with_server(() => {
+    _ = add_ground("Lawn", 600, :coffin, [38, 39, 40, 41, 42])
+    add_growing_garden()
+    expect shift_at("general.coffin") == "-2.5 10.6"
+    expect forecast().json_at("general.coffin.years_remaining_without_shift") == "9.1"
+    expect shift_at("general.ashes") == "5.0 5.6"
+
+    general = forecast().json_at("general")
+    _ = add_ground("St Anne", 600, :coffin, [60, 50, 40, 30, 20], "Catholic")
+    _ = add_ground("St Anne's Garden", 300, :ashes, [20; 5], "Catholic")
+    expect shift_at("faiths.0.ashes") == "0.0 9.1"
+    expect shift_at("faiths.0.coffin") == "2.5 6.0"
+    expect forecast().json_at("general") == general
+  })
+}
+
+test "fewer burials in families' graves aren't a fall in demand for free ones" {
+  with_server(() => {
+    var lawn = add_ground("Lawn", 350, :coffin, [20; 5])
+    for year, count in [0, 5, 10, 15, 20] {
+      for _ in 0..count {
+        id = lawn.remove(0)
+        _ = bury(id, :coffin, "1950-06-01")
+        expect bury_relative(id, :coffin, months_ago(6 + 12 * year)).status() == 201
+      }
+    }
+
+    add_growing_garden()
+    expect shift_at("general.coffin") == "0.0 10.0"
+    expect forecast().json_at("general.ashes.shift_percent_per_year") == "3.8"
+  })
+}
+
+test "a type's own fall counts reservations, and a year in which no grave was taken" {
+  with_server(() => {
+    lawn = add_ground("Lawn", 270, :coffin, [10, 20, 0, 21, 20])
+    for id in lawn[..9] { _ = reserve(id, :coffin, months_ago(6)) }
+    add_growing_garden()
+    expect shift_at("general.coffin") == "-1.9 11.2"
   })
 }
 
