@@ -75,8 +75,28 @@ fn whole_months(from: Date, today: Date) -> Int {
 
 fn Entry.age(self, today: Date) -> Int { whole_months(@on, today) / 12 }
 
+// A type's own fall, to the nearest thousandth, over two or more years.
+fn own_fall(graves: [ModelGrave], kind: BurialType, years: Int, today: Date) -> Int {
+  taken = graves.filter_map(it => it.taken_by()).filter(it => it.kind == kind)
+  counts = List.filled_by(years, age => taken.count(it => it.age(today) == age))
+
+  // The least-squares line drops by `drop / run` a year. This finds that from each pair of years.
+  var drop = 0, run = 0
+  for older in 0..years {
+    for newer in 0..older {
+      drop += (older - newer) * (counts[older] - counts[newer])
+      run += (older - newer).pow(2)
+    }
+  }
+
+  latest = counts.first_items(5)
+  if drop <= 0 or latest.sum() == 0 { return 0 }
+  (2000 * drop * latest.size + run * latest.sum()) / (2 * run * latest.sum())
+}
+
 // Whether the changes are those of the least-squares line through these graves' burials, to the
-// nearest thousandth. The server works in floats, so an exact half may go either way.
+// nearest thousandth, with neither steeper than its type's own fall. The server fits that line in
+// floats, so an exact half may go either way.
 pub fn is_shift_of(changes: [Int; 2], graves: [ModelGrave], today: Date) -> Bool {
   burials = graves.flat_map(it => it.burials).filter(it => it.age(today) < 10)
   coffins = burials.count(it => it.kind == :coffin and it.age(today) < 5)
@@ -95,8 +115,17 @@ pub fn is_shift_of(changes: [Int; 2], graves: [ModelGrave], today: Date) -> Bool
     -run * min(50 * ashes, 200 * coffins),
     run * min(50 * coffins, 200 * ashes),
   )
-  2 * (changes[0] * coffins * run + moved).abs() <= coffins * run
-    and 2 * (changes[1] * ashes * run - moved).abs() <= ashes * run
+  span = (years.keys().max() else panic("there are burials")) + 1
+  [(BurialType.coffin, coffins, -moved), (BurialType.ashes, ashes, moved)].all(
+    ((kind, count, gain)) => {
+      steepest = -own_fall(graves, kind, span, today)
+      lower = gain.floor_div(count * run)
+      [lower, lower + 1].any(rounded => {
+        2 * (rounded * count * run - gain).abs() <= count * run
+          and changes[Int(kind)] == max(rounded, steepest)
+      })
+    }
+  )
 }
 
 // One type of burial's free graves that take nothing else, and the graves that it has been taking.

@@ -9,9 +9,45 @@ const fewest_years = 3
 
 const years_measured = 10
 
+// The free graves that a type took in each year, the latest first, back to the oldest of the last
+// ten that has a burial of either type.
+spec fn taken_by_year(history: [Events], kind: BurialType) -> [Int] {
+  burials = history.filter(events => events.event != :reservation and events.years_ago < 10)
+  oldest = burials.map(events => events.years_ago).max() else return []
+  range_list(0, oldest + 1).map(age => {
+    demand.taken_within(history, kind, age + 1) - demand.taken_within(history, kind, age)
+  })
+}
+
+spec fn never_fell(counts: [Int]) -> Bool {
+  every age in 1..counts.size { counts[age] <= counts[age - 1] }
+}
+
+// Whether the least-squares line through these yearly counts, the latest first, drops by at least
+// so many thousandths of the latest five's mean, once it's rounded.
+spec fn falls_by(counts: [Int], thousandths: Int) -> Bool {
+  (n, ages) = (counts.size, range_list(0, counts.size))
+  drop = n * ages.sum(age => age * counts[age]) - ages.sum() * counts.sum()
+  run = n * ages.sum(age => age * age) - ages.sum() * ages.sum()
+  latest = counts[..min(n, 5)]
+  drop > 0
+    and latest.sum() > 0
+    and (2 * thousandths - 1) * run * latest.sum() <= 2 * 1000 * drop * latest.size
+}
+
 // Fits a straight line to the share of burials that were of ashes, and returns what that does to
 // each type's demand. One type gains the burials that the other loses.
 pub fn trend(history: [Events]) -> Trend {
+  // No type is projected to fall faster than its own free graves taken have.
+  claim every kind: BurialType {
+    if result.of(kind) < 0 { falls_by(taken_by_year(history, kind), -result.of(kind)) }
+  }
+
+  // If those have held steady or risen, it isn't projected to fall at all.
+  claim every kind: BurialType {
+    if never_fell(taken_by_year(history, kind)) { result.of(kind) >= 0 }
+  }
+
   burials =
     history.filter(events => events.event != :reservation and events.years_ago < years_measured)
   years = Set.of(burials.map(events => events.years_ago))
