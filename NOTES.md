@@ -9,10 +9,6 @@
 - **Should the combined report follow ground that opened only months ago?** Taken as no. Beside an
   old section that's full, a new one that took 30 graves in three months and has 120 left shows 1.0
   year, and the two together show 4.0. The alternative is to let a busy few months set the rate.
-- **May the shift lower a demand that isn't falling?** Taken as yes, since it follows the share of
-  burials, and any slope counts. Coffins that rose from 20 to 24 a year, while ashes rose faster, are
-  projected to fall to 12, which gives 19.1 years in place of 11.8. A wobble among 40 burials can do
-  as much. The alternative is to give the earlier of the years with and without the shift.
 - **Do families whose graves are full or unusable need new ones?** Taken as not until they take them.
   Family burials are still projected at 10 a year where `room_in_family_graves` is 0, and twenty
   flooded reservations take nothing from the free graves. The alternative is to add both to demand.
@@ -49,6 +45,9 @@
    remaining without the shift are never more than its free graves divided by that number.
 9. Burials in graves that families already held never give a section a closing year, however many
    there are. The questions above give two exceptions: the shift, and a released reservation.
+10. A type of burial is never projected to fall faster than its own fall, which README.md defines,
+    apart from rounding. If its free graves taken have held steady or risen, it isn't projected to
+    fall at all.
 
 ## Other rules
 - An unusable grave counts only as unusable, even if it's reserved or used, and takes no burial.

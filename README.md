@@ -62,8 +62,8 @@ A report counts graves by status, and then gives these for `coffin` and for `ash
   and free graves taken. A free grave is taken once, by its reservation or else by its first burial,
   and only that uses up supply.
 - `shift_percent_per_year` comes from a straight line through up to ten years of the share of burials
-  that were of ashes. It's followed for ten years and then held. `years_remaining_without_shift`
-  shows how much depends on it.
+  that were of ashes, and a fall is then limited as below. It's followed for ten years and then held.
+  `years_remaining_without_shift` shows how much depends on it.
 - `free_graves` can take that type of burial. One that takes either is counted under both, and the
   two types compete for it. `room_in_family_graves` is shown, but is never supply.
 
@@ -80,6 +80,23 @@ The records can't say whether a busy year will last, so the rule warns early. It
 - A rise that is only months old isn't yet fully counted, since the twelve months include the quieter
   ones before it. So a section that has just opened may show far fewer years than the combined report,
   which is then too hopeful.
+
+### A falling shift
+A type's share also falls when only the other type grows. So **a falling shift is no steeper than that
+type's own fall.** A rising shift isn't limited in this way, so one type may gain more than the other
+loses.
+
+To find a type's own fall, its free graves taken are counted in each twelve-month year, across all the
+general sections or all of a faith's. The years go back to the oldest of the last ten that has a burial
+of either type, and a year with none taken counts as 0. The own fall is the yearly drop of the
+least-squares line through those counts, divided by the mean of the latest five, or of all if there are
+fewer. It's rounded to a tenth of a percent, and is 0 if the line doesn't drop or that mean is 0.
+
+The rule has two limits:
+
+- With few graves taken, chance can look like a fall.
+- A section still follows its group. One whose own demand is steady is projected to fall if the group's
+  is falling.
 
 ## What's proved, and what's tested
 The numbers are those of the rules in NOTES.md.
@@ -103,8 +120,11 @@ These hold for any graves and events that are read from the database.
   `closing_year` is the year of the first month after them. The free graves cover those years, the
   time until that year begins, and the 100 years of `over_100_years`, at the projected demand and
   whichever way the shift runs (4). That demand is the one shown as `free_graves_taken`, before it's
-  rounded. It starts from no less than the last five years' average, but the shift may then lower it
-  by up to half, and so nearly double the years.
+  rounded. It starts from no less than the last five years' average, but a falling shift may then
+  lower it by up to half, and so nearly double the years.
+- No shift falls faster than its type's own fall, apart from rounding, and none falls if the group's
+  free graves taken held steady or rose in each of those years (10). The limit changes nothing else: a
+  rise or a gentler fall is kept, and a steeper one becomes the own fall.
 - The demand in the coffins' months and in the ashes' months fits in the free graves together, so a
   grave that takes either isn't promised to both (4).
 - If five or more free graves went to a type of burial in the last twelve months, its years remaining
@@ -118,8 +138,8 @@ These hold for any graves and events that are read from the database.
   has read the graves it never refuses, and it reads nothing else (7).
 
 The proofs begin at what src/census.stet returns, and end at the reply before it's written as JSON.
-They take the measured shift and the months observed as given, and say nothing of a call that panics
-or of how long one takes. A director who asks every day can still watch the free graves go.
+They take the shift before it's limited, and the months observed, as given. They say nothing of a call
+that panics or of how long one takes. A director who asks every day can still watch the free graves go.
 
 ### Checked by the database
 Whichever route or program writes, it refuses (5):
@@ -133,7 +153,7 @@ It can't know whether a family agreed to a burial, or to a release.
 
 ### Only tested
 - The SQL that groups graves, says which burial opened one, and says how many years ago each event was.
-- Measuring the shift and the months observed.
+- Measuring the shift in the shares of burials, and the months observed.
 - The other three kinds of `demand`, and which sorts of grave a demand goes to.
 - That the other routes refuse what they should, and that all of them accept and save what's valid.
 - Who may call each route, and races and retries.

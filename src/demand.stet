@@ -88,6 +88,15 @@ pub spec fn taken_within(history: [Events], burial_type: BurialType, years: Int)
   })
 }
 
+pub fn taken_in_year(history: [Events], burial_type: BurialType, years_ago: Size) -> Int {
+  claim result
+    == taken_within(history, burial_type, years_ago + 1)
+      - taken_within(history, burial_type, years_ago)
+
+  count_within(history, burial_type, :free_graves_taken, years_ago + 1)
+    - count_within(history, burial_type, :free_graves_taken, years_ago)
+}
+
 // The rate is that of the last twelve months if they were busy, and otherwise of the last five
 // years. A burial in a grave that its family already held never uses up another.
 pub spec fn rate_taken(

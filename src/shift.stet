@@ -1,4 +1,6 @@
 // Measures the shift toward cremation, or away from it.
+part proofs/shift
+
 import ./demand { Events }
 import ./grave { BurialType }
 import ./projection { Change, Trend, steepest_fall, steepest_rise }
@@ -35,8 +37,8 @@ spec fn falls_by(counts: [Int], thousandths: Int) -> Bool {
     and (2 * thousandths - 1) * run * latest.sum() <= 2 * 1000 * drop * latest.size
 }
 
-// Fits a straight line to the share of burials that were of ashes, and returns what that does to
-// each type's demand. One type gains the burials that the other loses.
+// A type's share of burials also falls when only the other type grows. So the shift follows the
+// shares, but lowers a demand no faster than it has been falling by itself.
 pub fn trend(history: [Events]) -> Trend {
   // No type is projected to fall faster than its own free graves taken have.
   claim every kind: BurialType {
@@ -48,8 +50,70 @@ pub fn trend(history: [Events]) -> Trend {
     if never_fell(taken_by_year(history, kind)) { result.of(kind) >= 0 }
   }
 
-  burials =
-    history.filter(events => events.event != :reservation and events.years_ago < years_measured)
+  // A real fall still counts, and a rise is left as it is.
+  claim every kind: BurialType {
+    (change, unlimited) = (result.of(kind), share_trend(history).of(kind))
+    change == unlimited
+      or (unlimited < change <= 0 and not falls_by(taken_by_year(history, kind), 1 - change))
+  }
+
+  by_share = share_trend(history)
+  Trend {
+    coffin: max(by_share.coffin, -own_fall(yearly_takings(history, :coffin))),
+    ashes: max(by_share.ashes, -own_fall(yearly_takings(history, :ashes))),
+  }
+}
+
+fn measured_burials(history: [Events]) -> List<Events> {
+  history.filter(events => events.event != :reservation and events.years_ago < years_measured)
+}
+
+fn yearly_takings(history: [Events], kind: BurialType) -> List<Int> {
+  claim result == taken_by_year(history, kind)
+  claim result.size <= 10
+
+  oldest = measured_burials(history).map(events => events.years_ago).max() else return []
+  List.filled_by(oldest + 1, years_ago => demand.taken_in_year(history, kind, years_ago))
+}
+
+// The yearly drop of the least-squares line, in thousandths of the recent mean.
+fn own_fall(counts: [Int]) -> Int {
+  require counts.size <= years_measured
+  claim result >= 0
+  claim every fall in 1..=-steepest_fall { (fall <= result) == falls_by(counts, fall) } by {
+    falls_by_tilt(counts, fall)
+  }
+
+  claim if never_fell(counts) { result == 0 }
+
+  // The line drops by 6 * tilt / (n³ - n) a year.
+  n = counts.size
+  var tilt = 0
+  for years_ago, count in counts {
+    invariant tilt == tilt_of(counts, years_ago)
+
+    tilt += (2 * years_ago - (n - 1)) * count
+  }
+
+  proof no_tilt_without_a_fall(counts, n)
+
+  recent = counts.first_items(demand.recent_years)
+  if tilt <= 0 or recent.sum() <= 0 { return 0 }
+
+  (over, under) = (tilt * (6 * 1000 * recent.size), (n * n * n - n) * recent.sum())
+  rounded = (2 * over + under) / (2 * under)
+  prove every fall: Int { (fall <= rounded) == falls_by(counts, fall) } by {
+    falls_by_tilt(counts, fall)
+    rounds_to_at_least(rounded, fall, over, under)
+  }
+
+  rounded
+}
+
+// Fits a straight line to the share of burials that were of ashes, and returns what that does to
+// each type's demand. One type gains the burials that the other loses.
+fn share_trend(history: [Events]) -> Trend {
+  burials = measured_burials(history)
   years = Set.of(burials.map(events => events.years_ago))
   if burials.sum(events => events.count) < fewest_burials or years.size < fewest_years {
     return Trend {}

@@ -26,7 +26,7 @@ test "a point a year toward ashes takes as many burials from coffins as it gives
   // One burial in a hundred is 2.5% of the 40 coffins, and 1.7% of the 60 sets of ashes.
   years: List<(Size, Size)> = [(42, 58), (41, 59), (40, 60), (39, 61), (38, 62)]
   expect trend(history_of(years)) == Trend { coffin: -25, ashes: 17 }
-  expect trend(history_of(years, :burial_in_family_grave)) == Trend { coffin: -25, ashes: 17 }
+  expect share_trend(history_of(years, :burial_in_family_grave)) == Trend { coffin: -25, ashes: 17 }
   expect trend(history_of(years.reversed())) == Trend { coffin: 25, ashes: -17 }
   expect trend(history_of(years, :reservation)) == Trend {}
 }
@@ -52,10 +52,36 @@ test "burials from over ten years ago don't count" {
   expect trend(steady + [events(:burial_in_free_grave, :coffin, 9, 1000)]).coffin < 0
 }
 
+// The latest year is first.
+test own_fall {
+  []                       => 0
+  [7]                      => 0
+  [30, 30, 30]             => 0
+  [24, 22, 20]             => 0
+  [38, 39, 40, 41, 42]     => 25
+  [19, 20, 0, 21, 20]      => 19
+  [79, 80, 81]             => 13  // 12.5 is rounded up.
+  [40, 40, 40, 40, 40, 47] => 25  // The mean leaves out the sixth year.
+  [0, 0, 0, 0, 0, 9]       => 0
+}
+
+test "a type that takes no free graves has no fall of its own" {
+  years: List<(Size, Size)> = [(42, 58), (41, 59), (40, 60), (39, 61), (38, 62)]
+  expect trend(history_of(years, :burial_in_family_grave)) == Trend { coffin: 0, ashes: 17 }
+}
+
+test "a type's own fall goes back to the oldest burial of either type, and not to a reservation" {
+  falling = history_of([(42, 20), (41, 30), (40, 40), (39, 50), (38, 60)])
+  expect trend(falling).coffin == -25
+  expect trend(falling + [events(:burial_in_family_grave, :ashes, 9, 1)]).coffin == 0
+  expect trend(falling + [events(:burial_in_family_grave, :ashes, 10, 1)]).coffin == -25
+  expect trend(falling + [events(:reservation, :coffin, 5, 1000)]).coffin == -25
+}
+
 type Count = Int where 0 <= it <= 10_000_000
 
-test "a shift moves burials, and doesn't make or lose any" (years: [(Count, Count)]) {
-  found = trend(history_of(years.map(((coffins, ashes)) => (Size(coffins), Size(ashes)))))
+test "a shift in the shares moves burials, and doesn't make or lose any" (years: [(Count, Count)]) {
+  found = share_trend(history_of(years.map(((coffins, ashes)) => (Size(coffins), Size(ashes)))))
   (coffins, ashes) =
     (years.last_items(5).sum(year => year.0), years.last_items(5).sum(year => year.1))
 
