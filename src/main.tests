@@ -291,6 +291,8 @@ fn reserve(
   admin().post("/graves/{grave_id}/reservation", body.finish())
 }
 
+fn release(grave_id: Int) -> Reply { admin().delete("/graves/{grave_id}/reservation") }
+
 test "a reserved grave is held until it's released" {
   with_server(() => {
     id = add_graves(add_section("Lawn"), 1, 2, 4)[0]
@@ -657,6 +659,25 @@ test "a section with no recent demand, or with nothing left, has no closing year
 
     _ = bury(add_graves(add_section("Meadow"), 30, 1, 0)[0], :coffin, "2022-04-01")
     expect outlook_at("sections.2.coffin") == "over_100_years null null"
+  })
+}
+
+test "clearing old reservations after their funerals invents no demand" {
+  with_server(() => {
+    held = copy add_graves(add_section("Lawn"), 27, 2, 0)[..10]
+    for id in held { _ = reserve(id, :coffin, "1990-06-01") }
+    burial_ids = held.map(id => bury_relative(id, :coffin, months_ago(3)).int_at("id"))
+
+    replies = held.map(id => release(id))
+    expect outlook_at("sections.0.coffin") == "no_recent_demand null null"
+    for i, id in held {
+      expect is_refused(replies[i], "grave_used")
+      expect admin().get("/graves/{id}").text_at("reserved_on") == "1990-06-01"
+    }
+
+    expect admin().delete("/burials/{burial_ids[0]}").status() == 204
+    expect release(held[0]).status() == 204
+    expect release(held[0]).status() == 404
   })
 }
 
