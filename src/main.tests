@@ -507,6 +507,50 @@ test "the database lets only a free grave be reserved" {
   })
 }
 
+fn release_by_sql(grave_id: Int) -> Int {
+  with db.Pool = db.new_pool(), db.Db = test_db.of_scene() {
+    db.execute("""
+      update grave set reserved_by = null, reserved_for = null, reserved_on = null
+      where id = {grave_id}
+      """)
+  }
+}
+
+test "no route or statement removes a reservation until its grave's last burial has gone" {
+  (kind, on, is_flooded) =
+    (each(BurialType.all), each("2019-01-01", "2021-01-01"), each(false, true))
+  with_server(() => {
+    id = add_graves(add_section("Lawn"), 1, 2, 2)[0]
+    _ = reserve(id, :coffin, "2020-01-01")
+    burial_ids = List.filled_by(2, _ => bury_relative(id, kind, on).int_at("id"))
+    if is_flooded {
+      _ = admin().patch("/graves/{id}", `{"unusable_reason":"Flooded"}`)
+    }
+
+    for burial_id in burial_ids {
+      expect release_by_sql(id) fails error.Error { status: 500, .. }
+      expect is_refused(release(id), "grave_used")
+      expect admin().delete("/burials/{burial_id}").status() == 204
+    }
+
+    expect release(id).status() == 204
+  })
+}
+
+// A release that slipped in after the burial would break the database's rule, and get a 500.
+test "when a burial and a release arrive together, the release comes first or is refused" {
+  with_server(() => {
+    id = add_graves(add_section("Lawn"), 1, 2, 2)[0]
+    _ = reserve(id, :coffin)
+    at = each(0, 1)
+    replies =
+      tasks.map_index(2, i => if i == at { release(id) } else { bury_relative(id, :coffin) })
+    is_kept = admin().get("/graves/{id}").json_at("reserved_by") != "null"
+    expect replies[at].status() == if is_kept { 409 } else { 204 }
+    expect replies[1 - at].status() == 201
+  })
+}
+
 test "a cemetery that already has reservations takes on the rules about them" {
   records: Sql = """
     insert into section (name) values ('Lawn');
@@ -521,6 +565,7 @@ test "a cemetery that already has reservations takes on the rules about them" {
     """
   test_db.run(main, database.Migrations.steps[..7], inserts: [records], () => {
     expect reserve_by_sql(1) fails error.Error { status: 500, .. }
+    expect release_by_sql(1) fails error.Error { status: 500, .. }
     expect bury_relative(1, :coffin).status() == 201
     expect reserve(3, :coffin).status() == 201
   })
@@ -1113,8 +1158,12 @@ fn act(edit graves: List<ModelGrave>, action: Action) {
       if is_allowed { it.reservation = Entry { kind, on: when.day() } }
     }
     :release(slot) => {
-      status = admin().delete("/graves/{graves[slot].id}/reservation").status()
-      expect status == if graves[slot].reservation.take() is none { 404 } else { 204 }
+      edit it = graves[slot]
+      if it.reservation is not none and not it.burials.is_empty() {
+        expect is_refused(release(it.id), "grave_used")
+      } else {
+        expect release(it.id).status() == if it.reservation.take() is none { 404 } else { 204 }
+      }
     }
     :bury(slot, kind, when, is_family) => {
       edit it = graves[slot]
