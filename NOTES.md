@@ -1,11 +1,6 @@
 # Notes
 
 ## Open questions about the spec
-- **May a reservation be released once someone is buried there?** Taken as yes, to correct a mistake.
-  But the first burial then counts as having taken a free grave on its own day, which rule 9 may not
-  intend. Releasing ten reservations from 1990 that were used last autumn turns `no_recent_demand`
-  into 1.6 years, and they can't be put back without deleting the burials. The alternative is to
-  refuse such a release.
 - **Should the combined report follow ground that opened only months ago?** Taken as no. Beside an
   old section that's full, a new one that took 30 graves in three months and has 120 left shows 1.0
   year, and the two together show 4.0. The alternative is to let a busy few months set the rate.
@@ -43,11 +38,12 @@
    names, on dates or on demand. Only records staff change the records.
 8. If five or more free graves went to a type of burial in the last twelve months, its years
    remaining without the shift are never more than its free graves divided by that number.
-9. Burials in graves that families already held never give a section a closing year, however many
-   there are. The questions above give two exceptions: the shift, and a released reservation.
+9. Family burials help measure the shift, but are never demand for free graves.
 10. A type of burial is never projected to fall faster than its own fall, which README.md defines,
     apart from rounding. If its free graves taken have held steady or risen, it isn't projected to
     fall at all.
+11. While a grave has a burial, its reservation can't be removed, even if the two requests arrive
+    together.
 
 ## Other rules
 - An unusable grave counts only as unusable, even if it's reserved or used, and takes no burial.

@@ -48,6 +48,9 @@ Each role may also use the routes of the roles above it in this table.
 pages: pass a reply's `next` as `?after=`. Send an `idempotency-key` header to make a write to the
 records safe to retry. `GET /healthz` needs no token.
 
+A reservation can't be released while its grave has a burial: that gives 409 `grave_used`. To correct a
+mistake, delete the grave's burials, release the reservation, and enter the burials again.
+
 ## The forecast
 It has a report for each section, for each faith's sections together, and for the general sections
 together. A section's own figure assumes that it keeps its present share of demand. When one section
@@ -112,8 +115,8 @@ These hold for any graves and events that are read from the database.
 - The general report is made from the graves, events and shift of just the sections with no faith.
   Each faith has one report, made from those of just its sections. A section's is made from its own
   graves and events, and the shift of its faith's sections or of the general ones.
-- Burials in a grave that a family already held aren't counted as taking a free one (6). Finding which
-  those are is only tested, and a reservation that has been released no longer shows that it was held.
+- Burials in a grave that a family already held aren't counted as taking a free one (6, 9). Finding
+  which those are is only tested.
 - With no free grave taken in the last five years, there's no closing year (3, 9). If there are free
   graves, and they'd go in under 50 years at those five years' rate, there is one.
 - `years_remaining` is the months that are worked out, rounded down to a tenth of a year, and
@@ -142,10 +145,11 @@ They take the shift before it's limited, and the months observed, as given. They
 that panics or of how long one takes. A director who asks every day can still watch the free graves go.
 
 ### Checked by the database
-Whichever route or program writes, it refuses (5):
+Whichever route or program writes, it refuses (5, 11):
 
 - an overfilled grave, or one whose counts differ from its burials;
 - reserving a stored grave that's used or unusable, or changing a reservation without releasing it;
+- releasing a reservation while its grave has a burial;
 - deleting a reserved or used grave, or leaving one with no space of the type that it's reserved for.
   A space that the family has already filled counts.
 

@@ -145,5 +145,10 @@ pub Migrations is db.Schema {
         create unique index grave_label on grave (section_id, name_key(label))
         """,
     ).ignorable(),
+    db_rules.on_update(
+      "used_grave_keeps_its_reservation",
+      "grave",
+      "not old.is_reserved or new.is_reserved or new.coffins_buried + new.ashes_buried = 0",
+    ),
   ]
 }

@@ -39,7 +39,9 @@ pub fn Grave.room(self, kind: BurialType) -> Int {
   }
 }
 
-pub fn Grave.has_family(self) -> Bool { @is_reserved or @coffins_buried + @ashes_buried > 0 }
+pub fn Grave.is_used(self) -> Bool { @coffins_buried + @ashes_buried > 0 }
+
+pub fn Grave.has_family(self) -> Bool { @is_reserved or @is_used() }
 
 pub fn Grave.status(self) -> Status {
   spec is_empty = @coffins_buried == 0 and @ashes_buried == 0
@@ -59,7 +61,7 @@ pub fn Grave.status(self) -> Status {
   if @room(:coffin) > 0 or @room(:ashes) > 0 { :partly_used } else { :full }
 }
 
-pub type Refusal = grave_unusable | grave_taken | family_grave | no_room
+pub type Refusal = grave_unusable | grave_taken | grave_used | family_grave | no_room
 
 pub fn Grave.reservation_refusal(self, kind: BurialType) -> Refusal? {
   claim (result is none) == (@status() == :free and @room(kind) > 0)

@@ -197,6 +197,8 @@ pub fn refused(reason: Refusal) -> error.Error {
   match reason {
     :grave_unusable => error.conflict("that grave is marked as unusable", code: "grave_unusable")
     :grave_taken => error.conflict("that grave is already reserved or used", code: "grave_taken")
+    :grave_used =>
+      error.conflict("a grave keeps its reservation while it has a burial", code: "grave_used")
     :family_grave =>
       error.conflict("that's a family's grave, so it needs by_family_right", code: "family_grave")
     :no_room => error.conflict("that grave has no room for that type of burial", code: "no_room")

@@ -356,6 +356,7 @@ test "a grave fills with its own family, and then takes no more" {
     expect bury(id, :coffin).json_at("opened_grave") == "true"
     expect is_refused(bury(id, :coffin), "family_grave")
     expect is_refused(reserve(id, :coffin), "grave_taken")
+    expect release(id).status() == 404
 
     expect bury_relative(id, :coffin).json_at("opened_grave") == "false"
     expect is_refused(bury_relative(id, :coffin), "no_room")
@@ -374,7 +375,7 @@ test "nobody is buried in another family's reservation, or in an unusable grave"
     _ = reserve(ids[0], :coffin)
     expect is_refused(bury(ids[0], :coffin), "family_grave")
     expect bury_relative(ids[0], :coffin).json_at("opened_grave") == "true"
-    expect admin().delete("/graves/{ids[0]}/reservation").status() == 204
+    expect is_refused(release(ids[0]), "grave_used")
     expect status_of(ids[0]) == "partly_used"
 
     _ = admin().patch("/graves/{ids[1]}", `{"unusable_reason":"Waterlogged"}`)

@@ -30,8 +30,12 @@ fn reserve(staff: RecordsStaff, edit tx: Tx, id: Int, new: Reservation) -> Creat
   Created(graves.find(staff, edit tx, id).view())
 }
 
-// A grave that has a burial in it stays its family's.
+// A used grave's reservation says when it was taken. Without that, its first burial would count as
+// having taken a free grave.
 fn release(staff: RecordsStaff, edit tx: Tx, id: Int) {
+  state = graves.find(staff, edit tx, id).state
+  if state.is_reserved and state.is_used() { fail graves.refused(:grave_used) }
+
   tx.must_change("""
     update {access.graves(staff)} set reserved_by = null, reserved_for = null, reserved_on = null
     where id = {id} and is_reserved
