@@ -64,6 +64,37 @@ test "someone whose token is revoked is shut out" {
   })
 }
 
+test "account 1's token can't be replaced or revoked, since it's a setting" {
+  with_server(() => {
+    deputy = add_account("deputy", :admin)
+    for caller in [admin(), deputy] {
+      for reply in [caller.delete("/accounts/1/token"), caller.post("/accounts/1/token", "")] {
+        expect is_refused(reply, "admin_token") and reply.contains("change ADMIN_TOKEN")
+      }
+    }
+
+    clerk = add_account("clerk", :records)
+    expect [anonymous(), clerk].map(it => it.delete("/accounts/1/token").status()) == [401, 403]
+    expect [anonymous(), clerk].map(it => it.post("/accounts/1/token", "").status()) == [401, 403]
+
+    expect admin().delete("/accounts/2/token").status() == 204
+    expect deputy.get("/accounts").status() == 401
+  })
+}
+
+test "a second token that account 1 was once given no longer signs in" {
+  records: Sql = """
+    update account set token_hash = sha256('a second token for the admin');
+    insert into account (name, role, token_hash)
+    values ('deputy', 'admin', sha256('a token for the deputy'))
+    """
+  test_db.run(main, database.Migrations.steps[..15], inserts: [records], () => {
+    expect with_token("second", "a second token for the admin").get("/accounts").status() == 401
+    expect with_token("deputy", "a token for the deputy").get("/accounts").status() == 200
+    expect admin().get("/accounts").status() == 200
+  })
+}
+
 // ## Sections
 
 fn add_section(name: Str, faith: Str? = none) -> Int {
