@@ -44,6 +44,7 @@
     fall at all.
 11. While a grave has a burial, its reservation can't be removed, even if the two requests arrive
     together.
+12. A revocation that reports success leaves nothing that signs in as that account.
 
 ## Other rules
 - An unusable grave counts only as unusable, even if it's reserved or used, and takes no burial.
@@ -72,5 +73,6 @@
   of its yearly rate each year.
 - Demand goes to the sorts of grave that it went to in the time that sets its rate. When those run
   out, it takes any other free grave in the section that suits it.
-- ADMIN_TOKEN signs in as account 1, and only changing that setting revokes it. The token routes for
-  account 1 give and revoke a second token, which outlasts such a change.
+- The token routes ignore an `idempotency-key`, so a repeated revocation also ends a token that was
+  given in between.
+- A request for a new token gets 401 if the caller's own is revoked or replaced while it's on its way.

@@ -51,6 +51,9 @@ records safe to retry. `GET /healthz` needs no token.
 A reservation can't be released while its grave has a burial: that gives 409 `grave_used`. To correct a
 mistake, delete the grave's burials, release the reservation, and enter the burials again.
 
+ADMIN_TOKEN signs in as account 1, and nothing else does. Both token routes for that account give 409
+`admin_token`. To revoke it, change ADMIN_TOKEN and restart every copy of the service.
+
 ## The forecast
 It has a report for each section, for each faith's sections together, and for the general sections
 together. A section's own figure assumes that it keeps its present share of demand. When one section
@@ -145,11 +148,12 @@ They take the shift before it's limited, and the months observed, as given. They
 that panics or of how long one takes. A director who asks every day can still watch the free graves go.
 
 ### Checked by the database
-Whichever route or program writes, it refuses (5, 11):
+Whichever route or program writes, it refuses (5, 11, 12):
 
 - an overfilled grave, or one whose counts differ from its burials;
 - reserving a stored grave that's used or unusable, or changing a reservation without releasing it;
 - releasing a reservation while its grave has a burial;
+- storing a token for account 1;
 - deleting a reserved or used grave, or leaving one with no space of the type that it's reserved for.
   A space that the family has already filled counts.
 
@@ -161,6 +165,7 @@ It can't know whether a family agreed to a burial, or to a release.
 - The other three kinds of `demand`, and which sorts of grave a demand goes to.
 - That the other routes refuse what they should, and that all of them accept and save what's valid.
 - Who may call each route, and races and retries.
+- That no token of an account signs in once its revocation has reported success (12).
 - That two ways of typing a section's name or a grave's label count as one.
 - That nothing a funeral director is sent, on any route, depends on people's names, on dates or on
   demand. A test compares two histories that leave the same numbers of graves free.

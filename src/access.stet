@@ -22,29 +22,35 @@ const trustee_rank = 1
 const records_rank = 2
 expect trustee_rank == Int(Role.trustee) and records_rank == Int(Role.records)
 
-pub type Trustee = verbs.HasRole<Text, trustee_rank>
-pub type RecordsStaff = verbs.HasRole<Text, records_rank>
-pub type Admin = Staff<Text>
+pub type Trustee = verbs.HasRole<Caller, trustee_rank>
+pub type RecordsStaff = verbs.HasRole<Caller, records_rank>
+pub type Admin = Staff<Caller>
 
 // The first migration adds this account.
-const admin_id: Str = "1"
+pub const admin_id = 1
+
+// `token_hash` is none for someone who signed in with ADMIN_TOKEN.
+pub data Caller { account_id: Int, token_hash: [u8; 32]? }
+
+fn Caller.account(self) -> Text { "{@account_id}" }
 
 data TokenOwner is Row { id: Int, role: Role }
 
 // The admin's token is a setting. Every other is stored, as its hash.
-pub fn sign_in(request: http.SignInRequest, admin_token: keys.Key) -> auth.SignIn<Text> {
+pub fn sign_in(request: http.SignInRequest, admin_token: keys.Key) -> auth.SignIn<Caller> {
   proof = auth.verify_key("ADMIN_TOKEN", request.bearer(), admin_token) catch e {
     return auth.key_unavailable(e)
   }
 
   if proof is not none {
-    return auth.by_proof_lookup(proof, _ => :found(copy admin_id, Int(Role.admin)))
+    admin = Caller { account_id: admin_id, token_hash: none }
+    return auth.by_proof_lookup_with_id(proof, _ => :found(admin, Int(Role.admin)), Caller.account)
   }
 
-  auth.by_hash(request.bearer(), hash => {
+  auth.by_hash_with_id(request.bearer(), hash => {
     owner = Accounts.whole().find_by_token<TokenOwner>("token_hash", hash) else return :unknown
-    :found("{owner.id}", Int(owner.role))
-  })
+    :found(Caller { account_id: owner.id, token_hash: hash }, Int(owner.role))
+  }, Caller.account)
 }
 
 // ## Tables

@@ -3,10 +3,11 @@ import json { Json }
 import server/db { Tx }
 import server/http { SignedIn }
 import server/verbs { Verbs }
+import ./access { Caller }
 import ./census
 import ./supply { Section, Stock, free_in_general, open_to_anyone, open_to_newcomers, with_status }
 
-pub fn add_routes(edit router: http.Router<Text>) {
+pub fn add_routes(edit router: http.Router<Caller>) {
   router.query("GET /availability", show_availability)
 }
 
@@ -22,7 +23,7 @@ fn Free.of(stock: Stock) -> Free {
   Free { graves: stock.total(), for_coffin: stock.taking(:coffin), for_ashes: stock.taking(:ashes) }
 }
 
-fn show_availability(_: SignedIn<Text>, edit tx: Tx) -> Availability {
+fn show_availability(_: SignedIn<Caller>, edit tx: Tx) -> Availability {
   // It reads the census of graves, which has no names or dates, and nothing else.
   claim never uses db.Db except [census.sections]
   claim if succeeds {

@@ -8,12 +8,12 @@ import server/http { Created }
 import server/row
 import server/row_ids { Id }
 import server/verbs { Verbs }
-import ./access { Burials, RecordsStaff }
+import ./access { Burials, Caller, RecordsStaff }
 import ./fields { Name }
 import ./grave { BurialType }
 import ./graves
 
-pub fn add_routes(edit router: http.Router<Text>) {
+pub fn add_routes(edit router: http.Router<Caller>) {
   router.query("GET /graves/:id/burials", list_burials)
   router.change("POST /graves/:id/burials", add_burial)
   router.change("DELETE /burials/:id", delete_burial)

@@ -150,5 +150,15 @@ pub Migrations is db.Schema {
       "grave",
       "not old.is_reserved or new.is_reserved or new.coffins_buried + new.ashes_buried = 0",
     ),
+
+    // Only ADMIN_TOKEN signs in as account 1.
+    db.step(
+      "forbid_stored_admin_token",
+      """
+        update account set token_hash = null where id = 1;
+        alter table account add constraint admin_token_is_not_stored
+          check (id <> 1 or token_hash is null)
+        """,
+    ),
   ]
 }

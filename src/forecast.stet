@@ -6,7 +6,7 @@ import unicode
 import server/db { Tx }
 import server/http
 import server/verbs { Verbs }
-import ./access { Trustee }
+import ./access { Caller, Trustee }
 import ./census { History }
 import ./demand { Events, Kind }
 import ./grave { BurialType }
@@ -15,7 +15,7 @@ import ./projection { Change, Months, Trend }
 import ./shift
 import ./supply { Counts, Section }
 
-pub fn add_routes(edit router: http.Router<Text>) {
+pub fn add_routes(edit router: http.Router<Caller>) {
   // Hundreds of sections, each projected month by month, can come near the usual limit.
   router.with(http.Options { cpu: 5s }, group => group.query("GET /forecast", show_forecast))
 }

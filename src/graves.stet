@@ -7,12 +7,12 @@ import server/db { Page, Tx }
 import server/http { Created }
 import server/row_ids { Id }
 import server/verbs { Verbs }
-import ./access { Graves, RecordsStaff }
+import ./access { Caller, Graves, RecordsStaff }
 import ./fields { Name, Paging }
 import ./grave { BurialType, Grave, Refusal, Spaces, Status }
 import ./sections
 
-pub fn add_routes(edit router: http.Router<Text>) {
+pub fn add_routes(edit router: http.Router<Caller>) {
   router.with(http.Options { max_body: 2_000_000 }, group => {
     group.change("POST /sections/:id/graves", add_graves)
   })

@@ -8,7 +8,7 @@ import system
 import server/config
 import server/db { Db, Tx }
 import server/http
-import ./access { Role }
+import ./access { Caller, Role }
 import ./accounts
 import ./availability
 import ./burials
@@ -18,7 +18,7 @@ import ./graves
 import ./reservations
 import ./sections
 
-fn add_routes(edit router: http.Router<Text>) {
+fn add_routes(edit router: http.Router<Caller>) {
   accounts.add_routes(edit router)
   sections.add_routes(edit router)
   graves.add_routes(edit router)

@@ -4,12 +4,12 @@ import time { Date }
 import server/db { Tx }
 import server/http { Created }
 import server/verbs { Verbs }
-import ./access { RecordsStaff }
+import ./access { Caller, RecordsStaff }
 import ./fields { Name }
 import ./grave { BurialType }
 import ./graves { GraveView }
 
-pub fn add_routes(edit router: http.Router<Text>) {
+pub fn add_routes(edit router: http.Router<Caller>) {
   router.change("POST /graves/:id/reservation", reserve)
   router.change("DELETE /graves/:id/reservation", release)
 }

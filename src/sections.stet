@@ -6,10 +6,10 @@ import server/db { Page, Tx }
 import server/http { Created }
 import server/row_ids { Id }
 import server/verbs { Verbs }
-import ./access { RecordsStaff, Sections }
+import ./access { Caller, RecordsStaff, Sections }
 import ./fields { Name, Paging }
 
-pub fn add_routes(edit router: http.Router<Text>) {
+pub fn add_routes(edit router: http.Router<Caller>) {
   router.read("GET /sections", list_sections)
   router.change("POST /sections", add_section)
   router.change("PATCH /sections/:id", change_section)
