@@ -1,29 +1,7 @@
 # Notes
 
 ## Open questions about the spec
-- **Should the combined report follow ground that opened only months ago?** Taken as no. Beside an
-  old section that's full, a new one that took 30 graves in three months and has 120 left shows 1.0
-  year, and the two together show 4.0. The alternative is to let a busy few months set the rate.
-- **Do families whose graves are full or unusable need new ones?** Taken as not until they take them.
-  Family burials are still projected at 10 a year where `room_in_family_graves` is 0, and twenty
-  flooded reservations take nothing from the free graves. The alternative is to add both to demand.
-- **May family burials move a closing year through the shift?** Taken as yes. They're part of how the
-  shift is measured, so where free graves are also being taken, they can change the years remaining,
-  and can turn `over_100_years` into a closing year. Hiding that year would break rule 4. So rule 9
-  is read as saying that they're never demand for free graves.
-- **May a reserved grave be marked unusable?** Taken as yes, since ground can flood whoever holds it.
-  The reservation stays on it. What's refused as unfit for a reservation is having no space of its type.
-- **What is "recent"?** Taken as the last five years, though a busy last twelve months set the rate
-  by themselves.
-- **What is a grave's depth?** Taken as the number of coffins that it holds, so a plot for ashes has
-  depth 0. Each grave also has a number of spaces for ashes.
-- **Does a reservation count as demand?** Taken as yes: it uses up a free grave on the day that it's
-  made, and the burial that follows doesn't use up another.
-- **Is a family's burial "demand" for a closing year?** Taken as no. A section whose only recent
-  burials were in graves that families already held has no recent demand.
-- **May records staff see the forecast?** Taken as yes. Trustees can't see or change the records.
-- **Should the service check the faith of someone buried in a dedicated section?** Taken as no. That
-  is left to staff, and nobody's faith is stored.
+None.
 
 ## Rules that must always hold
 1. Every grave is counted as exactly one of free, reserved, partly used, full or unusable.
@@ -47,10 +25,14 @@
 12. A revocation that reports success leaves nothing that signs in as that account.
 
 ## Other rules
+- A reserved grave may be marked unusable, and keeps its reservation.
 - An unusable grave counts only as unusable, even if it's reserved or used, and takes no burial.
 - A reserved grave is partly used or full once someone is buried in it. A grave is full only when it
   has room for neither a coffin nor ashes.
 - Only a free grave can be reserved, so enter an old reservation before the grave's burials.
+- A reservation uses up a free grave on the day that it's made.
+- A section has recent demand only if a free grave was taken there in the last five years.
+- Faith and a family's consent rest on staff's word. Nobody's faith is stored or checked.
 - A released reservation is forgotten, and no longer counts as demand. Reservations don't expire.
 - The earliest burial in a grave opened it. If two are on one day, the first that was entered did.
 - Deleting a burial is for correcting a mistake. There's no record of an exhumation.
@@ -71,6 +53,8 @@
   follows that of its group. It needs 30 burials from three different years, with both types in the
   last five. It may run either way, and a type's demand falls by at most 5% or rises by at most 20%
   of its yearly rate each year.
+- Where free graves are being taken, family burials can change the years remaining through the shift,
+  and can turn `over_100_years` into a closing year.
 - Demand goes to the sorts of grave that it went to in the time that sets its rate. When those run
   out, it takes any other free grave in the section that suits it.
 - The token routes ignore an `idempotency-key`, so a repeated revocation also ends a token that was

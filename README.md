@@ -44,9 +44,9 @@ Each role may also use the routes of the roles above it in this table.
 | `admin` | `GET`, `POST /accounts` | `name` and `role` |
 | | `POST`, `DELETE /accounts/:id/token` | |
 
-`depth` is the number of coffins that a grave holds. Lists of sections, graves and accounts come in
-pages: pass a reply's `next` as `?after=`. Send an `idempotency-key` header to make a write to the
-records safe to retry. `GET /healthz` needs no token.
+`depth` is the number of coffins that a grave holds, so a plot for ashes has depth 0. Lists of
+sections, graves and accounts come in pages: pass a reply's `next` as `?after=`. Send an
+`idempotency-key` header to make a write to the records safe to retry. `GET /healthz` needs no token.
 
 A reservation can't be released while its grave has a burial: that gives 409 `grave_used`. To correct a
 mistake, delete the grave's burials, release the reservation, and enter the burials again.
@@ -72,6 +72,9 @@ A report counts graves by status, and then gives these for `coffin` and for `ash
   `years_remaining_without_shift` shows how much depends on it.
 - `free_graves` can take that type of burial. One that takes either is counted under both, and the
   two types compete for it. `room_in_family_graves` is shown, but is never supply.
+
+A family whose grave is full or unusable counts as demand only when it takes another. So the forecast
+gives no early warning of the graves that such families will need.
 
 ### The yearly rate
 The rate is the average over `months_observed`, which is at most five years. But **if the last twelve
