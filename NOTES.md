@@ -6,7 +6,8 @@ None.
 ## Rules that must always hold
 1. Every grave is counted as exactly one of free, reserved, partly used, full or unusable.
 2. Room in a family's grave or a dedicated section never counts as general supply.
-3. A section with no recent demand gets no projected closing year.
+3. A section with no recent demand for a type of burial gets no projected closing year for it, in the
+   forecast or in the plan, though the plan may say that it's needed.
 4. The town is never promised more years than its free graves can cover at the projected demand. A
    grave that takes either type of burial isn't promised to both.
 5. No grave is given to two families, or given more burials than it has room for. Until a reservation
@@ -23,6 +24,9 @@ None.
 11. While a grave has a burial, its reservation can't be removed, even if the two requests arrive
     together.
 12. A revocation that reports success leaves nothing that signs in as that account.
+13. In the plan, all of a group's projected demand is either served once or counted as unmet, and no
+    grave is promised twice.
+14. In the plan, demand is served only from its own group's free graves.
 
 ## Other rules
 - A reserved grave may be marked unusable, and keeps its reservation.
@@ -60,3 +64,9 @@ None.
 - The token routes ignore an `idempotency-key`, so a repeated revocation also ends a token that was
   given in between.
 - A request for a new token gets 401 if the caller's own is revoked or replaced while it's on its way.
+- A section keeps its `use_order` when its faith changes. Staff see it in the replies of `/sections`
+  and trustees in the plan, but it isn't in the forecast or in availability.
+- In the plan, a section turns demand away if it can't serve all of its own share, or all of the moved
+  demand that reaches it. A month begins before its coffins are served, and any fraction of a grave
+  counts as free.
+- `years` changes only `graves_short`. The plan's other figures look at all 100 years.
