@@ -33,7 +33,7 @@ Each role may also use the routes of the roles above it in this table.
 |-|-|-|
 | `funeral_director` | `GET /availability` | |
 | `trustee` | `GET /forecast` | |
-| `records` | `GET`, `POST /sections` | `name`, and `faith` if it's dedicated to one |
+| `records` | `GET`, `POST /sections` | `name`, `faith` if it's dedicated to one, and an optional `use_order` from 1 to 1,000 |
 | | `PATCH`, `DELETE /sections/:id` | The same |
 | | `POST /sections/:id/graves` | `graves`: up to 1,000 of `label`, `depth`, `ashes_spaces` and an optional `unusable_reason` |
 | | `GET /sections/:id/graves` | `?status=` and `?label=` |

@@ -160,5 +160,11 @@ pub Migrations is db.Schema {
           check (id <> 1 or token_hash is null)
         """,
     ),
+
+    // An older build has no plan, and leaves this column as it is.
+    db.step(
+      "add_section_use_order",
+      "alter table section add column use_order int check (use_order between 1 and 1000)",
+    ).ignorable(),
   ]
 }

@@ -182,7 +182,7 @@ fn add_section(name: Str, faith: Str? = none) -> Int {
 test "a section has a name of its own, and may be dedicated to a faith" {
   with_server(() => {
     expect admin().post("/sections", `{"name":"Lawn"}`).body
-      == `{"id":1,"name":"Lawn","faith":null}`
+      == `{"id":1,"name":"Lawn","faith":null,"use_order":null}`
     expect admin().post("/sections", `{"name":"East","faith":"Muslim"}`).text_at("faith")
       == "Muslim"
     expect is_refused(admin().post("/sections", `{"name":"LAWN"}`), "name_taken")
@@ -199,7 +199,39 @@ test "a section can be renamed, rededicated and deleted" {
     expect is_refused(admin().patch("/sections/{east}", `{"name":"lawn"}`), "name_taken")
     expect admin().delete("/sections/{lawn}").status() == 204
     expect admin().delete("/sections/{lawn}").status() == 404
-    expect admin().get("/sections").json_at("items") == `[{"id":2,"name":"EAST","faith":null}]`
+    expect admin().get("/sections").json_at("items")
+      == `[{"id":2,"name":"EAST","faith":null,"use_order":null}]`
+  })
+}
+
+fn set_use_order(section: Int, use_order: Str) -> Reply {
+  admin().patch("/sections/{section}", "\{\"use_order\":{use_order}}")
+}
+
+test "a section may have a use_order from 1 to 1,000, which others may share" {
+  with_server(() => {
+    expect admin().post("/sections", `{"name":"Lawn","use_order":1000}`).int_at("use_order") == 1000
+    hill = add_section("Hill")
+    expect set_use_order(hill, "1000").int_at("use_order") == 1000
+    expect set_use_order(hill, "1").int_at("use_order") == 1
+    for bad in ["0", "1001", "1.5", `"2"`] {
+      expect set_use_order(hill, bad).status() == 400
+      expect admin().post("/sections", "\{\"name\":\"East\",\"use_order\":{bad}}").status() == 400
+    }
+
+    expect admin().patch("/sections/{hill}", `{"name":"Top"}`).int_at("use_order") == 1
+    expect admin().patch("/sections/{hill}", `{"faith":"Quaker"}`).int_at("use_order") == 1
+    expect set_use_order(hill, "null").body
+      == `{"id":2,"name":"Top","faith":"Quaker","use_order":null}`
+    expect admin().get("/sections").int_at("items.0.use_order") == 1000
+  })
+}
+
+test "a section from before there was a use_order has none" {
+  records: Sql = "insert into section (name) values ('Lawn')"
+  test_db.run(main, database.Migrations.steps[..16], inserts: [records], () => {
+    expect admin().get("/sections").json_at("items.0.use_order") == "null"
+    expect set_use_order(1, "3").int_at("use_order") == 3
   })
 }
 
@@ -1206,7 +1238,7 @@ fn set_up_cemetery(name: Str) -> Customer {
   _ = clerk.post("/graves/{used}/burials", burial(:coffin, "2026-01-01", false))
   _ = clerk.post("/graves/{used}/burials", burial(:ashes, "2026-06-01", true))
   _ = clerk.patch("/graves/{used}", `{"depth":3}`)
-  _ = clerk.patch("/sections/{section}", `{"faith":"Quaker"}`)
+  _ = clerk.patch("/sections/{section}", `{"faith":"Quaker","use_order":2}`)
   _ = clerk.post("/sections", json.object().text("name", "{name} extension").finish())
 
   Customer {

@@ -17,7 +17,7 @@ pub fn add_routes(edit router: http.Router<Caller>) {
 }
 
 // A section that has a faith is dedicated to it.
-pub data Section { id: Id<Sections>, name: Text, faith: Text? }
+pub data Section { id: Id<Sections>, name: Text, faith: Text?, use_order: Int? }
 pub Section is Row
 pub Section is Json { writes_null = true }
 
@@ -30,12 +30,15 @@ fn list_sections(staff: RecordsStaff, paging: Paging) -> Page<Section> {
   db.page<Section>(access.sections(staff), "id", paging.page())
 }
 
-data Details is Json, Row { name: Name, faith: Name? }
+type UseOrder = Int where 1 <= it <= 1000
+
+data Details is Json, Row { name: Name, faith: Name?, use_order: UseOrder? }
 
 fn add_section(staff: RecordsStaff, edit tx: Tx, new: Details) -> Created<Section> {
   Created(
     tx.execute_one<Section>("""
-      insert into {access.sections(staff)} (name, faith) values ({new.name}, {new.faith})
+      insert into {access.sections(staff)} (name, faith, use_order)
+      values ({new.name}, {new.faith}, {new.use_order})
       on conflict do nothing returning *
       """)
       else fail name_taken()
@@ -49,13 +52,15 @@ fn change_section(
   patch: http.Patch<Details>,
 ) -> Section {
   sections = access.sections(staff)
-  current = error.found(tx.one<Details>("select name, faith from {sections} where id = {id}"))
+  current =
+    error.found(tx.one<Details>("select name, faith, use_order from {sections} where id = {id}"))
   new = patch.applied_to(current)
   namesakes = tx.all<Int>("select id from {sections} where name_key(name) = name_key({new.name})")
   if namesakes.any(other => other != id) { fail name_taken() }
 
   error.found(tx.execute_one<Section>("""
-    update {sections} set name = {new.name}, faith = {new.faith} where id = {id} returning *
+    update {sections} set name = {new.name}, faith = {new.faith}, use_order = {new.use_order}
+    where id = {id} returning *
     """))
 }
 
