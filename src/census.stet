@@ -8,7 +8,7 @@ import ./burials
 import ./demand { Events }
 import ./supply { Group, Section }
 
-data Heading is Row { id: Int, name: Text, faith: Text? }
+data Heading is Row { id: Int, name: Text, faith: Text?, use_order: Int? }
 data GroupInSection is Row { section_id: Int, group: Group }
 
 pub fn sections(edit tx: Tx) -> List<Section> {
@@ -21,11 +21,14 @@ pub fn sections(edit tx: Tx) -> List<Section> {
     """)
 
   var by_id = Map<Int, Section>()
-  for heading in tx.all<Heading>("select id, name, faith from {records.sections} order by id") {
+  headings =
+    tx.all<Heading>("select id, name, faith, use_order from {records.sections} order by id")
+  for heading in headings {
     by_id[heading.id] = Section {
       id: heading.id,
       name: heading.name,
       faith: heading.faith,
+      use_order: heading.use_order,
       groups: [],
     }
   }

@@ -123,19 +123,31 @@ pub fn takings(
   claim result.rate() == rate_taken(history, burial_type, observed, change)
 
   Period { years, months } = period(history, burial_type, :free_graves_taken, observed)
-  var taken = Takings { months, change }
+  (of_own, of_either) = taken_by_sort(history, burial_type, years)
+  Takings { of_own, of_either, months, change }
+}
+
+// Of the free graves that went to this type of burial in the last so many years, returns how many
+// were made only for it, and how many for either.
+pub fn taken_by_sort(history: [Events], burial_type: BurialType, years: Int) -> (Size, Size) {
+  claim result.0 + result.1 == taken_within(history, burial_type, years)
+
+  var of_own: Size = 0, of_either: Size = 0
   for at, events in history {
-    invariant taken.of_own + taken.of_either == taken_within(history[..at], burial_type, years)
+    invariant of_own + of_either == taken_within(history[..at], burial_type, years)
 
     if not events.is_within(burial_type, :free_graves_taken, years) { continue }
-    if events.grave_takes_either {
-      taken.of_either += events.count
-    } else {
-      taken.of_own += events.count
-    }
+    if events.grave_takes_either { of_either += events.count } else { of_own += events.count }
   }
 
-  taken
+  (of_own, of_either)
+}
+
+// The years whose free graves taken say how a group's demand is shared among its sections. Unlike
+// the rate, the shares follow the last twelve months even if those were below the average.
+pub fn years_for_shares(history: [Events], burial_type: BurialType) -> Int {
+  latest = last_twelve_months(history, burial_type, :free_graves_taken)
+  if latest >= fewest_in_busy_year { 1 } else { recent_years }
 }
 
 // The months that recent demand is spread over. A section that opened last year mustn't have its

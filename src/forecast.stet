@@ -159,7 +159,7 @@ fn section_reports(sections: [Section], history: History, today: Date) -> List<S
 }
 
 // The general sections are under none.
-fn by_faith(sections: [Section]) -> Map<Text?, List<Section>> {
+pub fn by_faith(sections: [Section]) -> Map<Text?, List<Section>> {
   claim every section in sections { result.has(faith_key(section)) }
   claim every key, members in result {
     members.size > 0 and members == sections.filter(section => faith_key(section) == key)
@@ -179,7 +179,7 @@ fn faith_key(section: Section) -> Text? {
   section.faith.map(faith => unicode.name_key(faith))
 }
 
-fn ground_of(sections: [Section], history: History) -> Ground {
+pub fn ground_of(sections: [Section], history: History) -> Ground {
   claim result.groups == sections.flat_map(section => section.groups)
   claim result.free == supply.free_stock(sections)
   claim result.events == history.within(sections)
@@ -191,7 +191,7 @@ fn ground_of(sections: [Section], history: History) -> Ground {
   }
 }
 
-fn trend_in(sections: [Section], history: History) -> Trend {
+pub fn trend_in(sections: [Section], history: History) -> Trend {
   claim result == shift.trend(history.of(sections))
 
   shift.trend(history.of(sections))

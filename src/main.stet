@@ -15,6 +15,7 @@ import ./burials
 import ./database
 import ./forecast
 import ./graves
+import ./plan
 import ./reservations
 import ./sections
 
@@ -26,6 +27,7 @@ fn add_routes(edit router: http.Router<Caller>) {
   burials.add_routes(edit router)
   availability.add_routes(edit router)
   forecast.add_routes(edit router)
+  plan.add_routes(edit router)
   router.health("/healthz", () => true)
 }
 

@@ -1159,6 +1159,107 @@ test "a type's own fall counts reservations, and a year in which no grave was ta
   })
 }
 
+// ## The plan
+
+fn in_january(scene: fn()) {
+  with_server(() => {
+    scenarios.move_clock(day * -45)
+    scene()
+  })
+}
+
+// Adds a section with one burial from 1950, each year's first burials, the latest year first, and
+// `free` graves besides. Returns those.
+fn add_old_ground(
+  name: Str,
+  free: Int,
+  yearly: [Int],
+  kind: BurialType = :coffin,
+  faith: Str? = none,
+) -> List<Int> {
+  var left = add_ground(name, free + yearly.sum() + 1, kind, yearly, faith)
+  open_graves(edit left, 1, kind, "1950-06-01")
+  left
+}
+
+// Returns each of a group's sections in order, with its outlook, its years remaining, its closing
+// year and the year that it's needed from.
+fn planned_sections(kind: BurialType = :coffin, group: Str = "general") -> List<Text> {
+  reply = admin().get("/plan")
+  List.filled_by(reply.int_at("{group}.sections.size"), i => {
+    at = "{group}.sections.{i}"
+    "{reply.text_at("{at}.name")} {figures(reply, "{at}.{kind.name}", ["needed_from"])}"
+  })
+}
+
+// Returns a group's outlook, years remaining, closing year, graves short, `act_by` and `act_now`.
+fn planned_group(path: Str, query: Str = "") -> Text {
+  figures(admin().get("/plan?{query}"), path, ["graves_short", "act_by", "act_now"])
+}
+
+fn figures(reply: Reply, path: Str, others: [Str]) -> Text {
+  fields = ["years_remaining", "closing_year"] + others
+  "{reply.text_at("{path}.outlook")} {fields.map(it => reply.json_at("{path}.{it}")).join(" ")}"
+}
+
+test "an empty cemetery has an empty plan, and a plan's terms have limits" {
+  with_server(() => {
+    nothing = """
+      \{"outlook":"not_offered","years_remaining":null,"closing_year":null,
+      "graves_short":0,"act_by":null,"act_now":false}
+      """.replace("\n", "")
+    expect admin().get("/plan").body == """
+      \{"as_of":"2027-03-01","general":\{"coffin":{nothing},"ashes":{nothing},"sections":[]},"faiths":[]}
+      """
+
+    for query in ["years=1", "years=100", "lead_years=0", "lead_years=50"] {
+      expect admin().get("/plan?{query}").status() == 200
+    }
+
+    for query in ["years=0", "years=101", "years=2.5", "years=", "lead_years=-1", "lead_years=51"] {
+      expect admin().get("/plan?{query}").status() == 400
+    }
+  })
+}
+
+test "when the main lawn fills, its demand goes to the next section in the order of use" {
+  in_january(() => {
+    _ = add_old_ground("A", 40, [40; 5])
+    _ = add_old_ground("B", 200, [5; 5])
+    spare = add_section("C")
+    _ = add_graves(spare, 300, 2, 0)
+
+    expect planned_sections() == [
+      "A runs_out 1.0 2028 null",
+      "B runs_out 5.3 2032 2028",
+      "C no_recent_demand null null 2032",
+    ]
+    expect planned_group("general.coffin") == "runs_out 12.0 2039 810 2034 false"
+    expect planned_group("general.ashes") == "not_offered null null 0 null false"
+    expect planned_group("general.coffin", "years=12&lead_years=12")
+      == "runs_out 12.0 2039 0 2027 true"
+    expect planned_group("general.coffin", "years=13&lead_years=11")
+      == "runs_out 12.0 2039 45 2028 false"
+
+    (plan_before, forecast_before) = (admin().get("/plan").body, forecast().body)
+    free_before = admin().get("/availability").body
+    expect set_use_order(spare, "1").status() == 200
+    expect planned_sections() == [
+      "C no_recent_demand null null 2028",
+      "A runs_out 1.0 2028 null",
+      "B runs_out 12.0 2039 2035",
+    ]
+    expect planned_group("general.coffin") == "runs_out 12.0 2039 810 2034 false"
+    expect [0, 1].map(i => admin().get("/plan").json_at("general.sections.{i}.use_order"))
+      == ["1", "null"]
+    expect outlook_at("sections.1.coffin") == "runs_out 40.0 2067"
+    expect forecast().body == forecast_before and admin().get("/availability").body == free_before
+
+    expect set_use_order(spare, "null").status() == 200
+    expect admin().get("/plan").body == plan_before
+  })
+}
+
 // ## Roles
 
 test "each role reaches what it should, and no more" {
@@ -1173,6 +1274,7 @@ test "each role reaches what it should, and no more" {
     ]
     expect callers.map(it => it.get("/availability").status()) == [401, 200, 200, 200, 200]
     expect callers.map(it => it.get("/forecast").status()) == [401, 403, 200, 200, 200]
+    expect callers.map(it => it.get("/plan").status()) == [401, 403, 200, 200, 200]
     expect callers.map(it => it.get("/graves/{id}/burials").status()) == [401, 403, 403, 200, 200]
     expect callers.map(it => it.get("/accounts").status()) == [401, 403, 403, 403, 200]
   })
@@ -1245,7 +1347,7 @@ fn set_up_cemetery(name: Str) -> Customer {
     people: [admin(), clerk, trustee, director],
     refused: [
       (director, "/* except /availability /healthz"),
-      (trustee, "/* except /availability /forecast /healthz"),
+      (trustee, "/* except /availability /forecast /plan /healthz"),
       (clerk, "/accounts/*"),
     ],
     never_sees: [
@@ -1255,7 +1357,7 @@ fn set_up_cemetery(name: Str) -> Customer {
 }
 
 // This finds each route by itself, including any that's added later.
-test "funeral directors only see availability, and trustees only that and the forecast" {
+test "funeral directors only see availability, and trustees only that, the forecast and the plan" {
   set_time_limit(5m)
   access_test.run(with_server, set_up_cemetery, [:shared("/*")], read_rows: test_db.rows)
 }

@@ -128,7 +128,7 @@ pub fn Ground.outlook(self, kind: BurialType, trend: Trend, today: Date) -> Outl
   outlook
 }
 
-fn Outlook.after(months: Size, today: Date) -> Outlook {
+pub fn Outlook.after(months: Size, today: Date) -> Outlook {
   claim result.months_promised(today) <= months
 
   if months == projection.horizon_months { return Outlook { outlook: :over_100_years } }
@@ -136,9 +136,12 @@ fn Outlook.after(months: Size, today: Date) -> Outlook {
   Outlook {
     outlook: :runs_out,
     years_remaining: Years.units(months * 10 / 12),  // This rounds down.
-    closing_year: today.year + (today.month - 1 + months) / 12,
+    closing_year: year_after(months, today),
   }
 }
+
+// The year of the first month after so many, of which this month is the first.
+pub fn year_after(months: Size, today: Date) -> Int { today.year + (today.month - 1 + months) / 12 }
 
 // Graves that cover some months at the rate of `takings` also cover them at any lower rate.
 proof fn lasts_no_longer(months: Int, graves: Int, takings: Takings, count: Int, period: Int) {

@@ -6,7 +6,7 @@ import ./grave { BurialType, Grave, Status }
 // Some graves that are all alike.
 pub data Group is Row { grave: Grave, count: Size }
 
-pub data Section { id: Int, name: Text, faith: Text?, groups: List<Group> }
+pub data Section { id: Int, name: Text, faith: Text?, use_order: Int?, groups: List<Group> }
 
 // The sections that are open to anyone.
 pub fn general(sections: [Section]) -> List<Section> {

@@ -1,0 +1,156 @@
+// The trustees' plan: where demand goes when a section fills, and when to find new ground.
+import format { Flat }
+import json { Json }
+import time { Date }
+import server/db { Tx }
+import server/http
+import server/verbs { Verbs }
+import ./access { Caller, Trustee }
+import ./census { History }
+import ./demand { Events }
+import ./filling { Course, Member, Outcome, Share }
+import ./forecast
+import ./grave { BurialType }
+import ./outlook { Outlook }
+import ./projection { Trend, horizon_months }
+import ./supply { Section }
+
+pub fn add_routes(edit router: http.Router<Caller>) {
+  // Like the forecast, this projects hundreds of sections month by month.
+  router.with(http.Options { cpu: 5s }, group => group.query("GET /plan", show_plan))
+}
+
+type YearsAhead = Int where 1 <= it <= 100
+type LeadYears = Int where 0 <= it <= 50
+
+data Terms is http.Query { years: YearsAhead = 30, lead_years: LeadYears = 5 }
+
+data Plan is Json { as_of: Date, general: GroupPlan, faiths: List<FaithPlan> }
+data FaithPlan is Json { faith: Text, plan: Flat<GroupPlan> }
+data GroupPlan is Json { coffin: GroupNeed, ashes: GroupNeed, sections: List<SectionPlan> }
+
+data GroupNeed { outlook: Flat<Outlook>, graves_short: Int, act_by: Int?, act_now: Bool }
+GroupNeed is Json { writes_null = true }
+
+data SectionPlan { id: Int, name: Text, use_order: Int?, coffin: SectionUse, ashes: SectionUse }
+SectionPlan is Json { writes_null = true }
+
+data SectionUse { outlook: Flat<Outlook>, needed_from: Int? }
+SectionUse is Json { writes_null = true }
+
+fn show_plan(trustee: Trustee, edit tx: Tx, terms: Terms) -> Plan {
+  today = time.date(Clock.now())
+  sections = census.sections(edit tx)
+  Plan.of(sections, census.history(trustee, edit tx, today), terms, today)
+}
+
+fn Plan.of(sections: [Section], history: History, terms: Terms, today: Date) -> Plan {
+  Plan {
+    as_of: today,
+    general: GroupPlan.of(supply.general(sections), history, terms, today),
+    faiths: faith_plans(forecast.by_faith(sections).values(), history, terms, today),
+  }
+}
+
+fn faith_plans(
+  groups: [List<Section>],
+  history: History,
+  terms: Terms,
+  today: Date,
+) -> List<FaithPlan> {
+  groups.filter(members => members.first()?.faith is not none).map(members => FaithPlan {
+    faith: members[0].faith else panic("these sections are dedicated"),
+    plan: Flat(GroupPlan.of(members, history, terms, today)),
+  })
+}
+
+fn GroupPlan.of(sections: [Section], history: History, terms: Terms, today: Date) -> GroupPlan {
+  ground = forecast.ground_of(sections, history)
+  trend = forecast.trend_in(sections, history)
+  ordered = in_order_of_use(sections, history)
+  members = members_of(ordered, history, ground.events)
+  found = filling.run(members, ground.pace(trend, today), 12 * terms.years)
+
+  GroupPlan {
+    coffin: GroupNeed.of(ground.outlook(:coffin, trend, today), found.coffin, terms, today),
+    ashes: GroupNeed.of(ground.outlook(:ashes, trend, today), found.ashes, terms, today),
+    sections: List.filled_by(
+      ordered.size,
+      i => SectionPlan.of(
+        ordered[i],
+        history,
+        trend,
+        found.coffin.sections[i],
+        found.ashes.sections[i],
+        today,
+      ),
+    ),
+  }
+}
+
+fn in_order_of_use(sections: [Section], history: History) -> List<Section> {
+  sections.sorted_by(section => {
+    events = history.of([section])
+    taken = BurialType.all.sum(kind => demand.last_twelve_months(events, kind, :free_graves_taken))
+    (section.use_order is none, section.use_order else 0, -taken, section.id)
+  })
+}
+
+fn members_of(sections: [Section], history: History, group_events: [Events]) -> List<Member> {
+  coffin_years = demand.years_for_shares(group_events, :coffin)
+  ashes_years = demand.years_for_shares(group_events, :ashes)
+  sections.map(section => Member {
+    free: supply.free_stock([section]),
+    coffin: share_of(history.of([section]), :coffin, coffin_years),
+    ashes: share_of(history.of([section]), :ashes, ashes_years),
+  })
+}
+
+fn share_of(events: [Events], kind: BurialType, years: Int) -> Share {
+  (of_own, of_either) = demand.taken_by_sort(events, kind, years)
+  Share { of_own, of_either }
+}
+
+// The plan's months replace the forecast's, where it has any.
+fn planned(forecast_says: Outlook, months: Size, today: Date) -> Outlook {
+  match forecast_says.outlook {
+    :not_offered | :none_free | :no_recent_demand => forecast_says
+    :runs_out | :over_100_years => Outlook.after(months, today)
+  }
+}
+
+fn GroupNeed.of(forecast_says: Outlook, found: Outcome, terms: Terms, today: Date) -> GroupNeed {
+  months = found.months_covered
+  is_short = months < horizon_months
+  GroupNeed {
+    outlook: Flat(planned(forecast_says, months, today)),
+    graves_short: found.graves_short,
+    act_by: if is_short { outlook.year_after(months, today) - terms.lead_years } else { none },
+    act_now: is_short and months <= 12 * terms.lead_years,
+  }
+}
+
+fn SectionPlan.of(
+  section: Section,
+  history: History,
+  trend: Trend,
+  for_coffins: Course,
+  for_ashes: Course,
+  today: Date,
+) -> SectionPlan {
+  ground = forecast.ground_of([section], history)
+  SectionPlan {
+    id: section.id,
+    name: section.name,
+    use_order: section.use_order,
+    coffin: SectionUse.of(ground.outlook(:coffin, trend, today), for_coffins, today),
+    ashes: SectionUse.of(ground.outlook(:ashes, trend, today), for_ashes, today),
+  }
+}
+
+fn SectionUse.of(forecast_says: Outlook, course: Course, today: Date) -> SectionUse {
+  SectionUse {
+    outlook: Flat(planned(forecast_says, course.months_open, today)),
+    needed_from: course.first_needed.map(month => outlook.year_after(month, today)),
+  }
+}
