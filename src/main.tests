@@ -1260,6 +1260,127 @@ test "when the main lawn fills, its demand goes to the next section in the order
   })
 }
 
+test "the plan follows demand that has already left a full section" {
+  in_january(() => {
+    _ = add_old_ground("Old", 0, [0, 40, 40, 40, 40])
+    spare = add_section("Spare")
+    _ = add_graves(spare, 100, 2, 0)
+    _ = add_old_ground("New", 200, [40])
+
+    lines: List<Text> = [
+      "New runs_out 5.0 2032 null",
+      "Old none_free 0.0 null null",
+      "Spare no_recent_demand null null 2032",
+    ]
+    expect planned_sections() == lines
+    expect planned_group("general.coffin") == "runs_out 7.5 2034 900 2029 false"
+
+    _ = set_use_order(spare, "1")
+    expect planned_sections() == [lines[2], lines[0], lines[1]]
+    expect planned_group("general.coffin") == "runs_out 7.5 2034 900 2029 false"
+  })
+}
+
+test "each faith has a plan of its own, and no group's demand takes another's graves" {
+  in_january(() => {
+    _ = add_old_ground("Lawn", 24, [12; 5])
+    _ = add_old_ground("M1", 0, [6; 5], faith: "Muslim")
+    m2 = add_section("M2", "muslim")
+    _ = add_graves(m2, 63, 2, 0)
+    _ = set_use_order(m2, "1")
+    _ = add_old_ground("J", 0, [1, 1], faith: "Jewish")
+
+    expect [0, 1].map(i => admin().get("/plan").text_at("faiths.{i}.faith")) == ["Muslim", "Jewish"]
+    expect planned_group("general.coffin", "years=4") == "runs_out 2.0 2029 24 2024 true"
+    expect planned_group("faiths.0.coffin", "years=4") == "runs_out 10.5 2037 0 2032 false"
+    expect planned_group("faiths.1.coffin", "years=4") == "none_free 0.0 null 2 2022 true"
+    expect planned_sections(group: "faiths.0")
+      == ["M2 no_recent_demand null null 2027", "M1 none_free 0.0 null null"]
+  })
+}
+
+test "a full garden's ashes take the lawn's graves, unless other ground comes first" {
+  in_january(() => {
+    var lawn = add_graves(add_section("Lawn"), 181, 2, 2)
+    open_graves(edit lawn, 1, :coffin, "1950-06-01")
+    for year in 0..5 {
+      open_graves(edit lawn, 12, :coffin, months_ago(6 + 12 * year))
+    }
+
+    _ = add_old_ground("Garden", 24, [24; 5], :ashes)
+
+    expect outlook_at("sections.0.coffin") == "runs_out 10.0 2037"
+    expect planned_sections()
+      == ["Garden not_offered null null null", "Lawn runs_out 4.0 2031 null"]
+    expect planned_sections(:ashes)
+      == ["Garden runs_out 1.0 2028 null", "Lawn no_recent_demand null null 2028"]
+    expect planned_group("general.coffin", "years=10") == "runs_out 4.0 2031 72 2026 true"
+    expect planned_group("general.ashes", "years=10") == "runs_out 4.0 2031 144 2026 true"
+
+    extension = add_section("Extension")
+    _ = set_use_order(extension, "1")
+    _ = add_graves(extension, 48, 0, 2)
+    _ = add_graves(extension, 24, 2, 2)
+    expect planned_sections() == [
+      "Extension no_recent_demand null null null",
+      "Garden not_offered null null null",
+      "Lawn runs_out 6.0 2033 null",
+    ]
+    expect planned_sections(:ashes) == [
+      "Extension no_recent_demand null null 2028",
+      "Garden runs_out 1.0 2028 null",
+      "Lawn no_recent_demand null null 2031",
+    ]
+    expect planned_group("general.coffin", "years=10") == "runs_out 6.0 2033 48 2028 false"
+    expect planned_group("general.ashes", "years=10") == "runs_out 6.0 2033 96 2028 false"
+  })
+}
+
+test "the plan follows the shift" {
+  in_january(() => {
+    _ = add_ground("Lawn", 600, :coffin, [38, 39, 40, 41, 42])
+    add_growing_garden()
+    _ = add_graves(add_section("Field"), 300, 2, 2)
+
+    expect BurialType.all.map(
+      kind => forecast().json_at("general.{kind.name}.shift_percent_per_year")
+    ) == ["-2.5", "5.0"]
+    expect planned_sections()[1..]
+      == ["Lawn runs_out 10.6 2037 null", "Field no_recent_demand null null null"]
+    expect planned_sections(:ashes) == [
+      "Garden runs_out 5.6 2032 null",
+      "Lawn not_offered null null null",
+      "Field no_recent_demand null null 2032",
+    ]
+    expect planned_group("general.coffin") == "runs_out 10.6 2037 631 2032 false"
+    expect planned_group("general.ashes") == "runs_out 9.2 2036 1865 2031 false"
+  })
+}
+
+test "the last twelve months set the shares once five graves were taken in them" {
+  in_january(() => {
+    _ = add_old_ground("A", 3, [0, 5, 5, 5])
+    free = add_old_ground("B", 30, [4, 1])
+    expect planned_sections() == ["B runs_out 8.2 2035 2028", "A runs_out 1.0 2028 null"]
+
+    expect reserve(free[0], :coffin, months_ago(6)).status() == 201
+    expect planned_sections() == ["B runs_out 5.7 2032 null", "A runs_out 6.3 2033 2032"]
+  })
+}
+
+test "a group that lasts 100 years has nothing to act on, however long its lead" {
+  in_january(() => {
+    free = add_old_ground("Lawn", 20, [1])
+    expect planned_sections() == ["Lawn over_100_years null null null"]
+    expect planned_group("general.coffin", "years=100&lead_years=50")
+      == "over_100_years null null 0 null false"
+
+    _ = admin().delete("/graves/{free[0]}")
+    expect planned_group("general.coffin", "years=100&lead_years=50")
+      == "runs_out 95.0 2122 1 2072 false"
+  })
+}
+
 // ## Roles
 
 test "each role reaches what it should, and no more" {
