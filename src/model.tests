@@ -1,5 +1,6 @@
 // A plain model of the cemetery, written from the spec's words and the README's. It calls nothing
 // of the server's. main.tests compares the two.
+import arrays
 import json { Json }
 import time { Date }
 import ./grave { BurialType }
@@ -233,5 +234,183 @@ pub fn ModelReport.of(graves: [ModelGrave], changes: [Int; 2], today: Date) -> M
     months_observed: observed,
     coffin: ModelType.of(graves, :coffin, changes, observed, today),
     ashes: ModelType.of(graves, :ashes, changes, observed, today),
+  }
+}
+
+// ## The plan
+
+pub data ModelSection { id: Int, use_order: Int? }
+
+// These have the reply's names.
+pub data ModelPlan { coffin: PlannedType, ashes: PlannedType, sections: List<PlannedSection> }
+pub data PlannedSection { id: Int, use_order: Int?, coffin: PlannedType, ashes: PlannedType }
+
+pub data PlannedType {
+  outlook: Text,
+  years_remaining: Tenths?,
+  closing_year: Int?,
+  needed_from: Int? = none,
+  graves_short: Int? = none,
+  act_by: Int? = none,
+  act_now: Bool? = none,
+}
+
+pub ModelPlan is Json
+
+fn taken_in(graves: [ModelGrave], kind: BurialType, years: Int, today: Date) -> List<ModelGrave> {
+  graves.filter(
+    it => it.taken_by() is some(entry) and entry.kind == kind and entry.age(today) < years
+  )
+}
+
+// The sorts of grave are those just for coffins, those just for ashes, and these.
+const shared_sort = 2
+
+fn ModelGrave.sort(self) -> Int {
+  if @is_only_for(:coffin) { 0 } else if @is_only_for(:ashes) { 1 } else { shared_sort }
+}
+
+// A section as the months are run. `free` and `weights` are by sort, and the rest by type of
+// burial.
+data Running {
+  free: [Int; 3],
+  weights: List<[Int; 3]>,
+  ends: [Int?; 2] = [none, none],
+  needed: [Int?; 2] = [none, none],
+}
+
+fn Running.give(edit self, sort: Int, edit wanted: Int) {
+  given = min(wanted, @free[sort])
+  @free[sort] -= given
+  wanted -= given
+}
+
+fn Running.end(edit self, kind: Int, month: Int) { @ends[kind] = @ends[kind] else month }
+
+// Runs a month for one type of burial, and returns what's unmet.
+fn run_month(edit sections: [Running], kind: Int, for_each_weight: Int, month: Int) -> Int {
+  var moved = 0
+  for edit it in sections {
+    var of_own = for_each_weight * it.weights[kind][kind]
+    var of_shared = for_each_weight * it.weights[kind][shared_sort]
+    it.give(kind, edit of_own)
+    it.give(shared_sort, edit of_shared)
+    it.give(shared_sort, edit of_own)
+    it.give(kind, edit of_shared)
+    if of_own + of_shared > 0 { it.end(kind, month) }
+    moved += of_own + of_shared
+  }
+
+  for edit it in sections {
+    offered = moved
+    it.give(kind, edit moved)
+    it.give(shared_sort, edit moved)
+    if moved < offered { it.needed[kind] = it.needed[kind] else month }
+    if moved > 0 { it.end(kind, month) }
+  }
+
+  moved
+}
+
+fn year_of(month: Int, today: Date) -> Int {
+  (today.plus_months(month) else panic("that's a date")).year
+}
+
+fn PlannedType.of(in_forecast: ModelType, months: Int?, today: Date) -> PlannedType {
+  if in_forecast.outlook is "not_offered" | "none_free" | "no_recent_demand" {
+    return PlannedType {
+      outlook: in_forecast.outlook,
+      years_remaining: in_forecast.years_remaining,
+      closing_year: in_forecast.closing_year,
+    }
+  }
+
+  PlannedType {
+    outlook: if months is none { "over_100_years" } else { "runs_out" },
+    years_remaining: months.map(in_years),
+    closing_year: months.map(month => year_of(month, today)),
+  }
+}
+
+fn ModelSection.graves(self, graves: [ModelGrave]) -> List<ModelGrave> {
+  graves.filter(it => it.section == @id)
+}
+
+// The plan for one group's sections and their graves.
+pub fn ModelPlan.of(
+  sections: [ModelSection],
+  graves: [ModelGrave],
+  changes: [Int; 2],
+  years: Int,
+  lead_years: Int,
+  today: Date,
+) -> ModelPlan {
+  ordered = sections
+    .sorted_by(it => it.id)
+    .sorted_by(it => -BurialType.all.sum(kind => taken_in(it.graves(graves), kind, 1, today).size))
+    .sorted_by(it => it.use_order else 1001)
+
+  combined = ModelReport.of(graves, changes, today)
+  needs = BurialType.all.map(kind => Need.of(graves, kind, combined.months_observed, today))
+  counted = BurialType.all.map(kind => {
+    last_year = taken_in(graves, kind, 1, today)
+    if last_year.size >= 5 { last_year } else { taken_in(graves, kind, 5, today) }
+  })
+
+  grave =
+    1000 * needs[0].months * needs[1].months * max(counted[0].size, 1) * max(counted[1].size, 1)
+  var running = ordered.map(section => Running {
+    free: arrays.map(
+      [0, 1, 2],
+      sort => grave
+        * section.graves(graves).count(it => it.status() == "free" and it.sort() == sort),
+    ),
+    weights: counted.map(
+      taken => arrays.map([0, 1, 2], sort => section.graves(taken).count(it => it.sort() == sort))
+    ),
+  })
+
+  var unmet = List.filled(2, List<Int>())
+  for month in 0..1200 {
+    for edit it in running {
+      for kind in 0..2 {
+        if it.free[kind] + it.free[shared_sort] == 0 { it.end(kind, month) }
+      }
+    }
+
+    for kind, need in needs {
+      wanted =
+        grave * need.taken * (1000 + changes[kind] * min(month / 12 + 1, 10)) / 1000 / need.months
+      unmet[kind].push(run_month(edit running, kind, wanted / max(counted[kind].size, 1), month))
+    }
+  }
+
+  whole = [0, 1].map(kind => {
+    first = unmet[kind].find_where(amount => amount > 0)
+    PlannedType {
+      ..PlannedType.of([combined.coffin, combined.ashes][kind], first, today),
+      graves_short: unmet[kind][..12 * years].sum().ceil_div(grave),
+      act_by: first.map(month => year_of(month, today) - lead_years),
+      act_now: unmet[kind][..12 * lead_years + 1].any(amount => amount > 0),
+    }
+  })
+
+  ModelPlan {
+    coffin: whole[0],
+    ashes: whole[1],
+    sections: List.filled_by(ordered.size, i => {
+      report = ModelReport.of(ordered[i].graves(graves), changes, today)
+      types = [0, 1].map(kind => PlannedType {
+        ..PlannedType.of([report.coffin, report.ashes][kind], running[i].ends[kind], today),
+        needed_from: running[i].needed[kind].map(month => year_of(month, today)),
+      })
+
+      PlannedSection {
+        id: ordered[i].id,
+        use_order: ordered[i].use_order,
+        coffin: types[0],
+        ashes: types[1],
+      }
+    }),
   }
 }
