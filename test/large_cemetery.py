@@ -52,7 +52,26 @@ def fill():
         select id, 'Someone', 'ashes', current_date - (id * 7919 % 20000)::int / 2
         from grave where ashes_buried = 1
         """
+    run_sql(statements)
+
+
+def run_sql(statements):
     subprocess.run(["psql", os.environ["DATABASE_URL"], "-q", "-c", statements], check=True)
+
+
+def seconds_for(path):
+    began = time.monotonic()
+    call(path)
+    return time.monotonic() - began
+
+
+def check_plan(general_sections, faiths):
+    plan = timed("/plan?years=100&lead_years=50")
+    assert len(plan["general"]["sections"]) == general_sections and len(plan["faiths"]) == faiths
+    assert plan["general"]["coffin"]["outlook"] == "runs_out"
+    assert plan["general"]["coffin"]["graves_short"] > 0
+    # Other tests may be running, so one slow try doesn't count.
+    assert any(seconds_for("/plan") < 2 for _ in range(5)), "the plan takes two seconds or more"
 
 
 server = subprocess.Popen([os.environ["PROGRAM"]], env={**os.environ, "ADMIN_TOKEN": TOKEN})
@@ -70,6 +89,15 @@ try:
     for section in forecast["sections"]:
         counts = section["graves"]
         assert counts.pop("total") == sum(counts.values()) == GRAVES_EACH
+
+    check_plan(SECTIONS * 9 // 10, SECTIONS // 10)
+
+    # With every section in one group, and every burial in the last year, the fractions are finest.
+    run_sql("""
+        update section set faith = null, use_order = id * 7 % 1000 + 1;
+        update burial set buried_on = current_date - (id * 7919 % 360)::int
+        """)
+    check_plan(SECTIONS, 0)
 
     wide = "\U00020000"
     graves = [
