@@ -1,6 +1,8 @@
 // Runs a group's sections month by month, and moves demand on as each one fills.
+part proofs/filling
+
 import ./grave { BurialType }
-import ./projection { Pace, horizon_months }
+import ./projection { Pace, Rate, horizon_months, level_in, level_over, other }
 import ./supply { Stock }
 
 // A section's weight in its group's demand for one type of burial: the free graves that it took
@@ -37,6 +39,7 @@ type Parts = i128 where it >= 0
 // What a section has for just one type of burial. `wants` is its share of a month's demand for each
 // thousandth of the recent rate, and `wants_own` is as much of that as goes to `own` first.
 data Side { own: Parts, wants: Parts, wants_own: Parts, course: Course = Course {} }
+  where wants_own <= wants
 
 data Site { either: Parts, coffin: Side, ashes: Side }
 
@@ -58,6 +61,8 @@ fn Site.close(edit self, kind: BurialType, month: Size) {
 // those that take either. When one sort runs out, the rest falls on the other. Returns what's
 // turned away.
 fn Site.serve(edit self, kind: BurialType, wanted: Parts, wanted_own: Parts, month: Size) -> Parts {
+  require wanted_own <= wanted
+
   served = min(wanted, @free(kind))
   from_own = max(min(wanted_own, @of(kind).own), served - @either)
   @of(kind).own -= from_own
@@ -68,6 +73,8 @@ fn Site.serve(edit self, kind: BurialType, wanted: Parts, wanted_own: Parts, mon
 
 // Has each section serve its own share, and returns what's left.
 fn serve_shares(edit sites: [Site], kind: BurialType, level: Size, month: Size) -> Parts {
+  claim gave(old sites, sites, kind, wants_of(old sites, kind) * level - result)
+
   var left: Parts = 0
   for edit site in sites {
     Side { wants, wants_own, .. } = site.of(kind)
@@ -79,6 +86,9 @@ fn serve_shares(edit sites: [Site], kind: BurialType, level: Size, month: Size) 
 
 // Offers demand to the sections in order, and returns what's unmet.
 fn serve_moved(edit sites: [Site], kind: BurialType, moved: Parts, month: Size) -> Parts {
+  claim gave(old sites, sites, kind, moved - result)
+  claim result == 0 or left_for(sites, kind) == 0
+
   var left = moved
   for edit site in sites {
     if left == 0 { break }
@@ -93,6 +103,8 @@ fn serve_moved(edit sites: [Site], kind: BurialType, moved: Parts, month: Size) 
 }
 
 fn close_empty(edit sites: [Site], month: Size) {
+  claim gave(old sites, sites, :coffin, 0)
+
   for edit site in sites {
     if site.free(:coffin) == 0 { site.close(:coffin, month) }
     if site.free(:ashes) == 0 { site.close(:ashes, month) }
@@ -109,13 +121,70 @@ fn Unmet.add(edit self, parts: Parts, month: Size, months_counted: Size) {
 }
 
 fn serve_month(edit sites: [Site], pace: Pace, kind: BurialType, month: Size) -> Parts {
+  spec wanted = wants_of(old sites, kind) * level_in(pace.of(kind).change, month)
+
+  // All of the month's demand is either served once or unmet, and none is unmet while a grave could
+  // take it.
+  claim gave(old sites, sites, kind, wanted - result)
+  claim result == 0 or left_for(sites, kind) == 0
+
   level = projection.level(pace.of(kind).change, month / 12)
   moved = serve_shares(edit sites, kind, level, month)
   serve_moved(edit sites, kind, moved, month)
 }
 
+// Returns what's unmet for coffins, and for ashes.
+fn serve_months(edit sites: [Site], pace: Pace, months_counted: Size) -> (Unmet, Unmet) {
+  require months_counted <= horizon_months
+
+  spec start = old sites
+  spec in_all = own_left(start, :coffin) + own_left(start, :ashes) + shared_left(start)
+
+  claim sites.size == start.size
+  claim asked(start, pace, :coffin, result.0.first_month) <= left_for(start, :coffin)
+  claim asked(start, pace, :ashes, result.1.first_month) <= left_for(start, :ashes)
+  claim asked(start, pace, :coffin, result.0.first_month)
+      + asked(start, pace, :ashes, result.1.first_month)
+    <= in_all
+  claim asked(start, pace, :coffin, months_counted) <= left_for(start, :coffin) + result.0.counted
+  claim asked(start, pace, :ashes, months_counted) <= left_for(start, :ashes) + result.1.counted
+  claim asked(start, pace, :coffin, months_counted) + asked(start, pace, :ashes, months_counted)
+    <= in_all + result.0.counted + result.1.counted
+  claim is_real(result.0, start, pace, :coffin, horizon_months, months_counted)
+  claim is_real(result.1, start, pace, :ashes, horizon_months, months_counted)
+
+  var coffin = Unmet {}, ashes = Unmet {}
+  spec var to_coffins = 0
+  for month in 0..horizon_months {
+    invariant sites.size == start.size
+    invariant accounts_for(coffin, to_coffins, start, sites, pace, :coffin, month, months_counted)
+    invariant accounts_for(
+      ashes,
+      shared_left(start) - shared_left(sites) - to_coffins,
+      start,
+      sites,
+      pace,
+      :ashes,
+      month,
+      months_counted,
+    )
+
+    close_empty(edit sites, month)
+    spec shared = shared_left(sites)
+    coffin.add(serve_month(edit sites, pace, :coffin, month), month, months_counted)
+    spec to_coffins += shared - shared_left(sites)
+    ashes.add(serve_month(edit sites, pace, :ashes, month), month, months_counted)
+  }
+
+  (coffin, ashes)
+}
+
 // A month's demand for each unit of weight is the graves that set the rate, divided by this.
 fn divisor(members: [Member], pace: Pace, kind: BurialType) -> Parts {
+  claim result > 0
+  claim result * pace.of(kind).total()
+    == pace.of(kind).months * weight_of(members, kind) * pace.of(kind).total()
+
   weight = members.sum(member => member.of(kind).of_own + member.of(kind).of_either)
   if weight == 0 and pace.of(kind).total() > 0 { panic("a demand has a section to go to") }
   i128(pace.of(kind).months) * max(weight, 1)
@@ -130,6 +199,11 @@ fn Side.new(own: Parts, share: Share, per_weight: Parts) -> Side {
 }
 
 fn Outcome.of(sites: [Site], kind: BurialType, unmet: Unmet, grave: Parts) -> Outcome {
+  require grave > 0
+
+  claim grave * (result.graves_short - 1) < unmet.counted <= grave * result.graves_short
+  claim result.months_covered == unmet.first_month and result.sections.size == sites.size
+
   Outcome {
     months_covered: unmet.first_month,
     graves_short: Int((unmet.counted + grave - 1) / grave),  // This rounds up.
@@ -137,12 +211,13 @@ fn Outcome.of(sites: [Site], kind: BurialType, unmet: Unmet, grave: Parts) -> Ou
   }
 }
 
-// `members` are in their order of use, and `pace` is that of all of them together. The graves that
-// are short are those of the first `months_counted`.
-pub fn run(members: [Member], pace: Pace, months_counted: Size) -> Outcomes {
+// Also returns the number of parts in a grave.
+fn in_parts(members: [Member], pace: Pace) -> (List<Site>, Parts) {
+  claim result.0.size == members.size and is_scaled(result.0, members, pace, result.1)
+
   (for_coffins, for_ashes) = (divisor(members, pace, :coffin), divisor(members, pace, :ashes))
   grave = 1000 * for_coffins * for_ashes
-  var sites = members.map(member => Site {
+  sites = members.map(member => Site {
     either: grave * member.free.either,
     coffin: Side.new(
       grave * member.free.coffin_only,
@@ -152,15 +227,60 @@ pub fn run(members: [Member], pace: Pace, months_counted: Size) -> Outcomes {
     ashes: Side.new(grave * member.free.ashes_only, member.ashes, for_coffins * pace.ashes.total()),
   })
 
-  var coffin = Unmet {}, ashes = Unmet {}
-  for month in 0..horizon_months {
-    close_empty(edit sites, month)
-    coffin.add(serve_month(edit sites, pace, :coffin, month), month, months_counted)
-    ashes.add(serve_month(edit sites, pace, :ashes, month), month, months_counted)
-  }
+  proof totals_scale(sites, members, :coffin, grave, for_ashes * pace.coffin.total())
+  proof totals_scale(sites, members, :ashes, grave, for_coffins * pace.ashes.total())
+  (sites, grave)
+}
 
-  Outcomes {
+// `members` are in their order of use, and `pace` is that of all of them together. The graves that
+// are short are those of the first `months_counted`.
+pub fn run(members: [Member], pace: Pace, months_counted: Size) -> Outcomes {
+  require months_counted <= horizon_months
+
+  claim result.coffin.is_true_to(members, pace, :coffin, months_counted)
+  claim result.ashes.is_true_to(members, pace, :ashes, months_counted)
+
+  // A grave that takes either type isn't promised to both.
+  claim both_fit(
+    pace,
+    result.coffin.months_covered,
+    result.ashes.months_covered,
+    free_in_all(members),
+  )
+  claim both_fit(
+    pace,
+    months_counted,
+    months_counted,
+    free_in_all(members) + result.coffin.graves_short + result.ashes.graves_short,
+  )
+
+  (start, grave) = in_parts(members, pace)
+  var sites = copy start
+  (coffin, ashes) = serve_months(edit sites, pace, months_counted)
+  found = Outcomes {
     coffin: Outcome.of(sites, :coffin, coffin, grave),
     ashes: Outcome.of(sites, :ashes, ashes, grave),
   }
+
+  proof in_whole_graves(found.coffin, coffin, start, members, pace, :coffin, grave, months_counted)
+  proof in_whole_graves(found.ashes, ashes, start, members, pace, :ashes, grave, months_counted)
+  proof fit_in_parts(
+    start,
+    members,
+    pace,
+    grave,
+    coffin.first_month,
+    ashes.first_month,
+    free_in_all(members),
+  )
+  proof fit_in_parts(
+    start,
+    members,
+    pace,
+    grave,
+    months_counted,
+    months_counted,
+    free_in_all(members) + found.coffin.graves_short + found.ashes.graves_short,
+  )
+  found
 }

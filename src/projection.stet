@@ -75,7 +75,7 @@ pub fn Pace.of(self, kind: BurialType) -> Takings {
   }
 }
 
-fn other(kind: BurialType) -> BurialType {
+pub fn other(kind: BurialType) -> BurialType {
   match kind {
     :coffin => :ashes
     :ashes => :coffin
