@@ -47,6 +47,11 @@ spec fn Outlook.ends_after(self, months: Int, today: Date) -> Bool {
 }
 
 pub fn Ground.pace(self, trend: Trend, today: Date) -> Pace {
+  claim every kind: BurialType {
+    result.of(kind).rate()
+      == demand.rate_taken(@events, kind, demand.months_observed(@events, today), trend.of(kind))
+  }
+
   observed = demand.months_observed(@events, today)
   Pace {
     coffin: demand.takings(@events, :coffin, observed, trend.coffin),

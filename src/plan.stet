@@ -1,4 +1,6 @@
 // The trustees' plan: where demand goes when a section fills, and when to find new ground.
+part proofs/plan
+
 import format { Flat }
 import json { Json }
 import time { Date }
@@ -8,11 +10,11 @@ import server/verbs { Verbs }
 import ./access { Caller, Trustee }
 import ./census { History }
 import ./demand { Events }
-import ./filling { Course, Member, Outcome, Share }
+import ./filling { Course, Member, Outcome, Share, both_fit }
 import ./forecast
 import ./grave { BurialType }
 import ./outlook { Outlook }
-import ./projection { Trend, horizon_months }
+import ./projection { Pace, Trend, horizon_months }
 import ./supply { Section }
 
 pub fn add_routes(edit router: http.Router<Caller>) {
@@ -39,12 +41,27 @@ data SectionUse { outlook: Flat<Outlook>, needed_from: Int? }
 SectionUse is Json { writes_null = true }
 
 fn show_plan(trustee: Trustee, edit tx: Tx, terms: Terms) -> Plan {
+  claim if succeeds {
+    last census.sections(_) returned sections
+      and last census.history(_, _, day) returned history
+      and result == Plan.of(sections, history, terms, day)
+  }
+
+  claim before census.history(_, _, day) {
+    any Clock.now() returned now { day == time.date(now) }
+  }
+
   today = time.date(Clock.now())
   sections = census.sections(edit tx)
   Plan.of(sections, census.history(trustee, edit tx, today), terms, today)
 }
 
 fn Plan.of(sections: [Section], history: History, terms: Terms, today: Date) -> Plan {
+  // Each group's plan is made from its own sections, and from no others.
+  claim result.general
+    == GroupPlan.of(sections.filter(section => section.faith is none), history, terms, today)
+  claim result.faiths == faith_plans(forecast.by_faith(sections).values(), history, terms, today)
+
   Plan {
     as_of: today,
     general: GroupPlan.of(supply.general(sections), history, terms, today),
@@ -58,22 +75,109 @@ fn faith_plans(
   terms: Terms,
   today: Date,
 ) -> List<FaithPlan> {
+  spec dedicated = groups.filter(members => members.first()?.faith is not none)
+
+  claim result.size == dedicated.size
+  claim every i, members in dedicated {
+    result[i].faith == members[0].faith
+      and result[i].plan.value == GroupPlan.of(members, history, terms, today)
+  }
+
   groups.filter(members => members.first()?.faith is not none).map(members => FaithPlan {
     faith: members[0].faith else panic("these sections are dedicated"),
     plan: Flat(GroupPlan.of(members, history, terms, today)),
   })
 }
 
+spec fn free_for(sections: [Section], kind: BurialType) -> Int {
+  sections.sum(section => supply.open_to_newcomers(section.groups, kind))
+}
+
+spec fn free_in_all(sections: [Section]) -> Int {
+  sections.sum(section => supply.with_status(section.groups, :free))
+}
+
+// Whether trustees can rely on this, if the group has `free` graves that take this type.
+spec fn GroupNeed.is_true_to(
+  self,
+  pace: Pace,
+  kind: BurialType,
+  free: Int,
+  terms: Terms,
+  today: Date,
+) -> Bool {
+  (rate, ahead, lead) = (pace.of(kind).rate(), 12 * terms.years, 12 * terms.lead_years + 1)
+
+  // The free graves cover the time that's promised, and with those that are short they cover
+  // `years`.
+  is_enough = rate.is_met(free, @outlook.value.months_promised(today))
+    and rate.is_met(free + @graves_short, ahead)
+
+  // The warning is never left out.
+  warns =
+    (@act_now or rate.is_met(free, lead)) and (@act_by is not none or rate.is_met(free, 100 * 12))
+
+  // There's no false alarm, where the graves would do for all of both types' demand.
+  is_needed = (@graves_short == 0 or not both_fit(pace, ahead, ahead, free + @graves_short - 1))
+    and not (@act_now and both_fit(pace, lead, lead, free))
+
+  is_enough and warns and is_needed
+}
+
+// Whether this is that section's, with no closing year for a type that has no recent demand there.
+spec fn SectionPlan.describes(self, section: Section, history: History) -> Bool {
+  events = history.within([section])
+  @id == section.id
+    and (demand.taken_within(events, :coffin, 5) > 0 or @coffin.outlook.value.closing_year is none)
+    and (demand.taken_within(events, :ashes, 5) > 0 or @ashes.outlook.value.closing_year is none)
+}
+
 fn GroupPlan.of(sections: [Section], history: History, terms: Terms, today: Date) -> GroupPlan {
+  spec pace =
+    forecast.ground_of(sections, history).pace(forecast.trend_in(sections, history), today)
+
+  claim result.coffin.is_true_to(pace, :coffin, free_for(sections, :coffin), terms, today)
+  claim result.ashes.is_true_to(pace, :ashes, free_for(sections, :ashes), terms, today)
+
+  // A grave that takes either type isn't promised to both.
+  claim both_fit(
+    pace,
+    result.coffin.outlook.value.months_promised(today),
+    result.ashes.outlook.value.months_promised(today),
+    free_in_all(sections),
+  )
+  claim both_fit(
+    pace,
+    12 * terms.years,
+    12 * terms.years,
+    free_in_all(sections) + result.coffin.graves_short + result.ashes.graves_short,
+  )
+
+  claim result.sections.size == sections.size
+  claim every i, section in in_order_of_use(sections, history) {
+    result.sections[i].describes(section, history)
+  }
+
   ground = forecast.ground_of(sections, history)
   trend = forecast.trend_in(sections, history)
   ordered = in_order_of_use(sections, history)
   members = members_of(ordered, history, ground.events)
   found = filling.run(members, ground.pace(trend, today), 12 * terms.years)
+  coffin = GroupNeed.of(ground.outlook(:coffin, trend, today), found.coffin, terms, today)
+  ashes = GroupNeed.of(ground.outlook(:ashes, trend, today), found.ashes, terms, today)
 
+  proof same_graves(sections, ordered, members)
+  proof stays_true(coffin, found.coffin, members, pace, :coffin, terms, today)
+  proof stays_true(ashes, found.ashes, members, pace, :ashes, terms, today)
+  proof fewer_fit(
+    pace,
+    [found.coffin.months_covered, found.ashes.months_covered],
+    [coffin.outlook.value.months_promised(today), ashes.outlook.value.months_promised(today)],
+    free_in_all(sections),
+  )
   GroupPlan {
-    coffin: GroupNeed.of(ground.outlook(:coffin, trend, today), found.coffin, terms, today),
-    ashes: GroupNeed.of(ground.outlook(:ashes, trend, today), found.ashes, terms, today),
+    coffin,
+    ashes,
     sections: List.filled_by(
       ordered.size,
       i => SectionPlan.of(
@@ -89,6 +193,8 @@ fn GroupPlan.of(sections: [Section], history: History, terms: Terms, today: Date
 }
 
 fn in_order_of_use(sections: [Section], history: History) -> List<Section> {
+  claim is_permutation(result, sections)
+
   sections.sorted_by(section => {
     events = history.of([section])
     taken = BurialType.all.sum(kind => demand.last_twelve_months(events, kind, :free_graves_taken))
@@ -97,6 +203,8 @@ fn in_order_of_use(sections: [Section], history: History) -> List<Section> {
 }
 
 fn members_of(sections: [Section], history: History, group_events: [Events]) -> List<Member> {
+  claim are_members(result, sections)
+
   coffin_years = demand.years_for_shares(group_events, :coffin)
   ashes_years = demand.years_for_shares(group_events, :ashes)
   sections.map(section => Member {
@@ -120,6 +228,11 @@ fn planned(forecast_says: Outlook, months: Size, today: Date) -> Outlook {
 }
 
 fn GroupNeed.of(forecast_says: Outlook, found: Outcome, terms: Terms, today: Date) -> GroupNeed {
+  claim if forecast_says.outlook is :runs_out | :over_100_years
+      or forecast_says.months_promised(today) == 0 {
+    result.follows(found, terms, today)
+  }
+
   months = found.months_covered
   is_short = months < horizon_months
   GroupNeed {
@@ -138,6 +251,8 @@ fn SectionPlan.of(
   for_ashes: Course,
   today: Date,
 ) -> SectionPlan {
+  claim result.describes(section, history)
+
   ground = forecast.ground_of([section], history)
   SectionPlan {
     id: section.id,
