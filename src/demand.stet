@@ -133,9 +133,7 @@ pub fn taken_by_sort(history: [Events], burial_type: BurialType, years: Int) -> 
   claim result.0 + result.1 == taken_within(history, burial_type, years)
 
   var of_own: Size = 0, of_either: Size = 0
-  for at, events in history {
-    invariant of_own + of_either == taken_within(history[..at], burial_type, years)
-
+  for events in history {
     if not events.is_within(burial_type, :free_graves_taken, years) { continue }
     if events.grave_takes_either { of_either += events.count } else { of_own += events.count }
   }

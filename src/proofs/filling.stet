@@ -195,6 +195,8 @@ proof fn fit_in_parts(
   (coffin_whole, ashes_whole) =
     (coffin.count * coffin_level * ashes.period, ashes.count * ashes_level * coffin.period)
   unit = 1000 * coffin.period * ashes.period
+
+  // The comparison in parts and the one in whole graves are each a multiple of the other.
   prove coffin_parts * unit == coffin_whole * grave
   prove ashes_parts * unit == ashes_whole * grave
   scaled_order(coffin_parts + ashes_parts, grave * graves, unit)
@@ -221,6 +223,8 @@ proof fn in_whole_graves(
   claim found.is_true_to(members, pace, kind, counted)
 
   (rate, free, first) = (pace.of(kind).rate(), free_for(members, kind), unmet.first_month)
+
+  // Each step gives one of the four bounds in `is_true_to`.
   is_met_in_parts(wants_of(start, kind), rate, grave, free, first)
   is_met_in_parts(wants_of(start, kind), rate, grave, free + found.graves_short, counted)
   fit_in_parts(start, members, pace, grave, first + 1, first + 1, free)

@@ -49,6 +49,9 @@ proof fn stays_true(
 
   (rate, free) = (pace.of(kind).rate(), filling.free_for(members, kind))
   (covered, lead) = (found.months_covered, 12 * terms.lead_years + 1)
+
+  // The months that are covered include those that are promised, and the lead if there's no
+  // warning.
   projection.meets_less(rate, free, covered, rate, need.outlook.value.months_promised(today))
   projection.meets_less(rate, free, covered, rate, lead)
   fewer_fit(pace, [lead, lead], [covered + 1, covered + 1], free)
