@@ -23,6 +23,7 @@ To try it on a development database, run `kit/bin/with-database tmp/main` instea
     api /graves/2/reservation --json '{"reserved_by": "Per Lind", "reserved_for": "coffin", "reserved_on": "2026-04-20"}'
     api /availability
     api /forecast
+    api /plan
     api /accounts --json '{"name": "Hale & Sons", "role": "funeral_director"}'
     api /accounts/2/token -X POST
 
@@ -58,7 +59,7 @@ ADMIN_TOKEN signs in as account 1, and nothing else does. Both token routes for 
 ## The forecast
 It has a report for each section, for each faith's sections together, and for the general sections
 together. A section's own figure assumes that it keeps its present share of demand. When one section
-fills, its demand goes to the others, so **plan new ground by the combined figures.**
+fills, its demand goes to the others, so **plan new ground by the combined figures, or by the plan.**
 
 A report counts graves by status, and then gives these for `coffin` and for `ashes`:
 
@@ -108,6 +109,62 @@ The rule has two limits:
 - A section still follows its group. One whose own demand is steady is projected to fall if the group's
   is falling.
 
+## The plan
+`GET /plan` says where demand goes when a section fills, and when to find new ground. It plans each
+group by itself: the general sections under `general`, and each faith's under `faiths`.
+
+1. Enter spare ground as sections with graves, even if it isn't open yet.
+2. Have staff give the sections a `use_order`, to say which should take moved demand first. The lowest
+   comes first, and those with none come last. Ties go to the section where more free graves were taken
+   in the last twelve months, and then to the lower id. The order doesn't move a section's own share.
+3. Ask for the plan, with the `years` that the town wants to provide for, and the `lead_years` that it
+   takes to buy and prepare ground.
+
+       api /sections/1 -X PATCH --json '{"use_order": 1}'
+       api '/plan?years=30&lead_years=5'
+
+4. Have each section ready by its `needed_from`, the year in which it first serves moved demand.
+5. Start to find `graves_short` more graves by the group's `act_by`. That's the year of its first unmet
+   demand less `lead_years`, and may be past. `act_now` is true if that demand is at most `lead_years`
+   away. `graves_short` is the unmet demand in the next `years`, rounded up.
+
+Say that A has 40 graves free and takes 40 a year, B has 200 and takes 5, and C has 300 and isn't open.
+The forecast gives B 40 years. In January 2027, the plan gives:
+
+| Coffins | `years_remaining` | `closing_year` | `needed_from` |
+|-|-|-|-|
+| A | 1.0 | 2028 | |
+| B | 5.3 | 2032 | 2028 |
+| C | | | 2032 |
+| `general` | 12.0 | 2039 | |
+
+So open C by 2032, and start by 2034 to find the 810 graves that are short. Giving C a `use_order` of 1
+has it needed from 2028, and B then lasts 12 years.
+
+### How it's worked out
+A type's demand is that of the group's combined forecast, with its shift. It's shared among sections and
+sorts of grave by the free graves that the type took there: in the last twelve months if the group took
+five or more in them, and otherwise in the last five years.
+
+Each month for 100 years, for coffins and then for ashes, each section serves its share. What's left
+moves to the group's sections in order, and each gives graves made just for that type before those that
+take either. What's still left is unmet, and isn't carried forward.
+
+A group lasts until its first month with unmet demand. A section lasts until the first month that it
+begins with no free grave for that type, or turns any of it away. Where the forecast says `not_offered`,
+`none_free` or `no_recent_demand`, so does the plan. So unopened ground has no closing year, even if the
+plan fills it.
+
+The plan has three limits:
+
+- A section that took nothing lately may get no share. It then fills only with moved demand, and may
+  last longer than in the forecast.
+- Ground that's long been full hides demand. The records don't show families who went elsewhere, so a
+  group that took no free grave in five years shows nothing short and nothing to act on.
+- Graves that take either type can make it differ from the combined forecast, in either direction. The
+  forecast pools a group's graves, while the plan uses them section by section, and serves coffins
+  first.
+
 ## What's proved, and what's tested
 The numbers are those of the rules in NOTES.md.
 
@@ -147,6 +204,21 @@ These hold for any graves and events that are read from the database.
   and the same numbers free in each, get the same reply, whatever their other graves hold. Once it
   has read the graves it never refuses, and it reads nothing else (7).
 
+And for the plan:
+
+- Each group's plan is made from the graves, events and shift of just its own sections (14).
+- Each month, all of a group's projected demand for a type is either served once, from free graves that
+  take it, or counted as unmet. None is unmet while the group has such a grave free (13).
+- A group's free graves cover its years remaining and the time until its closing year. With
+  `graves_short` more, they cover the next `years`. Both hold for each type, and for the two together,
+  so no grave is promised twice (4, 13).
+- If a type's demand alone would outrun its free graves within 100 years, there's an `act_by`. If it
+  would within `lead_years`, `act_now` is true. Which year `act_by` gives is only tested.
+- `act_now` is false if a type's free graves would cover both types' demand for `lead_years` and a
+  month. `graves_short` is no more than it would take to cover both types' demand for `years`.
+- Each of a group's sections is listed once. One with no free grave taken for a type in the last five
+  years has no closing year for it (3).
+
 The proofs begin at what src/census.stet returns, and end at the reply before it's written as JSON.
 They take the shift before it's limited, and the months observed, as given. They say nothing of a call
 that panics or of how long one takes. A director who asks every day can still watch the free graves go.
@@ -166,6 +238,8 @@ It can't know whether a family agreed to a burial, or to a release.
 ### Only tested
 - The SQL that groups graves, says which burial opened one, and says how many years ago each event was.
 - Measuring the shift in the shares of burials, and the months observed.
+- In the plan, the order of use, how demand is shared among sections and sorts of grave, and a
+  section's years, closing year and `needed_from`.
 - The other three kinds of `demand`, and which sorts of grave a demand goes to.
 - That the other routes refuse what they should, and that all of them accept and save what's valid.
 - Who may call each route, and races and retries.
@@ -176,5 +250,6 @@ It can't know whether a family agreed to a burial, or to a release.
 
 The tests compare the server with plain models. One draws runs of reservations, burials, moved and
 resized graves, changes of faith and passing time, and compares every report's counts, shift and years
-after each step. A script runs the server on 100,000 graves in 500 sections, where the forecast takes
-about half a second.
+after each step. Another draws six sections, and compares every figure of their plans as time passes.
+A script runs the server on 100,000 graves in 500 sections, where the forecast and the plan each take
+under half a second.
