@@ -1,6 +1,5 @@
 // A plain model of the cemetery, written from the spec's words and the README's. It calls nothing
 // of the server's. main.tests compares the two.
-import arrays
 import json { Json }
 import time { Date }
 import ./grave { BurialType }
@@ -273,8 +272,8 @@ fn ModelGrave.sort(self) -> Int {
 // A section as the months are run. `free` and `weights` are by sort, and the rest by type of
 // burial.
 data Running {
-  free: [Int; 3],
-  weights: List<[Int; 3]>,
+  free: List<Int>,
+  weights: List<List<Int>>,
   ends: [Int?; 2] = [none, none],
   needed: [Int?; 2] = [none, none],
 }
@@ -360,13 +359,12 @@ pub fn ModelPlan.of(
   grave =
     1000 * needs[0].months * needs[1].months * max(counted[0].size, 1) * max(counted[1].size, 1)
   var running = ordered.map(section => Running {
-    free: arrays.map(
-      [0, 1, 2],
+    free: [0, 1, 2].map(
       sort => grave
-        * section.graves(graves).count(it => it.status() == "free" and it.sort() == sort),
+        * section.graves(graves).count(it => it.status() == "free" and it.sort() == sort)
     ),
     weights: counted.map(
-      taken => arrays.map([0, 1, 2], sort => section.graves(taken).count(it => it.sort() == sort))
+      taken => [0, 1, 2].map(sort => section.graves(taken).count(it => it.sort() == sort))
     ),
   })
 
