@@ -215,7 +215,7 @@ And for the plan:
 - If a type's demand alone would outrun its free graves within 100 years, there's an `act_by`. If it
   would within `lead_years`, `act_now` is true. Which year `act_by` gives is only tested.
 - `act_now` is false if a type's free graves would cover both types' demand for `lead_years` and a
-  month. `graves_short` is no more than it would take to cover both types' demand for `years`.
+  month. Its `graves_short` is no more than those graves lack to cover both types' demand for `years`.
 - Each of a group's sections is listed once. One with no free grave taken for a type in the last five
   years has no closing year for it (3).
 
