@@ -1450,7 +1450,8 @@ fn set_up_cemetery(name: Str) -> Customer {
   trustee = add_account("{name} trustee", :trustee)
   director = add_account("{name} director", :funeral_director)
 
-  section = clerk.post("/sections", json.object().text("name", name).finish()).int_at("id")
+  section = clerk.post("/sections", json.object().text("name", name).put("use_order", 1).finish())
+    .int_at("id")
   plans = ["A", "B", "C"].map(label => Plan { label: "{name} {label}", depth: 2, ashes_spaces: 1 })
   added = clerk.post("/sections/{section}/graves", "\{\"graves\":{json.encode(plans)}}")
   (held, used) = (added.int_at("graves.0.id"), added.int_at("graves.1.id"))
