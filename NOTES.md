@@ -27,6 +27,9 @@ None.
 13. In the plan, all of a group's projected demand is either served once or counted as unmet, and no
     grave is promised twice.
 14. In the plan, demand is served only from its own group's free graves.
+15. Availability lists every section exactly once, with its true numbers of free graves.
+16. In availability, a section with a `use_order` comes before those in its group with a higher one or
+    none.
 
 ## Other rules
 - A reserved grave may be marked unusable, and keeps its reservation.
@@ -65,7 +68,11 @@ None.
   given in between.
 - A request for a new token gets 401 if the caller's own is revoked or replaced while it's on its way.
 - A section keeps its `use_order` when its faith changes. Staff see it in the replies of `/sections`
-  and trustees in the plan, but it isn't in the forecast or in availability.
+  and trustees in the plan. It isn't in the forecast, and availability shows only the order that it gives.
+- Availability lists the general sections, and then each faith's. As in the forecast and the plan, the
+  faiths are in the order of their lowest section ids. A section with nothing free keeps its place.
+- In availability, sections of a group that share a `use_order`, or have none, are in order of id. The
+  plan settles those ties by demand, which rule 7 keeps from directors, so the two lists can differ.
 - In the plan, a section turns demand away if it can't serve all of its own share, or all of the moved
   demand that reaches it. A month begins before its coffins are served, and any fraction of a grave
   counts as free.
