@@ -169,7 +169,7 @@ pub fn by_faith(sections: [Section]) -> Map<Text?, List<Section>> {
 }
 
 // "Muslim" and "muslim" are one faith.
-fn faith_key(section: Section) -> Text? {
+pub fn faith_key(section: Section) -> Text? {
   claim if section.faith is some(faith) {
     result == unicode.name_key(faith)
   } else {

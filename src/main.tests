@@ -729,12 +729,122 @@ test "only free graves are available, and a faith's aren't general supply" {
       == """
         \{"general":\{"graves":5,"for_coffin":2,"for_ashes":5},"sections":[
         \{"id":1,"name":"Lawn","faith":null,"free":\{"graves":5,"for_coffin":2,"for_ashes":5}},
-        \{"id":2,"name":"East","faith":"Muslim","free":\{"graves":7,"for_coffin":7,"for_ashes":0}},
-        \{"id":3,"name":"Extension","faith":null,"free":\{"graves":0,"for_coffin":0,"for_ashes":0}}]}
+        \{"id":3,"name":"Extension","faith":null,"free":\{"graves":0,"for_coffin":0,"for_ashes":0}},
+        \{"id":2,"name":"East","faith":"Muslim","free":\{"graves":7,"for_coffin":7,"for_ashes":0}}]}
         """.replace("\n", "")
 
     _ = admin().patch("/sections/{lawn}", `{"faith":"Quaker"}`)
     expect director.get("/availability").int_at("general.graves") == 0
+  })
+}
+
+fn availability() -> Reply { admin().get("/availability") }
+
+// Returns one field of each item in the list at `path`.
+fn each_in(reply: Reply, path: Str, field: Str) -> List<Text> {
+  List.filled_by(reply.int_at("{path}.size"), i => reply.text_at("{path}.{i}.{field}"))
+}
+
+fn offered() -> List<Text> { each_in(availability(), "sections", "name") }
+
+// Adds a section that has ten free graves.
+fn add_ordered(name: Str, use_order: Str, faith: Str? = none) -> Int {
+  id = add_section(name, faith)
+  expect set_use_order(id, use_order).status() == 200
+  _ = add_graves(id, 10, 2, 0)
+  id
+}
+
+test "availability is in the order of use, and follows a change to it" {
+  with_server(() => {
+    (north, south) = (add_ordered("North", "3"), add_ordered("South", "1"))
+    _ = add_ordered("East", "2")
+    expect offered() == ["South", "East", "North"]
+    expect each_in(admin().get("/plan"), "general.sections", "name") == ["South", "East", "North"]
+    expect availability().json_at("general") == `{"graves":30,"for_coffin":30,"for_ashes":0}`
+    expect each_in(forecast(), "sections", "name") == ["North", "South", "East"]
+    expect each_in(admin().get("/sections"), "items", "name") == ["North", "South", "East"]
+
+    _ = set_use_order(south, "null")
+    expect offered() == ["East", "North", "South"]
+    _ = set_use_order(north, "1")
+    expect offered() == ["North", "East", "South"]
+  })
+}
+
+// Returns M1's id.
+fn add_mixed_faiths() -> Int {
+  first = add_ordered("M1", "2", "Muslim")
+  _ = add_ordered("Lawn", "null")
+  _ = add_ordered("J", "1", "Jewish")
+  _ = add_ordered("M2", "1", "muslim")
+  _ = add_ordered("Field", "1000")
+  first
+}
+
+test "availability lists the general sections and then each faith's, and follows a change of faith" {
+  with_server(() => {
+    first = add_mixed_faiths()
+    expect offered() == ["Field", "Lawn", "M2", "M1", "J"]
+    expect availability().text_at("sections.2.faith") == "muslim"
+    expect availability().int_at("general.graves") == 20
+
+    _ = admin().patch("/sections/{first}", `{"faith":null}`)
+    expect offered() == ["M1", "Field", "Lawn", "J", "M2"]
+    expect availability().int_at("general.graves") == 30
+  })
+}
+
+test "a section with nothing free keeps its place in availability" {
+  with_server(() => {
+    _ = set_use_order(add_section("Spare"), "3")
+    _ = add_ordered("New", "2")
+    oldest = add_section("Old")
+    _ = set_use_order(oldest, "1")
+    expect reserve(add_graves(oldest, 1, 2, 0)[0], :coffin).status() == 201
+
+    expect offered() == ["Old", "New", "Spare"]
+    expect [0, 1, 2].map(i => availability().int_at("sections.{i}.free.graves")) == [0, 10, 0]
+  })
+}
+
+test "sections that share a use_order are offered in the order that they were entered" {
+  with_server(() => {
+    first = add_ordered("A", "2")
+    for (name, use_order) in [("B", "null"), ("C", "2"), ("D", "1")] {
+      _ = add_ordered(name, use_order)
+    }
+
+    before = availability().body
+    expect offered() == ["D", "A", "C", "B"]
+    expect availability().body == before
+
+    _ = admin().patch("/sections/{first}", `{"name":"Z"}`)
+    expect offered() == ["D", "Z", "C", "B"]
+  })
+}
+
+test "every role gets the same availability, and it doesn't show a use_order" {
+  with_server(() => {
+    roles: List<Role> = [:funeral_director, :trustee, :records]
+    callers = roles.map(role => add_account(role.name, role))
+    for caller in callers {
+      expect caller.get("/availability").json_at("sections") == "[]"
+    }
+
+    _ = add_mixed_faiths()
+    free = `"free":{"graves":10,"for_coffin":10,"for_ashes":0}`
+    for caller in callers {
+      expect caller.get("/availability").body
+        == """
+          \{"general":\{"graves":20,"for_coffin":20,"for_ashes":0},"sections":[
+          \{"id":5,"name":"Field","faith":null,{free}},
+          \{"id":2,"name":"Lawn","faith":null,{free}},
+          \{"id":4,"name":"M2","faith":"muslim",{free}},
+          \{"id":1,"name":"M1","faith":"Muslim",{free}},
+          \{"id":3,"name":"J","faith":"Jewish",{free}}]}
+          """.replace("\n", "")
+    }
   })
 }
 
@@ -1242,7 +1352,7 @@ test "when the main lawn fills, its demand goes to the next section in the order
       == "runs_out 12.0 2039 45 2028 false"
 
     (plan_before, forecast_before) = (admin().get("/plan").body, forecast().body)
-    free_before = admin().get("/availability").body
+    free_before = availability()
     expect set_use_order(spare, "1").status() == 200
     expect planned_sections() == [
       "C no_recent_demand null null 2028",
@@ -1253,10 +1363,13 @@ test "when the main lawn fills, its demand goes to the next section in the order
     expect [0, 1].map(i => admin().get("/plan").json_at("general.sections.{i}.use_order"))
       == ["1", "null"]
     expect outlook_at("sections.1.coffin") == "runs_out 40.0 2067"
-    expect forecast().body == forecast_before and admin().get("/availability").body == free_before
+    expect forecast().body == forecast_before
+    expect availability().json_at("general") == free_before.json_at("general")
+    expect [0, 1, 2].map(i => availability().json_at("sections.{i}"))
+      == [2, 0, 1].map(i => free_before.json_at("sections.{i}"))
 
     expect set_use_order(spare, "null").status() == 200
-    expect admin().get("/plan").body == plan_before
+    expect admin().get("/plan").body == plan_before and availability().body == free_before.body
   })
 }
 
