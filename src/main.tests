@@ -1557,6 +1557,20 @@ test "a funeral director can't tell whose the other graves are, or when or how f
   })
 }
 
+test "where sections tie, availability's order doesn't show which is busier, as the plan's does" {
+  with_server(() => {
+    ids = [("A", "null"), ("B", "null"), ("C", "1"), ("D", "1")].map(
+      ((name, use_order)) => add_ordered(name, use_order)
+    )
+    before = availability().body
+    for busier in [ids[1], ids[3]] { _ = take_lately(add_graves(busier, 4, 2, 1)) }
+
+    expect each_in(admin().get("/plan"), "general.sections", "name") == ["D", "C", "B", "A"]
+    expect offered() == ["C", "D", "A", "B"]
+    expect availability().body == before
+  })
+}
+
 // Sends each route that writes a request that works, for the two searches below to start from.
 fn set_up_cemetery(name: Str) -> Customer {
   clerk = add_account("{name} clerk", :records)
@@ -2077,4 +2091,73 @@ fn expect_plans(seed: u64) {
 test "the plan agrees with a plain model as the years pass" (seed: u64) {
   set_time_limit(2m)
   with_server(() => expect_plans(seed))
+}
+
+// ## A model of availability's order
+
+table UseOrder | number: Int {
+  first        | 1
+  second       | 2
+  tenth        | 10
+  last         | 1000
+}
+
+data Setting { faith: Faith?, use_order: UseOrder? }
+type Settings = List<Setting> where it.size <= 8
+type Position = Int where 0 <= it < 8
+type Changes = List<(Position, Setting)> where it.size <= 4
+
+fn Setting.save(self, id: Int) {
+  faith = @faith.map(it => json.quote(it.written)) else "null"
+  use_order = @use_order.map(it => "{it.number}") else "null"
+  body = "\{\"faith\":{faith},\"use_order\":{use_order}}"
+  expect admin().patch("/sections/{id}", body).status() == 200
+}
+
+// A section's id is one more than its position, and is also its name and its number of graves. The
+// order of the faiths is taken from the forecast, which has its own model.
+fn expect_offered(current: [Setting]) {
+  faiths = each_in(forecast(), "faiths", "faith")
+  expect each_in(admin().get("/plan"), "faiths", "faith") == faiths
+
+  var expected = List<Int>()
+  groups: List<Text> = [""]  // The general sections have no faith.
+  for group in groups + faiths.map(it => it.lower_ascii()) {
+    for use_order in [some(1), some(2), some(10), some(1000), none] {
+      for i, it in current {
+        if (it.faith?.key else "") == group and it.use_order?.number == use_order {
+          expected.push(i + 1)
+        }
+      }
+    }
+  }
+
+  reply = availability()
+  expect expected.size == current.size
+  expect each_in(reply, "sections", "name") == expected.map(id => "{id}")
+  for i, id in expected { expect reply.int_at("sections.{i}.free.graves") == id }
+}
+
+test "availability's order agrees with a plain model as faiths and use_orders change" (
+  drawn: Settings,
+  changes: Changes,
+) {
+  set_time_limit(2m)
+  with_server(() => {
+    var current: List<Setting> = copy drawn
+    for i, setting in current {
+      id = add_section("{i + 1}")
+      _ = add_graves(id, id, 2, 0)
+      setting.save(id)
+    }
+
+    expect_offered(current)
+    for (position, setting) in changes {
+      if current.is_empty() { break }
+      at = position % current.size
+      current[at] = setting
+      setting.save(at + 1)
+      expect_offered(current)
+    }
+  })
 }

@@ -74,6 +74,10 @@ def check_plan(general_sections, faiths):
     assert any(seconds_for("/plan") < 2 for _ in range(5)), "the plan takes two seconds or more"
 
 
+def offered():
+    return [section["id"] for section in timed("/availability")["sections"]]
+
+
 server = subprocess.Popen([os.environ["PROGRAM"]], env={**os.environ, "ADMIN_TOKEN": TOKEN})
 try:
     wait_for_server()
@@ -81,6 +85,8 @@ try:
 
     general_free = SECTIONS * 9 // 10 * GRAVES_EACH // 2
     assert timed("/availability")["general"]["for_coffin"] == general_free
+    ids = range(1, SECTIONS + 1)
+    assert offered() == [n for n in ids if n % 10] + [n for n in ids if n % 10 == 0]
 
     forecast = timed("/forecast")
     assert forecast["general"]["coffin"]["free_graves"] == general_free
@@ -98,6 +104,7 @@ try:
         update burial set buried_on = current_date - (id * 7919 % 360)::int
         """)
     check_plan(SECTIONS, 0)
+    assert offered() == sorted(ids, key=lambda n: n * 7 % 1000)
 
     wide = "\U00020000"
     graves = [
