@@ -56,6 +56,20 @@ mistake, delete the grave's burials, release the reservation, and enter the buri
 ADMIN_TOKEN signs in as account 1, and nothing else does. Both token routes for that account give 409
 `admin_token`. To revoke it, change ADMIN_TOKEN and restart every copy of the service.
 
+## Availability
+`GET /availability` gives the free graves in each section, and in the general sections together.
+**The `use_order` that staff set is also the order that funeral directors see,** so give the lowest
+numbers to the ground that they should offer first.
+
+The general sections come first, and then each faith's together, with the faiths in the same order as in
+the forecast and the plan. In each group the lowest `use_order` comes first, and those with none come
+last. A section with nothing free keeps its place. A change shows in the next reply, which doesn't give
+the numbers in `use_order` themselves.
+
+Sections that share a number, or have none, are in the order that they were entered. The plan puts the
+busier of those first, but directors aren't shown anything that depends on demand. To be sure that the
+two lists agree, give each section in a group its own number.
+
 ## The forecast
 It has a report for each section, for each faith's sections together, and for the general sections
 together. A section's own figure assumes that it keeps its present share of demand. When one section
@@ -117,6 +131,7 @@ group by itself: the general sections under `general`, and each faith's under `f
 2. Have staff give the sections a `use_order`, to say which should take moved demand first. The lowest
    comes first, and those with none come last. Ties go to the section where more free graves were taken
    in the last twelve months, and then to the lower id. The order doesn't move a section's own share.
+   Funeral directors see the sections by `use_order` too (see Availability).
 3. Ask for the plan, with the `years` that the town wants to provide for, and the `lead_years` that it
    takes to buy and prepare ground.
 
@@ -200,9 +215,12 @@ These hold for any graves and events that are read from the database.
 - The check on a reservation passes only a free grave. The check on a burial passes only a usable
   grave with room, and a family's grave only with `by_family_right`. The route that adds a burial
   writes it only after its grave has passed that check (5).
-- `GET /availability` gives the true numbers of free graves. Two cemeteries with the same sections,
-  and the same numbers free in each, get the same reply, whatever their other graves hold. Once it
-  has read the graves it never refuses, and it reads nothing else (7).
+- `GET /availability` gives the true numbers of free graves. Two cemeteries with the same sections and
+  `use_order`s, and the same numbers free in each, get the same reply in the same order, whatever their
+  other graves hold. Once it has read the graves it never refuses, and it reads nothing else (7).
+- Given that no two sections have one id, availability lists each exactly once (15). The general
+  sections come before the dedicated ones. In a group, a section with a `use_order` comes before those
+  with a higher one or none (16), and a tie goes to the lower id.
 
 And for the plan:
 
@@ -240,6 +258,7 @@ It can't know whether a family agreed to a burial, or to a release.
 - Measuring the shift in the shares of burials, and the months observed.
 - In the plan, the order of use, how demand is shared among sections and sorts of grave, and a
   section's years, closing year and `needed_from`.
+- That availability keeps each faith's sections together, with the faiths in the forecast's order.
 - The other three kinds of `demand`, and which sorts of grave a demand goes to.
 - That the other routes refuse what they should, and that all of them accept and save what's valid.
 - Who may call each route, and races and retries.
@@ -251,5 +270,6 @@ It can't know whether a family agreed to a burial, or to a release.
 The tests compare the server with plain models. One draws runs of reservations, burials, moved and
 resized graves, changes of faith and passing time, and compares every report's counts, shift and years
 after each step. Another draws six sections, and compares every figure of their plans as time passes.
+A third changes the faiths and `use_order`s of up to eight sections, and compares availability's order.
 A script runs the server on 100,000 graves in 500 sections, where the forecast and the plan each take
 under half a second.
