@@ -9,7 +9,11 @@ import ./forecast
 import ./supply { Section, Stock, free_in_general, open_to_anyone, open_to_newcomers, with_status }
 
 pub fn add_routes(edit router: http.Router<Caller>) {
-  router.query("GET /availability", show_availability)
+  // Comparing the faiths of many thousands of sections can pass the usual limit.
+  router.with(
+    http.Options { cpu: 5s },
+    group => group.query("GET /availability", show_availability),
+  )
 }
 
 // A grave that takes both types of burial is in all three numbers.

@@ -113,6 +113,13 @@ try:
     ]
     assert len(timed("/sections/1/graves", {"graves": graves})["graves"]) == 1000
     assert len(timed("/sections/1/graves?status=unusable")["items"]) == 200
+
+    # Sections have no limit, and a long faith with accents is the slowest to compare.
+    run_sql("""
+        insert into section (name, faith)
+        select 'Annex ' || n, repeat(U&'\\01DE', 195) || n from generate_series(1, 40000) n
+        """)
+    assert offered()[SECTIONS:] == list(range(SECTIONS + 1, SECTIONS + 40001))
 finally:
     server.terminate()
     server.wait()
