@@ -129,6 +129,8 @@ pub fn Ground.outlook(self, kind: BurialType, trend: Trend, today: Date) -> Outl
   spec promised = outlook.months_promised(today)
   proof projection.in_whole_graves(pace, kind, free, months)
   proof projection.meets_less(projected, free, months, average, promised)
+
+  // As for the five years' average, so for a busy last year.
   proof projection.meets_less(projected, free, months, last_year, promised)
   outlook
 }

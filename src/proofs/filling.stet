@@ -200,6 +200,8 @@ proof fn fit_in_parts(
   prove coffin_parts * unit == coffin_whole * grave
   prove ashes_parts * unit == ashes_whole * grave
   scaled_order(coffin_parts + ashes_parts, grave * graves, unit)
+
+  // And the same from the side of whole graves.
   scaled_order(coffin_whole + ashes_whole, graves * unit, grave)
 }
 
