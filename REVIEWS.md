@@ -1,0 +1,66 @@
+# Reviews
+
+## 7 January 2027, at be42f3e
+No bug was found through the routes. There's one minor bug, which takes direct access to the database.
+
+### What was tried
+All of it ran on the built server, with Postgres 15.
+
+- Every route as a stranger, a director, a trustee and records staff.
+- Odd text, dates, ids, patches and query strings, and the largest batch of graves.
+- Repeats with an `idempotency-key`, also after a deletion and after killing the server.
+- Two copies of the server, racing to use, reserve, resize, rename, move and delete the same things.
+- 120 random cemeteries, with records out of order and on anniversaries. Every count of demand, rate
+  and shift agreed with a new model. So did availability's order, through 600 changes to sections.
+- README.md's example of a plan, and the limits that it names.
+- 100,000 graves and 99,000 burials and reservations, entered by the routes. No report took over 0.4 s.
+
+### Bugs
+1. **Minor: another program can release a used grave's reservation, or reserve a used grave.** Reserve
+   grave 1, and bury a coffin and two sets of ashes in it. Then run:
+
+       begin;
+       update grave set reserved_by = null, reserved_for = null, reserved_on = null,
+         coffins_buried = 0, ashes_buried = 0 where id = 1;
+       update grave set coffins_buried = 1, ashes_buried = 2 where id = 1;
+       commit;
+
+   It should be refused, by rule 11 and README.md's "whichever route or program writes". It commits,
+   and the grave has lost its reservation, though its burials never left. Setting the counts to 0 and
+   back in the same way lets a used grave be reserved for another family (rule 5).
+
+### For the owner to decide
+These follow the rules or look deliberate, but could hurt. Burials are of coffins unless it says
+otherwise, and yearly counts have the latest first.
+
+1. **Should directors be offered ground that isn't open?** README.md says to enter spare ground before
+   it opens, and its example gives unopened C a `use_order` of 1. Directors then see C first, with 300
+   free, though the plan doesn't need it until 2028. `general` shows 540 free where 240 can be used.
+   Marking C's graves unusable hides them, but the plan loses them too: 5.3 years in place of 12.0.
+   With no numbers set, spare ground that was entered first is also offered before the busy lawn.
+2. **Should the plan follow ground that has just opened?** Old is full, with a burial in 1950. New took
+   30 graves two months ago, and has 120 left. The forecast gives New 1.0 year. The plan gives that same
+   section 4.0, and with `lead_years=2`, `act_now` is false. This limit was accepted for the combined
+   forecast, but isn't listed among the plan's. Without Old, one burial mistyped as `0026-11-03` is
+   accepted, and also turns 1.0 into 4.0.
+3. **Should a group with no graves left say to act?** One whose last 40 graves went 61 months ago is
+   `none_free`, with `graves_short` 0, no `act_by`, and `act_now` false.
+4. **Should a nearly full section be `over_100_years`?** A has 3 free, and took 0, 5, 5 and 5. B has
+   600, and took 5. Each has a burial in 1950. A has 1.0 year in the forecast, and over 100 in the plan.
+5. **Should `graves_short` be enough wherever the new ground is put?** Lawn has 120 free graves for
+   either type, and takes 12 coffins a year. Garden has 24 plots, and takes 24 ashes a year. With
+   `years=10`, they're 72 and 144 short. A new section with 72 graves just for coffins and 144 plots
+   brings both to 0. Give it a `use_order` of 1, and ashes run out in 8.0 years, 48 short.
+6. **Which figure should trustees use when the two differ?** README.md offers either. Give that Lawn a
+   `use_order` of 1, leave Garden with no plots free, and add 600 unopened ones. Coffins have 10.0 years
+   in the combined forecast, and 3.3 in the plan.
+7. **Should a month that has just begun count as a whole one?** A new section took 30 graves, the first
+   exactly three months ago, and has 120 left. It shows 4 `months_observed`, 90 a year and 1.3 years.
+   With that burial a day later, it shows 3, 120 and 1.0. A test expects this rounding, but NOTES.md
+   says just "the time since then", and it errs toward a late warning.
+8. **Should two ways of typing an apostrophe be one faith?** `Bahá'í` and `Bahá’í` are planned apart. One
+   is told to act now, with 1.0 year left, while the other's 200 free graves are never needed.
+
+Two limits that the owner has already accepted can be large. A lawn with 60 free that took 3, 4, 4, 4
+and 5, beside a steady 4 ashes a year, gets 25.5 years with the shift and 15.0 without. A steady section
+in a falling group gets 19.5 in place of 12.0.
