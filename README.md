@@ -184,62 +184,69 @@ The plan has three limits:
 The numbers are those of the rules in NOTES.md.
 
 ### Proved
-These hold for any graves and events that are read from the database.
+The proofs begin once the records have been read and totalled, and end at the reply before it's written
+as JSON. They take the months observed, and the shift before it's limited, as given. They say nothing
+of a call that panics or of how long one takes.
+
+**Graves**
 
 - Every grave is counted under exactly one of free, reserved, partly used, full or unusable (1).
 - The supply for coffins or for ashes is just the usable graves that take them and that nobody has
   reserved or is buried in. General supply leaves out every dedicated section (2).
-  `room_in_family_graves` is the spaces left in usable graves that are reserved or used, given that
+- `room_in_family_graves` is the spaces left in usable graves that are reserved or used, given that
   none is overfilled.
-- The general report is made from the graves, events and shift of just the sections with no faith.
+- The check on a reservation passes only a free grave. The check on a burial passes only a usable
+  grave with room, and a family's grave only with `by_family_right`. A burial is written only after its
+  check has passed (5). For a reservation, that's only tested.
+
+**The forecast**
+
+- The general report is made from the graves, demand and shift of just the sections with no faith.
   Each faith has one report, made from those of just its sections. A section's is made from its own
-  graves and events, and the shift of its faith's sections or of the general ones.
+  graves and demand, and its group's shift.
 - Burials in a grave that a family already held aren't counted as taking a free one (6, 9). Finding
   which those are is only tested.
 - With no free grave taken in the last five years, there's no closing year (3, 9). If there are free
   graves, and they'd go in under 50 years at those five years' rate, there is one.
-- `years_remaining` is the months that are worked out, rounded down to a tenth of a year, and
-  `closing_year` is the year of the first month after them. The free graves cover those years, the
-  time until that year begins, and the 100 years of `over_100_years`, at the projected demand and
-  whichever way the shift runs (4). That demand is the one shown as `free_graves_taken`, before it's
-  rounded. It starts from no less than the last five years' average, but a falling shift may then
-  lower it by up to half, and so nearly double the years.
-- No shift falls faster than its type's own fall, apart from rounding, and none falls if the group's
-  free graves taken held steady or rose in each of those years (10). The limit changes nothing else: a
-  rise or a gentler fall is kept, and a steeper one becomes the own fall.
-- The demand in the coffins' months and in the ashes' months fits in the free graves together, so a
-  grave that takes either isn't promised to both (4).
+- The free graves cover the time that's promised: `years_remaining`, the time until `closing_year`
+  begins, or the 100 years of `over_100_years` (4). That's at the demand shown as `free_graves_taken`,
+  before it's rounded. They cover coffins and ashes together, so no report promises a grave to both.
+- A type's closing year is never earlier than if all of both types' demand went to its free graves.
+- Demand starts from no less than the last five years' average, or than the last twelve months' count if
+  that's five or more. A falling shift may then lower it by up to half, and so nearly double the years.
 - If five or more free graves went to a type of burial in the last twelve months, its years remaining
-  without the shift are at most its free graves divided by that number (8). Those with the shift
-  start from no less than that number, but may be longer.
-- The check on a reservation passes only a free grave. The check on a burial passes only a usable
-  grave with room, and a family's grave only with `by_family_right`. The route that adds a burial
-  writes it only after its grave has passed that check (5).
-- `GET /availability` gives the true numbers of free graves. Two cemeteries with the same sections and
-  `use_order`s, and the same numbers free in each, get the same reply in the same order, whatever their
-  other graves hold. Once it has read the graves it never refuses, and it reads nothing else (7).
-- Given that no two sections have one id, availability lists each exactly once (15). The general
-  sections come before the dedicated ones. In a group, a section with a `use_order` comes before those
-  with a higher one or none (16), and a tie goes to the lower id.
+  without the shift are at most its free graves divided by that number (8).
+- A type's shift falls no faster than its own fall in the group, apart from rounding, and not at all if
+  the group's free graves taken held steady or rose each year (10). The limit changes nothing else: a
+  rise or a gentler fall is kept, and a steeper one becomes the own fall.
 
-And for the plan:
+**Availability**
 
-- Each group's plan is made from the graves, events and shift of just its own sections (14).
+- `GET /availability` gives the true numbers of free graves. Given that no two sections have one id, it
+  lists each exactly once (15).
+- The general sections come before the dedicated ones. In a group, a section with a `use_order` comes
+  before those with a higher one or none (16), and a tie goes to the lower id.
+- The reply and its order depend only on the sections, their `use_order`s and the numbers free in each.
+  Once the route has read the graves it never refuses, so a refusal gives nothing away (7). A director
+  who asks every day can still watch the free graves go.
+
+**The plan**
+
+- Each group's plan is made from the graves, demand and shift of just its own sections (14).
 - Each month, all of a group's projected demand for a type is either served once, from free graves that
   take it, or counted as unmet. None is unmet while the group has such a grave free (13).
-- A group's free graves cover its years remaining and the time until its closing year. With
-  `graves_short` more, they cover the next `years`. Both hold for each type, and for the two together,
-  so no grave is promised twice (4, 13).
+- A group's free graves cover its years remaining and the time until its closing year. They cover
+  coffins and ashes together, so no grave is promised twice (4, 13).
+- The free graves and both types' `graves_short` add up to enough for the next `years`. That's only a
+  count: once those graves are added, the plan can still be short, if the order of use lets one type
+  take graves that the other needed.
 - If a type's demand alone would outrun its free graves within 100 years, there's an `act_by`. If it
-  would within `lead_years`, `act_now` is true. Which year `act_by` gives is only tested.
+  would within `lead_years`, `act_now` is true. Where it takes both types to use the graves up, those
+  warnings are only tested.
 - `act_now` is false if a type's free graves would cover both types' demand for `lead_years` and a
   month. Its `graves_short` is no more than those graves lack to cover both types' demand for `years`.
 - Each of a group's sections is listed once. One with no free grave taken for a type in the last five
   years has no closing year for it (3).
-
-The proofs begin at what src/census.stet returns, and end at the reply before it's written as JSON.
-They take the shift before it's limited, and the months observed, as given. They say nothing of a call
-that panics or of how long one takes. A director who asks every day can still watch the free graves go.
 
 ### Checked by the database
 Whichever route or program writes, it refuses (5, 11, 12):
@@ -251,13 +258,16 @@ Whichever route or program writes, it refuses (5, 11, 12):
 - deleting a reserved or used grave, or leaving one with no space of the type that it's reserved for.
   A space that the family has already filled counts.
 
-It can't know whether a family agreed to a burial, or to a release.
+It can't know whether a family agreed to a burial, or to a release. And a program that sets a used
+grave's counts to 0 and back in one transaction can still reserve or release it (see REVIEWS.md).
 
 ### Only tested
 - The SQL that groups graves, says which burial opened one, and says how many years ago each event was.
 - Measuring the shift in the shares of burials, and the months observed.
 - In the plan, the order of use, how demand is shared among sections and sorts of grave, and a
   section's years, closing year and `needed_from`.
+- That the plan gives a closing year to a group that runs out, that its years aren't too few, and which
+  year `act_by` gives.
 - That availability keeps each faith's sections together, with the faiths in the forecast's order.
 - The other three kinds of `demand`, and which sorts of grave a demand goes to.
 - That the other routes refuse what they should, and that all of them accept and save what's valid.
