@@ -64,3 +64,61 @@ otherwise, and yearly counts have the latest first.
 Two limits that the owner has already accepted can be large. A lawn with 60 free that took 3, 4, 4, 4
 and 5, beside a steady 4 ashes a year, gets 25.5 years with the shift and 15.0 without. A steady section
 in a falling group gets 19.5 in place of 12.0.
+
+## 7 January 2027, second review, at 2420922
+No new bug was found. The first review's bug 1 still happens, and its questions are still open.
+
+### What was tried
+All of it ran on the built server, with Postgres 15.
+
+- 150 random cemeteries against a new model in exact fractions. Every outlook, number of years and
+  closing year agreed, as did every figure of the plan. It took the shift and months observed as given.
+- Upgrading a database that the build at affcbad had filled, with names and labels entered twice and a
+  second token for account 1. Running the build at 986b6cf beside this one. Four first starts at once.
+- A dump and restore. The reports were the same, and the database still checked a grave's counts.
+- Losing the database's reply to 30% of commits. With keys and retries, 100 burials were each saved once.
+- A database outage. Reports give 503 and then recover, though `/healthz` says `ok` throughout.
+- 32 clerks writing at once, eight batches at once, and two batches with the same labels.
+- A write that's held open while its token is revoked. It's saved after 2 s, and gets 503 after 8 s.
+- Paging with filters, and another time zone and date style. The SQL's count of years ago, for every day
+  of 2027 to 2030 against each day of the eleven years before it.
+- 20,000 sections with 800,000 graves. The forecast and the plan each took about 2 s.
+
+### For the owner to decide
+These follow the rules or look deliberate, but could hurt. Burials are of coffins unless it says
+otherwise, and yearly counts have the latest first. A section with counts also has a burial in 1950.
+
+1. **Should correcting a burial put its grave on offer?** A burial can't be edited, so mending a name
+   means deleting it and entering it again. In between, an occupied grave is free in availability, and
+   another family's reservation of it was accepted. The burial then gets 409 `family_grave`. In an
+   unusable grave, the deletion works, but the burial can't go back until the mark is cleared.
+2. **Should dedicating a section take the town's past demand with it?** Lawn has 100 free and takes 40 a
+   year, and Field has 80 and no burials. `general` has 4.5 years, and `act_now` is true. Dedicate Lawn
+   to a faith. `general` is left with 80 graves, yet is `no_recent_demand`, 0 short, with `act_now`
+   false. The faith is told to find 1,100 graves, for burials that were the town's.
+3. **Should a demand that has risen for five years be projected to halve?** Lawn has 400 free, and took
+   40, 35, 30, 25 and 20, after five years of 60. Garden took 40 ashes in each of the ten. Coffins get a
+   shift of -5.0, and 15.5 years where the present rate gives 10.0. With `lead_years=12`, `act_now` is
+   false. Rule 10 doesn't stop it, since the own fall looks at all ten years.
+4. **Should growth in all burials count?** Coffins and ashes each took 50, 40, 30, 20 and 10. The shares
+   are steady, so both are projected at 50 for ever, and 1,000 graves get 20.0 years. If the rise went
+   on, they'd last under 10. README.md's limits don't say that such growth is left out.
+5. **Should resizing a used grave change the years remaining?** A section has 600 free graves for coffins
+   and 120 for either type. Coffins and ashes each take 12 a year of the second sort, so ashes have 5.0
+   years. Set `ashes_spaces` to 0 on the graves that took the coffins. No free grave has changed, but
+   ashes now have 10.0 years, and `act_now` turns false.
+6. **Should a restore bring back a revoked token?** Dump the database, revoke a token, and restore. The
+   token signs in again. README.md doesn't say to repeat revocations, and the toolchain's step for
+   marking a restored copy fails here, since there's no table `st_origin`.
+7. **Should a misspelt term of the plan be refused?** With 100 free and 10 taken a year,
+   `?years=100&lead_years=12` gives 900 short and `act_now` true. `?year=100&lead-years=12` gives 200
+   short and false. The reply doesn't say which terms it used. A misspelt field in a body does get 400.
+8. **Should characters that can't be seen tell names apart?** `Roman Catholic` with a no-break space is a
+   second faith, and is planned apart as in the first review's question 8. `A 1` can be entered three
+   times in a section, by using a no-break or a zero-width space, so one grave could be sold twice.
+9. **Should the database refuse a date that's years ahead?** The routes do. But one burial dated 2062 by
+   direct SQL, as an import might write it, makes the forecast and the plan give 500. The log doesn't
+   say which record is at fault.
+
+One limit that the owner has already accepted can be large. With 100 free and 10 taken a year, marking 50
+reserved graves unusable leaves the years at 10.0, though replacing them would use half of what's free.
