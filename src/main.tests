@@ -42,6 +42,10 @@ fn is_refused(reply: Reply, code: Str) -> Bool {
   reply.status() == 409 and reply.text_at("code") == code
 }
 
+fn is_bad_field(reply: Reply, field: Str) -> Bool {
+  reply.status() == 400 and reply.text_at("field") == field
+}
+
 // ## Accounts
 
 test "only an admin hands out tokens, and a new token ends the last one" {
@@ -1491,6 +1495,85 @@ test "a group that lasts 100 years has nothing to act on, however long its lead"
     _ = admin().delete("/graves/{free[0]}")
     expect planned_group("general.coffin", "years=100&lead_years=50")
       == "runs_out 95.0 2122 1 2072 false"
+  })
+}
+
+// ## Correcting a burial
+
+fn correct(burial_id: Int, body: Str) -> Reply { admin().patch("/burials/{burial_id}", body) }
+
+fn all_reports() -> List<Text> {
+  ["/availability", "/forecast", "/plan"].map(path => admin().get(path).body)
+}
+
+test "a burial's name is corrected in place, even in an unusable grave" {
+  with_server(() => {
+    grave_id = add_graves(add_section("Lawn"), 3, 2, 0)[1]
+    misspelt = burial(:coffin, months_ago(3), false).replace("Okafor", "Okafr")
+    id = admin().post("/graves/{grave_id}/burials", misspelt).int_at("id")
+    before = all_reports()
+
+    reply = correct(id, `{"name":"Ada Okafor"}`)
+    expect reply.status() == 200
+    expect reply.body
+      == `{"id":1,"grave_id":2,"name":"Ada Okafor","burial_type":"coffin","buried_on":"2026-12-01","opened_grave":true}`
+    expect correct(id, `{}`).body == reply.body
+    expect all_reports() == before and availability().int_at("general.graves") == 2
+
+    _ = admin().patch("/graves/{grave_id}", `{"unusable_reason":"Flooded"}`)
+    expect correct(id, `{"name":"Ada N. Okafor"}`).text_at("name") == "Ada N. Okafor"
+  })
+}
+
+test "only staff correct a burial, and its fields are checked as a new one's are" {
+  with_server(() => {
+    added = bury(add_graves(add_section("Lawn"), 3, 2, 0)[0], :coffin)
+    id = added.int_at("id")
+    for (field, value) in [
+      ("name", "null"),
+      ("name", `""`),
+      ("name", `"Ada "`),
+      ("burial_type", "null"),
+      ("burial_type", `"urn"`),
+      ("buried_on", "null"),
+      ("buried_on", `"2027-03-03"`),
+      ("grave_id", "2"),
+    ] {
+      expect is_bad_field(correct(id, "\{\"{field}\":{value}}"), field)
+    }
+
+    body = `{"name":"Per Lind"}`
+    expect correct(99, body).status() == 404
+    others = [
+      anonymous(),
+      add_account("director", :funeral_director),
+      add_account("trustee", :trustee),
+    ]
+    expect others.map(it => it.patch("/burials/{id}", body).status()) == [401, 403, 403]
+    expect admin().get("/graves/1/burials").json_at("items.0") == added.body
+  })
+}
+
+fn recent_coffins(demand: Str) -> Int { forecast().int_at("general.coffin.demand.{demand}.recent") }
+
+test "a grave's counts, its opening and the forecast follow a corrected type or date" {
+  with_server(() => {
+    ids = add_graves(add_section("Lawn"), 2, 1, 1)
+    _ = bury(ids[0], :coffin, months_ago(6))
+    ashes = bury_relative(ids[0], :ashes, months_ago(3))
+    id = ashes.int_at("id")
+    expect is_refused(correct(id, `{"burial_type":"coffin","name":"Per Lind"}`), "no_room")
+    expect admin().get("/graves/{ids[0]}/burials").json_at("items.1") == ashes.body
+
+    demands = ["free_graves_taken", "family_grave_burials"]
+    expect demands.map(recent_coffins) == [1, 0]
+    expect correct(id, `{"buried_on":"1990-06-01"}`).json_at("opened_grave") == "true"
+    expect demands.map(recent_coffins) == [0, 1]
+
+    expect correct(bury(ids[1], :coffin).int_at("id"), `{"burial_type":"ashes"}`).status() == 200
+    shown = admin().get("/graves/{ids[1]}")
+    expect shown.text_at("status") == "partly_used"
+    expect shown.int_at("coffins_buried") == 0 and shown.int_at("ashes_buried") == 1
   })
 }
 
