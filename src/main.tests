@@ -1577,6 +1577,35 @@ test "a grave's counts, its opening and the forecast follow a corrected type or 
   })
 }
 
+test "a grave isn't on offer at any moment while its burial is corrected" {
+  with_server(() => {
+    grave_id = add_graves(add_section("Lawn"), 1, 1, 1)[0]
+    id = bury(grave_id, :coffin).int_at("id")
+    first = each(0..4)
+    _ = tasks.map_index(4, i => match (first + i) % 4 {
+      0 => expect correct(id, `{"burial_type":"ashes"}`).status() == 200
+      1 => expect is_refused(reserve(grave_id, :coffin, family: "Lind"), "grave_taken")
+      2 => expect bury(grave_id, :coffin).status() == 409
+      else => expect availability().int_at("general.graves") == 0
+    })
+  })
+}
+
+test "when two corrections and a funeral race for a grave's last space, one gets it" {
+  with_server(() => {
+    grave_id = add_graves(add_section("Lawn"), 1, 1, 2)[0]
+    ids = List.filled_by(2, _ => bury_relative(grave_id, :ashes).int_at("id"))
+    first = each(0..3)
+    replies = tasks.map_index(3, i => match ids.get((first + i) % 3) {
+      some(id) => correct(id, `{"burial_type":"coffin"}`)
+      none => bury_relative(grave_id, :coffin)
+    })
+
+    expect replies.count(reply => is_refused(reply, "no_room")) == 2
+    expect admin().get("/graves/{grave_id}").int_at("coffins_buried") == 1
+  })
+}
+
 // ## Roles
 
 test "each role reaches what it should, and no more" {
@@ -1716,11 +1745,41 @@ type Action =
   | release(Slot)
   | bury(Slot, BurialType, When, Bool)
   | undo_burial(Slot)
+  | correct(u8, BurialType?, When?)
   | set_unusable(Slot, Bool)
 
 type Actions = List<Action> where it.size <= 24
 
 fn When.day(self) -> Date { Date.parse(@date) else panic("that's a date") }
+
+// A correction is allowed if the grave can hold the corrected burials. Those of one day stay in the
+// order that they were entered.
+fn correct_entry(edit it: ModelGrave, at: Int, kind: BurialType?, when: When?) {
+  var body = json.object(), corrected = copy it
+  if kind is some(new) {
+    body = body.text("burial_type", new.name)
+    corrected.burials[at].kind = new
+  }
+
+  if when is some(new) {
+    body = body.text("buried_on", new.date)
+    corrected.burials[at].on = new.day()
+  }
+
+  is_allowed = corrected.is_large_enough()
+  expect correct(it.burials[at].id, body.finish()).status() == if is_allowed { 200 } else { 409 }
+  if is_allowed { it = corrected }
+
+  expect status_of(it.id) == it.status()
+  listed = admin().get("/graves/{it.id}/burials")
+  expect listed.int_at("items.size") == it.burials.size
+  for i, entry in it.burials.sorted_by(entry => entry.on) {
+    expect listed.int_at("items.{i}.id") == entry.id
+    expect listed.text_at("items.{i}.burial_type") == entry.kind.name
+    expect listed.text_at("items.{i}.buried_on") == "{entry.on}"
+    expect listed.json_at("items.{i}.opened_grave") == "{i == 0}"
+  }
+}
 
 // Takes the action on the server too, and expects the two to agree on whether it's allowed.
 fn act(edit graves: List<ModelGrave>, action: Action) {
@@ -1750,6 +1809,13 @@ fn act(edit graves: List<ModelGrave>, action: Action) {
     }
     :undo_burial(slot) => if not graves[slot].burials.is_empty() {
       expect admin().delete("/burials/{graves[slot].burials.remove(0).id}").status() == 204
+    }
+    :correct(pick, kind, when) => {
+      ids = graves.flat_map(it => it.burials).map(entry => entry.id)
+      for edit it in graves {
+        at = it.burials.find_where(entry => entry.id == ids[Int(pick) % ids.size]) else continue
+        correct_entry(edit it, at, kind, when)
+      }
     }
     :set_unusable(slot, is_unusable) => {
       body = if is_unusable { `{"unusable_reason":"Rock"}` } else { `{"unusable_reason":null}` }
@@ -1813,6 +1879,25 @@ test "the server agrees with a plain list of graves" (actions: Actions) {
       count = general.count(it => it.status() == status)
       expect report.int_at("sections.0.graves.{status}") == count
       expect admin().get("/sections/{lawn}/graves?status={status}").int_at("items.size") == count
+    }
+  })
+}
+
+// An ordinary run seldom corrects a grave that has several burials on one day.
+test "a corrected burial keeps its place in the order of entry" {
+  with_server(() => {
+    id = add_graves(add_section("Lawn"), 1, 2, 2)[0]
+    kinds: List<BurialType> = [:coffin, :ashes, :coffin]
+    burials = kinds.map(kind => Entry {
+      id: bury_relative(id, kind, When.last_year.date).int_at("id"),
+      kind,
+      on: When.last_year.day(),
+    })
+
+    var it = ModelGrave { id, section: 1, spaces: [2, 2], burials }
+    at = each(0..3)
+    for kind in BurialType.all {
+      for when in When.all { correct_entry(edit it, at, kind, when) }
     }
   })
 }
