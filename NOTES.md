@@ -30,6 +30,7 @@ None.
 15. Availability lists every section exactly once, with its true numbers of free graves.
 16. In availability, a section with a `use_order` comes before those in its group with a higher one or
     none.
+17. Correcting a burial never frees or overfills its grave.
 
 ## Other rules
 - A reserved grave may be marked unusable, and keeps its reservation.
@@ -42,7 +43,9 @@ None.
 - Faith and a family's consent rest on staff's word. Nobody's faith is stored or checked.
 - A released reservation is forgotten, and no longer counts as demand. Reservations don't expire.
 - The earliest burial in a grave opened it. If two are on one day, the first that was entered did.
-- Deleting a burial is for correcting a mistake. There's no record of an exhumation.
+- Deleting a burial is for one that was entered by mistake, or in the wrong grave. There's no record of
+  an exhumation.
+- A correction checks only the fields that it's sent, and no record is kept of what they were.
 - A date may be no later than tomorrow in UTC. To hold a grave for a coming funeral, reserve it.
 - A grave can't be deleted while it's reserved or used, or made too small for what it holds. A
   section can't be deleted while it has graves.

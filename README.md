@@ -42,7 +42,7 @@ Each role may also use the routes of the roles above it in this table.
 | | `GET`, `PATCH`, `DELETE /graves/:id` | A grave's fields, or `section_id` |
 | | `POST`, `DELETE /graves/:id/reservation` | `reserved_by`, `reserved_for` (`coffin` or `ashes`) and `reserved_on` |
 | | `GET`, `POST /graves/:id/burials` | `name`, `burial_type`, `buried_on`, and `by_family_right: true` if the grave is reserved or used |
-| | `DELETE /burials/:id` | |
+| | `PATCH`, `DELETE /burials/:id` | Any of `name`, `burial_type` and `buried_on` |
 | `admin` | `GET`, `POST /accounts` | `name` and `role` |
 | | `POST`, `DELETE /accounts/:id/token` | |
 
@@ -50,7 +50,11 @@ Each role may also use the routes of the roles above it in this table.
 sections, graves and accounts come in pages: pass a reply's `next` as `?after=`. Send an
 `idempotency-key` header to make a write to the records safe to retry. `GET /healthz` needs no token.
 
-A reservation can't be released while its grave has a burial: that gives 409 `grave_used`. To correct a
+Correct a burial with `PATCH`, so that its grave is never on offer. It keeps its id, its grave and its
+place in the order of entry. That needs no `by_family_right`, and works in an unusable grave. A change to
+a type that has no room gives 409 `no_room`, and changes nothing.
+
+A reservation can't be released while its grave has a burial: that gives 409 `grave_used`. If it was a
 mistake, delete the grave's burials, release the reservation, and enter the burials again.
 
 ADMIN_TOKEN signs in as account 1, and nothing else does. Both token routes for that account give 409

@@ -16,6 +16,7 @@ import ./graves
 pub fn add_routes(edit router: http.Router<Caller>) {
   router.query("GET /graves/:id/burials", list_burials)
   router.change("POST /graves/:id/burials", add_burial)
+  router.change("PATCH /burials/:id", correct_burial)
   router.change("DELETE /burials/:id", delete_burial)
 }
 
@@ -82,6 +83,33 @@ fn add_burial(staff: RecordsStaff, edit tx: Tx, id: Int, new: NewBurial) -> Crea
     """))
   recount(staff, edit tx, id)
   Created(row.required(in_grave(staff, edit tx, id).first_where(each => each.id == added)))
+}
+
+// Only the fields that are sent are checked, so an imported record can be mended a field at a time.
+data Correction { name: Name?, burial_type: BurialType?, buried_on: Date? }
+Correction is Json { null_is_none = false }
+
+data Placement is Row { id: Id<Burials>, grave_id: Int, burial_type: BurialType }
+
+fn correct_burial(staff: RecordsStaff, edit tx: Tx, id: Int, new: Correction) -> Burial {
+  if new.buried_on is some(day) { fields.check_has_come("buried_on", day) }
+  current = error.found(tx.find<Placement>(access.burials(staff), id))
+  kind = new.burial_type else current.burial_type
+  state = graves.find(staff, edit tx, current.grave_id).state
+  if state.correction_refusal(current.burial_type, kind) is some(reason) {
+    fail graves.refused(reason)
+  }
+
+  tx.must_change("""
+    update {access.burials(staff)}
+    set name = coalesce({new.name}, name), burial_type = {kind},
+      buried_on = coalesce({new.buried_on}, buried_on)
+    where id = {id}
+    """)
+  recount(staff, edit tx, current.grave_id)
+  row.required(
+    in_grave(staff, edit tx, current.grave_id).first_where(each => each.id == current.id)
+  )
 }
 
 // This is for a record that was made by mistake.

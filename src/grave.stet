@@ -93,3 +93,16 @@ pub fn Grave.burial_refusal(self, kind: BurialType, by_family_right: Bool) -> Re
   if @status() != :free and not by_family_right { return :family_grave }
   none
 }
+
+// For a burial in this grave that was recorded as `recorded`, and should be `kind`.
+pub fn Grave.correction_refusal(self, recorded: BurialType, kind: BurialType) -> Refusal? {
+  // It passes just if the corrected burials fit, whoever holds the grave and even if it's unusable.
+  spec more_coffins = if kind == recorded { 0 } else if kind == :coffin { 1 } else { -1 }
+  claim if @coffins_buried <= @depth and @ashes_buried <= @ashes_spaces {
+    (result is none)
+      == (@coffins_buried + more_coffins <= @depth
+        and @ashes_buried - more_coffins <= @ashes_spaces)
+  }
+
+  if kind == recorded or @room(kind) > 0 { none } else { :no_room }
+}

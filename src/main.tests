@@ -1699,7 +1699,11 @@ fn set_up_cemetery(name: Str) -> Customer {
     `{"reserved_by":"The Lindqvists","reserved_for":"coffin","reserved_on":"2026-01-01"}`,
   )
   _ = clerk.post("/graves/{used}/burials", burial(:coffin, "2026-01-01", false))
-  _ = clerk.post("/graves/{used}/burials", burial(:ashes, "2026-06-01", true))
+  relative = clerk.post("/graves/{used}/burials", burial(:ashes, "2026-06-01", true))
+  _ = clerk.patch(
+    "/burials/{relative.int_at("id")}",
+    `{"name":"Obi Okafor","burial_type":"ashes","buried_on":"2026-07-01"}`,
+  )
   _ = clerk.patch("/graves/{used}", `{"depth":3}`)
   _ = clerk.patch("/sections/{section}", `{"faith":"Quaker","use_order":2}`)
   _ = clerk.post("/sections", json.object().text("name", "{name} extension").finish())
