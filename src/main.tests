@@ -419,6 +419,103 @@ test "a cemetery that already has a name twice keeps both rows, and the later on
   })
 }
 
+test "a grave isn't entered twice for a space or an apostrophe that reads the same" {
+  with_server(() => {
+    lawn = add_section("St Mary's Lawn")
+    expect post_graves(lawn, [plot("A 1")]).status() == 201
+    for label in ["A\u{a0}1", "A \u{200b}1", "A  1", "a\t1", "A 1 \u{feff}"] {
+      expect is_refused(post_graves(lawn, [plot(label)]), "label_taken")
+      expect count_labeled(lawn, label) == 1
+    }
+
+    expect post_graves(lawn, [plot("A1")]).status() == 201
+    expect is_refused(post_section("St Mary\u{2019}s Lawn"), "name_taken")
+  })
+}
+
+fn patch_text(path: Str, field: Str, value: Str) -> Reply {
+  admin().patch(path, json.object().text(field, value).finish())
+}
+
+test "no route takes a section name, a label or a faith that has nothing to see" {
+  with_server(() => {
+    _ = add_graves(add_section("Lawn"), 1, 2, 0)
+    for blank in ["\u{200b}", "\u{ad} \u{a0}\u{feff}"] {
+      dedicated = json.object().text("name", "East").text("faith", blank).finish()
+      expect is_bad_field(post_section(blank), "name")
+      expect is_bad_field(admin().post("/sections", dedicated), "faith")
+      expect is_bad_field(post_graves(1, [plot(blank)]), "graves[0].label")
+      for (path, field) in [
+        ("/sections/1", "name"),
+        ("/sections/1", "faith"),
+        ("/graves/1", "label"),
+      ] {
+        expect is_bad_field(patch_text(path, field, blank), field)
+      }
+    }
+  })
+}
+
+test "a faith is planned as one, whichever space or apostrophe it was typed with" {
+  with_server(() => {
+    typed: List<Text> = [
+      "Roman Catholic",
+      "Roman\u{a0}Catholic",
+      "Roman  Catholic",
+      "Bahá'í",
+      "Bahá\u{2019}í",
+    ]
+    for i, name in ["R1", "R2", "R3", "B1", "B2"] {
+      if name.ends_with("1") {
+        _ = add_old_ground(name, 10, [10; 5], faith: typed[i])
+      } else {
+        _ = add_graves(add_section(name, typed[i]), 200, 2, 0)
+      }
+    }
+
+    for report in [forecast(), admin().get("/plan")] {
+      expect each_in(report, "faiths", "faith") == ["Roman Catholic", "Bahá'í"]
+    }
+
+    expect planned_group("faiths.0.coffin") == "runs_out 41.0 2068 0 2063 false"
+    expect planned_group("faiths.1.coffin") == "runs_out 21.0 2048 90 2043 false"
+    expect each_in(admin().get("/sections"), "items", "faith") == typed
+    for report in [forecast(), availability()] {
+      expect each_in(report, "sections", "faith") == typed
+    }
+  })
+}
+
+test "an older cemetery's names that now clash are marked, and a blank faith stays a faith" {
+  records: Sql = """
+    insert into section (name, faith)
+    values ('North Lawn', null), ('North\u{a0}Lawn', '\u{200b}'), ('\u{200b}', '\u{feff}');
+    with buried as (
+      insert into burial (grave_id, name, burial_type, buried_on)
+      values (2, 'Ada Okafor', 'coffin', '2021-01-01'))
+    insert into grave (section_id, label, depth, ashes_spaces, coffins_buried)
+    values (1, 'A 1', 2, 0, 0), (1, 'A\u{a0}1', 2, 0, 1), (2, 'A 1', 2, 0, 0), (3, '\u{200b}', 2, 0, 0)
+    """
+  test_db.run(main, database.Migrations.steps[..17], inserts: [records], () => {
+    expect each_in(admin().get("/sections"), "items", "name")
+      == ["North Lawn", "North\u{a0}Lawn (duplicate 2)", "\u{200b}"]
+    expect [1, 2, 3].map(id => admin().get("/graves/{id}").text_at("label"))
+      == ["A 1", "A\u{a0}1 (duplicate 2)", "A 1"]
+    expect admin().get("/graves/2/burials").int_at("items.size") == 1
+
+    // What's blank doesn't stop staff from changing the rest.
+    expect patch_text("/sections/2", "name", "East").text_at("faith") == "\u{200b}"
+    expect set_use_order(3, "1").status() == 200
+    expect admin().patch("/graves/4", `{"depth":1}`).status() == 200
+    expect count_labeled(3, "\u{200b}") == 1
+
+    expect availability().int_at("general.graves") == 1
+    expect forecast().int_at("general.graves.free") == 1
+    expect forecast().int_at("faiths.0.graves.free") == 2
+    expect each_in(admin().get("/plan"), "general.sections", "name") == ["North Lawn"]
+  })
+}
+
 // ## Reservations
 
 fn reserve(
