@@ -13,8 +13,10 @@ import server/request_search
 import server/scenarios { Reply, TestClient, anonymous, as_user, day, kill, start, wait }
 import server/test_db
 import server/two_worlds
+import ./forecast { faith_key }
 import ./grave { BurialType }
 import ./model { Entry, ModelGrave, ModelPlan, ModelReport, ModelSection }
+import ./supply { Section }
 
 with scenarios
 
@@ -343,6 +345,13 @@ table Letter    | ways: [Str; 3] {
   i             | ["i", "I", "i"]
   i_with_dot    | ["İ", "I\u{307}", "i\u{307}"]
   i_without_dot | ["ı", "ı", "ı"]
+  a_acute       | ["\u{e1}", "a\u{200d}\u{301}", "A\u{ad}\u{301}"]
+  a             | ["a", "A", "\u{200e}a"]
+  cyrillic_a    | ["\u{430}", "\u{410}", "\u{430}"]
+  gap           | ["x x", "X\u{a0}X", "x \u{200b}\t\u{3000}x"]
+  no_gap        | ["xx", "x\u{200b}x", "\u{feff}x\u{2060}x\u{200f}"]
+  apostrophe    | ["'", "\u{2018}", "\u{2019}"]
+  apostrophe_n  | ["'n", "\u{2bc}N", "\u{149}"]
 }
 
 type Way = Int where 0 <= it <= 2
@@ -396,6 +405,42 @@ test "each letter is the same however it's typed, and isn't taken for one that's
   other = Letter.all[(Int(letter) + each(0, 1)) % Letter.all.size]
   (first, second) = ("Row {letter.ways[way]}", "ROW {other.ways[(way + 1) % 3]}")
   with_server(() => expect_compared(first, second, other == letter))
+}
+
+// Each code in Unicode's first plane for which `pattern`, with that character for each #, is the
+// same name as `plain`. The database compares names and labels, and the server compares faiths.
+fn expect_read_as(pattern: Str, plain: Str, expected: [Int]) {
+  codes = List.filled_by(0xffff, i => i + 1).filter(code => Char.of(u32(code)) is not none)
+  with db.Pool = db.new_pool(), db.Db = test_db.of_scene() {
+    expect db.all<Int>("""
+      select code from unnest({codes}::bigint[]) as code
+      where name_key(replace({pattern}, '#', chr(code::int))) = name_key({plain}) order by code
+      """)
+      == expected
+  }
+
+  key = key_of_faith(plain)
+  expect codes.filter(code => {
+    typed = Char.of(u32(code)) else panic("that's a character")
+    key_of_faith(pattern.replace("#", "{typed}")) == key
+  }) == expected
+}
+
+fn key_of_faith(faith: Str) -> Text? {
+  faith_key(Section { id: 1, name: "East", faith, use_order: none, groups: [] })
+}
+
+test "the database and the server ignore just the same characters, and agree on spaces and apostrophes" {
+  set_time_limit(2m)
+  ignored = [0xad, 0x200b, 0x200c, 0x200d, 0x200e, 0x200f, 0x2060, 0xfeff]
+  spaces = List.filled_by(11, i => 0x2000 + i)
+    + [9, 10, 11, 12, 13, 0x20, 0x85, 0xa0, 0x1680, 0x2028, 0x2029, 0x202f, 0x205f, 0x3000]
+  with_server(() => {
+    expect_read_as("a#1", "a1", ignored)
+    expect_read_as("a#1##2", "a 1 2", spaces.sorted())
+    expect_read_as("# a # 1 #", "a 1", (spaces + ignored).sorted())
+    expect_read_as("a#1", "a'1", [0x27, 0x2bc, 0x2018, 0x2019])
+  })
 }
 
 test "a cemetery that already has a name twice keeps both rows, and the later one is marked" {
@@ -513,6 +558,21 @@ test "an older cemetery's names that now clash are marked, and a blank faith sta
     expect forecast().int_at("general.graves.free") == 1
     expect forecast().int_at("faiths.0.graves.free") == 2
     expect each_in(admin().get("/plan"), "general.sections", "name") == ["North Lawn"]
+  })
+}
+
+test "an older cemetery still opens if a duplicate's marked name is taken too" {
+  records: Sql = """
+    insert into section (name) values ('A 1'), ('A  1'), ('A 1 (duplicate 2)'),
+      (repeat('x', 165) || ' (duplicate 6)'), (repeat('x', 190) || ' 1'), (repeat('x', 190) || '  1');
+    insert into grave (section_id, label, depth, ashes_spaces)
+    select 1, name, 1, 0 from section order by id
+    """
+  test_db.run(main, database.Migrations.steps[..17], inserts: [records], () => {
+    names = each_in(admin().get("/sections"), "items", "name")
+    expect names[..3] == ["A 1", "A  1 (duplicate 2) (duplicate 2)", "A 1 (duplicate 2)"]
+    expect names[5] == "{"x".repeat(164)} (duplicate 6)"
+    expect each_in(admin().get("/sections/1/graves"), "items", "label") == names
   })
 }
 
