@@ -31,6 +31,8 @@ None.
 16. In availability, a section with a `use_order` comes before those in its group with a higher one or
     none.
 17. Correcting a burial never frees or overfills its grave.
+18. Two names that match by README.md's rule are one section, one grave in a section, or one faith,
+    everywhere.
 
 ## Other rules
 - A reserved grave may be marked unusable, and keeps its reservation.
@@ -50,11 +52,12 @@ None.
 - A grave can't be deleted while it's reserved or used, or made too small for what it holds. A
   section can't be deleted while it has graves.
 - A grave has at most 100 spaces of each type, and at least one in all. A name, a label or a reason
-  has 1 to 200 characters, with no space at either end.
-- Section names, labels within a section, and faiths are compared without regard to case, or to how
-  an accent was typed. Accents count, and the Turkish İ and ı are letters apart from I and i.
-- If an older database has a name or a label twice by that rule, the later one gets "(duplicate ID)"
-  added at startup, for staff to rename or delete.
+  has 1 to 200 characters, with no space at either end. So does `?label=`.
+- When names are compared, accents count, and the Turkish İ and ı are letters apart from I and i.
+- If an older database has a name or a label twice by rule 18, the later one gets "(duplicate ID)"
+  added at startup, for staff to rename or delete. If that name is taken too, it's marked again.
+- A stored name, label or faith that compares as empty is kept, and the row's other fields can still be
+  changed. Sections with such a faith are dedicated, and count as one faith.
 - Where the first record is under five years old, the average is over the time since then, but over
   no less than three months.
 - The last twelve months' count is compared with the exact average, so 10 is above a 9.97 that would

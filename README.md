@@ -60,6 +60,18 @@ mistake, delete the grave's burials, release the reservation, and enter the buri
 ADMIN_TOKEN signs in as account 1, and nothing else does. Both token routes for that account give 409
 `admin_token`. To revoke it, change ADMIN_TOKEN and restart every copy of the service.
 
+## Names that count as one
+Section names, labels within a section (also in `?label=`) and faiths are kept and shown as typed, but
+are compared in this way:
+
+- U+00AD, U+200B to U+200F, U+2060 and U+FEFF, which can't be seen, are ignored.
+- Then any run of Unicode white space counts as one space, and is ignored at either end.
+- U+2018, U+2019 and U+02BC count as the plain apostrophe.
+- Case doesn't matter, and nor does how an accent was typed.
+
+Entering one that this leaves empty gives 400. **Other lookalikes, such as a Cyrillic А and a Latin A,
+stay distinct.**
+
 ## Availability
 `GET /availability` gives the free graves in each section, and in the general sections together.
 **The `use_order` that staff set is also the order that funeral directors see,** so give the lowest

@@ -166,5 +166,70 @@ pub Migrations is db.Schema {
       "add_section_use_order",
       "alter table section add column use_order int check (use_order between 1 and 1000)",
     ).ignorable(),
+
+    // This has to agree with fields.name_key. The indexes keep the first function until the next
+    // two steps.
+    db.step(
+      "extend_name_key",
+      """
+        alter function name_key rename to letters_key;
+        create function name_key(name text) returns text immutable strict parallel safe
+        return translate(
+          letters_key(btrim(regexp_replace(
+            regexp_replace(name, '[\\u00ad\\u200b-\\u200f\\u2060\\ufeff]', '', 'g'),
+            '[\\t-\\r \\u0085\\u00a0\\u1680\\u2000-\\u200a\\u2028\\u2029\\u202f\\u205f\\u3000]+', ' ', 'g'))),
+          '\u{2018}\u{2019}\u{2bc}', repeat(chr(39), 3))
+        """,
+    ).ignorable(),
+
+    // The later of two rows is marked, as above. If its marked name is taken too, it's marked
+    // again. Each round keeps less of a long name, which would otherwise come out the same.
+    db.step(
+      "compare_section_names_by_extended_key",
+      """
+        drop index section_name;
+        do $$
+        declare
+          kept int := 165;
+          later bigint[] := array(
+            select unnest((array_agg(id order by id))[2:]) from section group by name_key(name));
+        begin
+          while cardinality(later) > 0 loop
+            update section set name = left(name, kept) || ' (duplicate ' || id || ')'
+            where id = any(later);
+            later := array(
+              select unnest(later) intersect
+              select unnest(array_agg(id)) from section group by name_key(name) having count(*) > 1);
+            kept := kept - 1;
+          end loop;
+        end $$;
+        create unique index section_name on section (name_key(name))
+        """,
+    ).ignorable(),
+    db.step(
+      "compare_grave_labels_by_extended_key",
+      """
+        set constraints all immediate;
+        drop index grave_label;
+        do $$
+        declare
+          kept int := 165;
+          later bigint[] := array(
+            select unnest((array_agg(id order by id))[2:]) from grave
+            group by section_id, name_key(label));
+        begin
+          while cardinality(later) > 0 loop
+            update grave set label = left(label, kept) || ' (duplicate ' || id || ')'
+            where id = any(later);
+            later := array(
+              select unnest(later) intersect
+              select unnest(array_agg(id)) from grave
+              group by section_id, name_key(label) having count(*) > 1);
+            kept := kept - 1;
+          end loop;
+        end $$;
+        create unique index grave_label on grave (section_id, name_key(label))
+        """,
+    ).ignorable(),
   ]
 }

@@ -8,6 +8,29 @@ pub type Name = Text
   where 1 <= it.char_count() <= 200 and unicode.trim(it) == it,
     "must have 1 to 200 characters, with no space at either end"
 
+// A section's name, a grave's label or a faith, as it's entered. A stored one may still be blank.
+pub type VisibleName = Name
+  where it.chars.any(c => not is_ignored(c) and not c.is_space()),
+    "must have a character that can be seen"
+
+fn is_ignored(c: Char) -> Bool {
+  c is '\u{ad}' | '\u{200b}'..='\u{200f}' | '\u{2060}' | '\u{feff}'
+}
+
+// Names with the same key are one name. This has to agree with the database's name_key.
+pub fn name_key(name: Str) -> Text {
+  var kept = ""
+  for c in name.chars {
+    if not is_ignored(c) { kept.push_char(c) }
+  }
+
+  // The apostrophes come last, since folding the case of ŉ makes one.
+  unicode.name_key(unicode.words(kept).join(" "))
+    .replace("\u{2018}", "'")
+    .replace("\u{2019}", "'")
+    .replace("\u{2bc}", "'")
+}
+
 // Reads a list's `after` and `limit` from the query string.
 pub type Paging = owned.Wanted<200>
 

@@ -2,13 +2,13 @@
 import format { Flat }
 import json { Json }
 import time { Date }
-import unicode
 import server/db { Tx }
 import server/http
 import server/verbs { Verbs }
 import ./access { Caller, Trustee }
 import ./census { History }
 import ./demand { Events, Kind }
+import ./fields
 import ./grave { BurialType }
 import ./outlook { Ground, Outlook, Years }
 import ./projection { Change, Months, Trend }
@@ -170,13 +170,9 @@ pub fn by_faith(sections: [Section]) -> Map<Text?, List<Section>> {
 
 // "Muslim" and "muslim" are one faith.
 pub fn faith_key(section: Section) -> Text? {
-  claim if section.faith is some(faith) {
-    result == unicode.name_key(faith)
-  } else {
-    result is none
-  }
+  claim if section.faith is some(faith) { result == fields.name_key(faith) } else { result is none }
 
-  section.faith.map(faith => unicode.name_key(faith))
+  section.faith.map(faith => fields.name_key(faith))
 }
 
 pub fn ground_of(sections: [Section], history: History) -> Ground {

@@ -8,7 +8,7 @@ import server/http { Created }
 import server/row_ids { Id }
 import server/verbs { Verbs }
 import ./access { Caller, Graves, RecordsStaff }
-import ./fields { Name, Paging }
+import ./fields { Name, Paging, VisibleName }
 import ./grave { BurialType, Grave, Refusal, Spaces, Status }
 import ./sections
 
@@ -109,7 +109,13 @@ fn list_graves(
   Page { items: page.items.map(stored => stored.view()), next: page.next }
 }
 
-data NewGrave is Json { label: Name, depth: Spaces, ashes_spaces: Spaces, unusable_reason: Name? }
+data NewGrave is Json {
+  label: VisibleName,
+  depth: Spaces,
+  ashes_spaces: Spaces,
+  unusable_reason: Name?,
+}
+
 type Batch = List<NewGrave> where 1 <= it.size <= 1000, "must have 1 to 1000 graves"
 data NewGraves is Json { graves: Batch }
 data Added is Json { graves: List<GraveView> }
@@ -134,12 +140,34 @@ fn add_graves(staff: RecordsStaff, edit tx: Tx, id: Int, new: NewGraves) -> Crea
   Created(Added { graves: added.map(stored => stored.view()) })
 }
 
-data Details is Json, Row {
+// Only the fields that are sent are checked, so a blank label that's stored doesn't hold up the
+// rest.
+data Changes {
+  section_id: Int?,
+  label: VisibleName?,
+  depth: Spaces?,
+  ashes_spaces: Spaces?,
+  unusable_reason: Name??,
+}
+
+Changes is Json { null_is_none = false }
+
+data Details {
   section_id: Int,
-  label: Name,
+  label: Text,
   depth: Spaces,
   ashes_spaces: Spaces,
-  unusable_reason: Name?,
+  unusable_reason: Text?,
+}
+
+fn Changes.applied_to(self, current: StoredGrave) -> Details {
+  Details {
+    section_id: @section_id else current.section_id,
+    label: @label else current.label,
+    depth: @depth else current.state.depth,
+    ashes_spaces: @ashes_spaces else current.state.ashes_spaces,
+    unusable_reason: @unusable_reason else current.unusable_reason,
+  }
 }
 
 fn StoredGrave.fits_in(self, depth: Spaces, ashes_spaces: Spaces) -> Bool {
@@ -156,12 +184,13 @@ fn change_grave(
   staff: RecordsStaff,
   edit tx: Tx,
   id: Int,
-  patch: http.Patch<Details>,
+  changes: http.Later<Changes>,
 ) -> GraveView {
   graves = access.graves(staff)
-  new = patch.applied_to(error.found(tx.one<Details>("select * from {graves} where id = {id}")))
+  current = find(staff, edit tx, id)
+  new = changes.read().applied_to(current)
   check_has_space(new.depth, new.ashes_spaces)
-  if not find(staff, edit tx, id).fits_in(new.depth, new.ashes_spaces) {
+  if not current.fits_in(new.depth, new.ashes_spaces) {
     fail error.conflict("that leaves no room for what's buried or reserved there", code: "no_room")
   }
 

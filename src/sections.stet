@@ -7,7 +7,7 @@ import server/http { Created }
 import server/row_ids { Id }
 import server/verbs { Verbs }
 import ./access { Caller, RecordsStaff, Sections }
-import ./fields { Name, Paging }
+import ./fields { Paging, VisibleName }
 
 pub fn add_routes(edit router: http.Router<Caller>) {
   router.read("GET /sections", list_sections)
@@ -32,9 +32,9 @@ fn list_sections(staff: RecordsStaff, paging: Paging) -> Page<Section> {
 
 type UseOrder = Int where 1 <= it <= 1000
 
-data Details is Json, Row { name: Name, faith: Name?, use_order: UseOrder? }
+data NewSection is Json { name: VisibleName, faith: VisibleName?, use_order: UseOrder? }
 
-fn add_section(staff: RecordsStaff, edit tx: Tx, new: Details) -> Created<Section> {
+fn add_section(staff: RecordsStaff, edit tx: Tx, new: NewSection) -> Created<Section> {
   Created(
     tx.execute_one<Section>("""
       insert into {access.sections(staff)} (name, faith, use_order)
@@ -45,21 +45,27 @@ fn add_section(staff: RecordsStaff, edit tx: Tx, new: Details) -> Created<Sectio
   )
 }
 
+// Only the fields that are sent are checked, so a blank one that's stored doesn't hold up the rest.
+data Changes { name: VisibleName?, faith: VisibleName??, use_order: UseOrder?? }
+Changes is Json { null_is_none = false }
+
 fn change_section(
   staff: RecordsStaff,
   edit tx: Tx,
   id: Int,
-  patch: http.Patch<Details>,
+  changes: http.Later<Changes>,
 ) -> Section {
   sections = access.sections(staff)
-  current =
-    error.found(tx.one<Details>("select name, faith, use_order from {sections} where id = {id}"))
-  new = patch.applied_to(current)
-  namesakes = tx.all<Int>("select id from {sections} where name_key(name) = name_key({new.name})")
+  current = find(staff, edit tx, id)
+  new = changes.read()
+  name: Text = new.name else current.name
+  faith: Text? = new.faith else current.faith
+  use_order: Int? = new.use_order else current.use_order
+  namesakes = tx.all<Int>("select id from {sections} where name_key(name) = name_key({name})")
   if namesakes.any(other => other != id) { fail name_taken() }
 
   error.found(tx.execute_one<Section>("""
-    update {sections} set name = {new.name}, faith = {new.faith}, use_order = {new.use_order}
+    update {sections} set name = {name}, faith = {faith}, use_order = {use_order}
     where id = {id} returning *
     """))
 }
