@@ -785,10 +785,10 @@ test "the database keeps a reservation, and keeps its grave fit for it" {
   })
 }
 
-fn reserve_by_sql(grave_id: Int) -> Int {
+fn reserve_by_sql(grave_id: Int, kind: BurialType = :coffin, on: Str = "2027-01-01") -> Int {
   with db.Pool = db.new_pool(), db.Db = test_db.of_scene() {
     db.execute("""
-      update grave set reserved_by = 'Lind', reserved_for = 'coffin', reserved_on = '2027-01-01'
+      update grave set reserved_by = 'Lind', reserved_for = {kind}, reserved_on = {on}::text::date
       where id = {grave_id}
       """)
   }
@@ -1694,6 +1694,7 @@ test "only staff correct a burial, and its fields are checked as a new one's are
       ("burial_type", `"urn"`),
       ("buried_on", "null"),
       ("buried_on", `"2027-03-03"`),
+      ("buried_on", `"0026-11-03"`),
       ("grave_id", "2"),
     ] {
       expect is_bad_field(correct(id, "\{\"{field}\":{value}}"), field)
@@ -1760,6 +1761,76 @@ test "when two corrections and a funeral race for a grave's last space, one gets
 
     expect replies.count(reply => is_refused(reply, "no_room")) == 2
     expect admin().get("/graves/{grave_id}").int_at("coffins_buried") == 1
+  })
+}
+
+// ## Mistyped years
+
+// Writes a burial as another program might, with no check on its date. Returns its id.
+fn import_burial(grave_id: Int, kind: BurialType, on: Str) -> Int {
+  coffins = if kind == :coffin { 1 } else { 0 }
+  with db.Pool = db.new_pool(), db.Db = test_db.of_scene() {
+    db.execute_one<Int>("""
+      with counted as (
+        update grave set coffins_buried = coffins_buried + {coffins},
+          ashes_buried = ashes_buried + {1 - coffins}
+        where id = {grave_id})
+      insert into burial (grave_id, name, burial_type, buried_on)
+      values ({grave_id}, 'Per Lind', {kind}, {on}::text::date) returning id
+      """)
+      else panic("an insert returns its row")
+  }
+}
+
+// Returns the 122 graves that are still free.
+fn add_new_ground() -> List<Int> {
+  var free = add_graves(add_section("New"), 152, 2, 0)
+  open_graves(edit free, 30, :coffin, months_ago(2))
+  free
+}
+
+test "no route takes a date before the year 1000" {
+  with_server(() => {
+    free = add_new_ground()
+    for on in ["0026-11-03", "0999-12-31"] {
+      expect is_bad_field(bury(free[0], :coffin, on), "buried_on")
+      expect is_bad_field(reserve(free[0], :coffin, on), "reserved_on")
+    }
+
+    expect bury(free[0], :coffin, "1000-01-01").status() == 201
+    expect reserve(free[1], :coffin, "1000-01-01").status() == 201
+  })
+}
+
+test "a stored date that's years ahead holds its grave, and is otherwise left out of the reports" {
+  on = each("2062-01-01", "20270-01-01", "infinity")
+  with_server(() => {
+    free = add_new_ground()
+    id = import_burial(free[0], :coffin, on)
+    _ = reserve_by_sql(free[1], on: on)
+
+    report = forecast()
+    expect report.status() == 200
+    expect report.json_at("general.graves")
+      == `{"total":152,"free":120,"reserved":1,"partly_used":31,"full":0,"unusable":0}`
+    expect report.int_at("general.months_observed") == 3
+    expect recent_coffins("free_graves_taken") == 30
+    expect report.json_at("general.coffin.years_remaining") == "1.0"
+    expect admin().get("/plan").json_at("general.coffin.years_remaining") == "1.0"
+
+    expect correct(id, `{"buried_on":"2027-01-01"}`).status() == 200
+    expect recent_coffins("free_graves_taken") == 31
+  })
+}
+
+test "an early date that's already stored still counts, and its burial's name can be corrected" {
+  with_server(() => {
+    id = import_burial(add_new_ground()[0], :coffin, "0026-11-03")
+    expect correct(id, `{"name":"Per A. Lind"}`).text_at("buried_on") == "0026-11-03"
+    expect outlook_at("general.coffin") == "runs_out 4.0 2031"
+
+    expect correct(id, `{"buried_on":"2027-01-03"}`).status() == 200
+    expect outlook_at("general.coffin") == "runs_out 0.9 2028"
   })
 }
 
