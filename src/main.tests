@@ -2292,6 +2292,22 @@ fn add_entry(edit it: ModelGrave, edit rng: random.Rng, span: Int, growing: Buri
   }
 }
 
+// Has another program write some records that are dated tomorrow or later, in any sort of grave.
+// Most of those days come as a test's time passes.
+fn import_entries_ahead(edit graves: List<ModelGrave>, edit rng: random.Rng) {
+  for days in [1, 1, 2, 2, 3, 40, 300, 20_000] {
+    edit it = graves[rng.below(graves.size)]
+    (kind, on) = (BurialType.all[rng.below(2)], today().plus_days(days) else panic("that's a date"))
+    if not it.has_room(kind) { continue }
+    if it.status() == "free" and rng.chance(0.5) {
+      expect reserve_by_sql(it.id, kind, "{on}") == 1
+      it.reservation = Entry { kind, on }
+    } else {
+      it.burials.push(Entry { id: import_burial(it.id, kind, "{on}"), kind, on })
+    }
+  }
+}
+
 fn Cemetery.drawn(seed: u64) -> Cemetery {
   var rng = random.new(seed), cemetery = Cemetery {}
   sorts = [[2, 2], [2, 1], [1, 1], [2, 0], [0, 2]]
@@ -2319,6 +2335,7 @@ fn Cemetery.drawn(seed: u64) -> Cemetery {
     add_entry(edit cemetery.graves[rng.below(grave_count)], edit rng, span, growing)
   }
 
+  import_entries_ahead(edit cemetery.graves, edit rng)
   cemetery
 }
 
@@ -2459,6 +2476,7 @@ fn draw_sections(edit rng: random.Rng) -> (List<ModelSection>, List<ModelGrave>)
     }
   }
 
+  import_entries_ahead(edit graves, edit rng)
   (sections, graves)
 }
 

@@ -37,6 +37,16 @@ pub fn ModelGrave.taken_by(self) -> Entry? {
   (claims + @burials).sorted_by(entry => entry.on).first()
 }
 
+// The grave as demand sees it, without the records that are dated after tomorrow.
+fn ModelGrave.as_of(self, today: Date) -> ModelGrave {
+  tomorrow = today.plus_days(1) else panic("that's a date")
+  ModelGrave {
+    ..self,
+    reservation: if @reservation is some(entry) and entry.on <= tomorrow { entry } else { none },
+    burials: @burials.filter(entry => entry.on <= tomorrow),
+  }
+}
+
 // Whether it has the spaces for its burials and its reservation.
 pub fn ModelGrave.is_large_enough(self) -> Bool {
   BurialType.all.all(kind => @room(kind) >= 0)
@@ -77,7 +87,7 @@ fn Entry.age(self, today: Date) -> Int { whole_months(@on, today) / 12 }
 
 // A type's own fall, to the nearest thousandth, over two or more years.
 fn own_fall(graves: [ModelGrave], kind: BurialType, years: Int, today: Date) -> Int {
-  taken = graves.filter_map(it => it.taken_by()).filter(it => it.kind == kind)
+  taken = graves.filter_map(it => it.as_of(today).taken_by()).filter(it => it.kind == kind)
   counts = List.filled_by(years, age => taken.count(it => it.age(today) == age))
 
   // The least-squares line drops by `drop / run` a year. This finds that from each pair of years.
@@ -98,7 +108,7 @@ fn own_fall(graves: [ModelGrave], kind: BurialType, years: Int, today: Date) -> 
 // nearest thousandth, with neither steeper than its type's own fall. The server fits that line in
 // floats, so an exact half may go either way.
 pub fn is_shift_of(changes: [Int; 2], graves: [ModelGrave], today: Date) -> Bool {
-  burials = graves.flat_map(it => it.burials).filter(it => it.age(today) < 10)
+  burials = graves.flat_map(it => it.as_of(today).burials).filter(it => it.age(today) < 10)
   coffins = burials.count(it => it.kind == :coffin and it.age(today) < 5)
   ashes = burials.count(it => it.kind == :ashes and it.age(today) < 5)
   years = Set.of(burials.map(it => it.age(today)))
@@ -134,7 +144,7 @@ data Need { free_own: Int, taken: Int, taken_own: Int, months: Int }
 fn ModelGrave.is_only_for(self, kind: BurialType) -> Bool { @spaces[1 - Int(kind)] == 0 }
 
 fn Need.of(graves: [ModelGrave], kind: BurialType, observed: Int, today: Date) -> Need {
-  of_kind = graves.filter(it => it.taken_by()?.kind == kind)
+  of_kind = graves.map(it => it.as_of(today)).filter(it => it.taken_by()?.kind == kind)
   recent = of_kind.filter(it => it.taken_by() is some(entry) and entry.age(today) < 5)
   last_year = of_kind.filter(it => it.taken_by() is some(entry) and entry.age(today) < 1)
   is_busy = last_year.size >= 5 and last_year.size * observed > recent.size * 12
@@ -219,7 +229,7 @@ fn in_years(months: Int) -> Tenths { Tenths.units(months * 10 / 12) }
 
 // `changes` is the shift for coffins and for ashes, in thousandths a year.
 pub fn ModelReport.of(graves: [ModelGrave], changes: [Int; 2], today: Date) -> ModelReport {
-  first = graves.filter_map(it => it.taken_by()?.on).min()
+  first = graves.filter_map(it => it.as_of(today).taken_by()?.on).min()
   observed = first.map(day => (whole_months(day, today) + 1).clamp(3, 60)) else 60
 
   var counts = Map<Text, Int>()
@@ -258,7 +268,9 @@ pub ModelPlan is Json
 
 fn taken_in(graves: [ModelGrave], kind: BurialType, years: Int, today: Date) -> List<ModelGrave> {
   graves.filter(
-    it => it.taken_by() is some(entry) and entry.kind == kind and entry.age(today) < years
+    it => it.as_of(today).taken_by() is some(entry)
+      and entry.kind == kind
+      and entry.age(today) < years
   )
 }
 
