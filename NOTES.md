@@ -48,7 +48,7 @@ None.
 - Deleting a burial is for one that was entered by mistake, or in the wrong grave. There's no record of
   an exhumation.
 - A correction checks only the fields that it's sent, and no record is kept of what they were.
-- A date may be no later than tomorrow in UTC. To hold a grave for a coming funeral, reserve it.
+- To hold a grave for a funeral that's after tomorrow, reserve it.
 - A grave can't be deleted while it's reserved or used, or made too small for what it holds. A
   section can't be deleted while it has graves.
 - A grave has at most 100 spaces of each type, and at least one in all. A name, a label or a reason

@@ -72,6 +72,17 @@ are compared in this way:
 Entering one that this leaves empty gives 400. **Other lookalikes, such as a Cyrillic А and a Latin A,
 stay distinct.**
 
+## Mistyped years
+The routes give 400 for a `buried_on` or `reserved_on` before 1000-01-01, or after tomorrow in UTC. An
+earlier date that's already stored counts like any other old record.
+
+A stored burial or reservation that's dated after tomorrow, as an import might write, is left out of
+demand, the shift and `months_observed` for as long as that's so. Its grave still counts as used or
+reserved.
+
+**Other mistyped years can't be caught.** One burial entered as 1926 in place of 2026 spreads a new
+section's demand over a longer time, and so lengthens its years remaining until it's corrected.
+
 ## Availability
 `GET /availability` gives the free graves in each section, and in the general sections together.
 **The `use_order` that staff set is also the order that funeral directors see,** so give the lowest

@@ -71,7 +71,7 @@ fn add_burial(staff: RecordsStaff, edit tx: Tx, id: Int, new: NewBurial) -> Crea
       and found.state.burial_refusal(new.burial_type, new.by_family_right) is none
   }
 
-  fields.check_has_come("buried_on", new.buried_on)
+  fields.check_date("buried_on", new.buried_on)
   state = graves.find(staff, edit tx, id).state
   if state.burial_refusal(new.burial_type, new.by_family_right) is some(reason) {
     fail graves.refused(reason)
@@ -92,7 +92,7 @@ Correction is Json { null_is_none = false }
 data Placement is Row { id: Id<Burials>, grave_id: Int, burial_type: BurialType }
 
 fn correct_burial(staff: RecordsStaff, edit tx: Tx, id: Int, new: Correction) -> Burial {
-  if new.buried_on is some(day) { fields.check_has_come("buried_on", day) }
+  if new.buried_on is some(day) { fields.check_date("buried_on", day) }
   current = error.found(tx.find<Placement>(access.burials(staff), id))
   kind = new.burial_type else current.burial_type
   state = graves.find(staff, edit tx, current.grave_id).state

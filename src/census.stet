@@ -57,6 +57,7 @@ pub fn History.of(self, sections: [Section]) -> List<Events> {
 data EventsInSection is Row { section_id: Int, events: Events }
 
 // A reservation that's dated after its grave's first burial took no free grave, so it's left out.
+// So is any event dated after tomorrow, which another program may have written.
 // Everything from ten or more years ago is grouped together.
 pub fn history(_: Trustee, edit tx: Tx, today: Date) -> History {
   records = access.records_to_count()
@@ -79,6 +80,7 @@ pub fn history(_: Trustee, edit tx: Tx, today: Date) -> History {
       where reserved_on is not null and not exists (
         select 1 from {records.burials} where grave_id = grave.id and buried_on < grave.reserved_on)
     ) as events
+    where day <= {today}::date + 1
     group by 1, 2, 3, 4, 5
     """)
 

@@ -34,9 +34,14 @@ pub fn name_key(name: Str) -> Text {
 // Reads a list's `after` and `limit` from the query string.
 pub type Paging = owned.Wanted<200>
 
-// Fails with 400 for a day that's still to come. The clock is in UTC, and a town east of it may be
-// a day ahead. Postgres has no year 0.
-pub fn check_has_come(field: Str, day: Date) {
-  has_come = day.year >= 1 and time.days_between(time.date(Clock.now()), day) <= 1
+// Fails with 400 for a year that must be mistyped, or a day that's still to come. The clock is in
+// UTC, and a town east of it may be a day ahead.
+pub fn check_date(field: Str, day: Date) {
+  _ = error.check_field(
+    field,
+    if day.year >= 1000 { day } else { none },
+    "can't be before 1000-01-01",
+  )
+  has_come = time.days_between(time.date(Clock.now()), day) <= 1
   _ = error.check_field(field, if has_come { day } else { none }, "must be a date that has come")
 }

@@ -17,7 +17,7 @@ pub fn add_routes(edit router: http.Router<Caller>) {
 data Reservation is Json { reserved_by: Name, reserved_for: BurialType, reserved_on: Date }
 
 fn reserve(staff: RecordsStaff, edit tx: Tx, id: Int, new: Reservation) -> Created<GraveView> {
-  fields.check_has_come("reserved_on", new.reserved_on)
+  fields.check_date("reserved_on", new.reserved_on)
   state = graves.find(staff, edit tx, id).state
   if state.reservation_refusal(new.reserved_for) is some(reason) { fail graves.refused(reason) }
 
