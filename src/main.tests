@@ -1493,6 +1493,23 @@ test "an empty cemetery has an empty plan, and a plan's terms have limits" {
   })
 }
 
+test "a misspelt term of the plan is refused, and doesn't give another plan" {
+  with_server(() => {
+    _ = add_old_ground("A", 100, [10; 5])
+    expect is_bad_field(admin().get("/plan?year=100"), "year")
+    expect is_bad_field(admin().get("/plan?years=100&lead-years=12"), "lead-years")
+    expect planned_group("general.coffin", "years=100&lead_years=12")
+      == "runs_out 10.0 2037 900 2025 true"
+    expect planned_group("general.coffin") == "runs_out 10.0 2037 200 2032 false"
+
+    others = [anonymous(), add_account("director", :funeral_director)]
+    expect others.map(it => it.get("/plan?year=100").status()) == [401, 403]
+    for path in ["/forecast", "/availability", "/sections"] {
+      expect admin().get("{path}?year=100").status() == 200
+    }
+  })
+}
+
 test "when the main lawn fills, its demand goes to the next section in the order of use" {
   in_january(() => {
     _ = add_old_ground("A", 40, [40; 5])
