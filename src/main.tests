@@ -1510,6 +1510,33 @@ test "a misspelt term of the plan is refused, and doesn't give another plan" {
   })
 }
 
+// Each way to leave out, double, capitalize or replace one of a term's characters.
+fn slips_of(term: Str) -> List<Text> {
+  var slips = List<Text>()
+  for i in 0..term.size {
+    letter = term[i..i + 1]
+    typed: List<Text> = ["", letter.repeat(2), letter.upper_ascii(), "-", " ", ".", "é"]
+    for each in typed { slips.push("{term[..i]}{each}{term[i + 1..]}") }
+  }
+
+  slips.filter(slip => slip != term)
+}
+
+test "every name in a plan's query is either used or refused, wherever it comes" {
+  with_server(() => {
+    _ = add_old_ground("A", 10, [1; 5])
+    others: List<Text> = ["years[]", "years.0", "years ", "limit", "after", "?years", "a&years"]
+    for name in slips_of("years") + slips_of("lead_years") + others {
+      for query in ["#=1", "#", "#=&years=1", "years=0&lead_years=1&#=1"] {
+        expect is_bad_field(admin().get("/plan?{query.replace("#", name.percent_encode())}"), name)
+      }
+    }
+
+    expect planned_group("general.coffin", "&lead%5Fyears=12&&%79ears=100&")
+      == "runs_out 10.0 2037 90 2025 true"
+  })
+}
+
 test "when the main lawn fills, its demand goes to the next section in the order of use" {
   in_january(() => {
     _ = add_old_ground("A", 40, [40; 5])
