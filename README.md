@@ -34,7 +34,7 @@ Each role may also use the routes of the roles above it in this table.
 |-|-|-|
 | `funeral_director` | `GET /availability` | |
 | `trustee` | `GET /forecast` | |
-| | `GET /plan` | `?years=` from 1 to 100 (30), and `?lead_years=` from 0 to 50 (5) |
+| | `GET /plan` | `?years=` from 1 to 100 (30), and `?lead_years=` from 0 to 50 (5). Any other name gives 400, and is in its `field` |
 | `records` | `GET`, `POST /sections` | `name`, `faith` if it's dedicated to one, and an optional `use_order` from 1 to 1,000 |
 | | `PATCH`, `DELETE /sections/:id` | The same |
 | | `POST /sections/:id/graves` | `graves`: up to 1,000 of `label`, `depth`, `ashes_spaces` and an optional `unusable_reason` |

@@ -1,9 +1,11 @@
 // The trustees' plan: where demand goes when a section fills, and when to find new ground.
 part proofs/plan
 
+import error
 import format { Flat }
 import json { Json }
 import time { Date }
+import url
 import server/db { Tx }
 import server/http
 import server/verbs { Verbs }
@@ -27,6 +29,19 @@ type LeadYears = Int where 0 <= it <= 50
 
 data Terms is http.Query { years: YearsAhead = 30, lead_years: LeadYears = 5 }
 
+// The library ignores a name that Terms doesn't have, so a misspelt one would give another plan.
+fn check_term_names(request: http.Request) {
+  (_, query) = request.target().cut('?')
+  for param in url.parse_query(query else "") {
+    if param.name is not "years" | "lead_years" {
+      fail error.with_field(
+        error.bad_request("isn't years or lead_years", code: "unknown_name"),
+        param.name,
+      )
+    }
+  }
+}
+
 data Plan is Json { as_of: Date, general: GroupPlan, faiths: List<FaithPlan> }
 data FaithPlan is Json { faith: Text, plan: Flat<GroupPlan> }
 data GroupPlan is Json { coffin: GroupNeed, ashes: GroupNeed, sections: List<SectionPlan> }
@@ -40,17 +55,25 @@ SectionPlan is Json { writes_null = true }
 data SectionUse { outlook: Flat<Outlook>, needed_from: Int? }
 SectionUse is Json { writes_null = true }
 
-fn show_plan(trustee: Trustee, edit tx: Tx, terms: Terms) -> Plan {
+fn show_plan(
+  trustee: Trustee,
+  edit tx: Tx,
+  request: http.Request,
+  query: http.Later<Terms>,
+) -> Plan {
   claim if succeeds {
-    last census.sections(_) returned sections
+    last http.Later<Terms>.read(_) returned asked
+      and last census.sections(_) returned sections
       and last census.history(_, _, day) returned history
-      and result == Plan.of(sections, history, terms, day)
+      and result == Plan.of(sections, history, asked, day)
   }
 
   claim before census.history(_, _, day) {
     any Clock.now() returned now { day == time.date(now) }
   }
 
+  check_term_names(request)
+  terms = query.read()
   today = time.date(Clock.now())
   sections = census.sections(edit tx)
   Plan.of(sections, census.history(trustee, edit tx, today), terms, today)
