@@ -872,6 +872,75 @@ test "a cemetery that already has reservations takes on the rules about them" {
   })
 }
 
+// ## Another program's transactions
+
+const no_counts: Sql = "coffins_buried = 0"
+const true_counts: Sql = "coffins_buried = (select count(*) from burial where grave_id = grave.id)"
+const no_holder: Sql = "reserved_by = null, reserved_for = null, reserved_on = null"
+const a_holder: Sql = "reserved_by = 'Lind', reserved_for = 'coffin', reserved_on = '2027-01-01'"
+
+type Write =
+  | zero_counts
+  | recount
+  | release
+  | reserve
+  | zero_and_release
+  | zero_and_reserve
+  | add_burial
+  | remove_burials
+
+fn Write.send(self, edit tx: Tx, id: Int) {
+  match self {
+    :zero_counts => tx.execute("update grave set {no_counts} where id = {id}")
+    :recount => tx.execute("update grave set {true_counts} where id = {id}")
+    :release => tx.execute("update grave set {no_holder} where id = {id}")
+    :reserve => tx.execute("update grave set {a_holder} where id = {id}")
+    :zero_and_release => tx.execute("update grave set {no_counts}, {no_holder} where id = {id}")
+    :zero_and_reserve => tx.execute("update grave set {no_counts}, {a_holder} where id = {id}")
+    :add_burial => tx.execute("""
+      insert into burial (grave_id, name, burial_type, buried_on)
+      values ({id}, 'Per Lind', 'coffin', '2027-02-01')
+      """)
+    :remove_burials => tx.execute("delete from burial where grave_id = {id}")
+  }
+}
+
+// Sends these in one transaction, and then puts the grave's counts right.
+fn commits(grave_id: Int, writes: [Write]) -> Bool {
+  with db.Pool = db.new_pool(), db.Db = test_db.of_scene() {
+    db.transaction(tx => {
+      for write in writes { write.send(edit tx, grave_id) }
+      Write.recount.send(edit tx, grave_id)
+    }) catch error.Error { status: 500, .. } {
+      return false
+    }
+  }
+
+  true
+}
+
+test "setting a used grave's counts to 0 and back doesn't let it be released or reserved" {
+  with_server(() => {
+    ids = add_graves(add_section("Lawn"), 2, 2, 0)
+    _ = reserve(ids[0], :coffin, months_ago(9))
+    burial_ids = ids.map(id => bury_relative(id, :coffin, months_ago(3)).int_at("id"))
+    before = admin().get("/sections/1/graves").body
+
+    expect not commits(ids[0], [:zero_counts, :release])
+    expect not commits(ids[0], [:zero_and_release])
+    expect not commits(ids[1], [:zero_counts, :reserve])
+    expect not commits(ids[1], [:zero_and_reserve])
+    expect admin().get("/sections/1/graves").body == before
+
+    expect admin().delete("/burials/{burial_ids[0]}").status() == 204
+    expect release(ids[0]).status() == 204
+
+    // An import may enter a reservation and then its burial, and undo them in the other order.
+    expect commits(ids[0], [:reserve, :add_burial])
+    expect commits(ids[0], [:remove_burials, :zero_and_release])
+  })
+}
+
 // ## Availability
 
 test "only free graves are available, and a faith's aren't general supply" {
