@@ -941,6 +941,66 @@ test "setting a used grave's counts to 0 and back doesn't let it be released or 
   })
 }
 
+// A reservation may come or go only while the grave has no burial, and its counts say so.
+fn is_allowed(writes: [Write]) -> Bool {
+  var is_reserved = false, buried = 0, counted = 0
+  for write in writes {
+    if write is :zero_counts | :zero_and_release { counted = 0 }
+    was_reserved = is_reserved
+    match write {
+      :zero_counts => {}
+      :recount => counted = buried
+      :release | :zero_and_release => is_reserved = false
+      :reserve | :zero_and_reserve => is_reserved = true
+      :add_burial => buried += 1
+      :remove_burials => buried = 0
+    }
+
+    if is_reserved != was_reserved and buried + counted > 0 { return false }
+    if write == :zero_and_reserve { counted = 0 }
+  }
+
+  true
+}
+
+test "in any order of writes, a reservation comes or goes only while its grave has no burial" {
+  set_time_limit(2m)
+  starts: List<List<Write>> = [[], [:reserve], [:add_burial], [:reserve, :add_burial]]
+  (earlier, first) = (starts[each(0..4)], each(Write.all))
+  with_server(() => {
+    var ids = add_graves(add_section("Lawn"), Write.all.size.pow(2), 4, 0)
+    for second in Write.all {
+      for third in Write.all {
+        id = ids.remove(0)
+        expect commits(id, earlier)
+        expect commits(id, [first, second, third])
+          == is_allowed(earlier + [:recount, first, second, third])
+      }
+    }
+  })
+}
+
+test "a reserved row can't take a used grave's place" {
+  with_server(() => {
+    ids = add_graves(add_section("Lawn"), 2, 2, 0)
+    _ = bury(ids[0], :coffin)
+    _ = reserve(ids[1], :coffin)
+    with db.Pool = db.new_pool(), db.Db = test_db.of_scene() {
+      expect db.execute("""
+        with gone as (delete from grave where id = 1 returning *)
+        insert into grave (id, section_id, label, depth, ashes_spaces, coffins_buried,
+          reserved_by, reserved_for, reserved_on)
+        select id, section_id, label, 2, 0, 1, 'Lind', 'coffin', '2027-01-01' from gone
+        """) fails error.Error { status: 500, .. }
+
+      expect db.execute("""
+        with gone as (update grave set id = 3, coffins_buried = 0 where id = 1 returning id)
+        update grave set id = 1, coffins_buried = 1 from gone where grave.id = 2
+        """) fails error.Error { status: 500, .. }
+    }
+  })
+}
+
 // ## Availability
 
 test "only free graves are available, and a faith's aren't general supply" {
