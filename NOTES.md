@@ -21,8 +21,8 @@ None.
 10. A type of burial is never projected to fall faster than its own fall, which README.md defines,
     apart from rounding. If its free graves taken have held steady or risen, it isn't projected to
     fall at all.
-11. While a grave has a burial, its reservation can't be removed, even if the two requests arrive
-    together.
+11. While a grave has a burial, no program can give it a reservation or take one away, even if the two
+    requests arrive together.
 12. A revocation that reports success leaves nothing that signs in as that account.
 13. In the plan, all of a group's projected demand is either served once or counted as unmet, and no
     grave is promised twice.

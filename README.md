@@ -280,13 +280,13 @@ Whichever route or program writes, it refuses (5, 11, 12):
 
 - an overfilled grave, or one whose counts differ from its burials;
 - reserving a stored grave that's used or unusable, or changing a reservation without releasing it;
-- releasing a reservation while its grave has a burial;
+- giving a grave a reservation, or releasing one, while it has a burial, whatever its counts say;
 - storing a token for account 1;
 - deleting a reserved or used grave, or leaving one with no space of the type that it's reserved for.
   A space that the family has already filled counts.
 
-It can't know whether a family agreed to a burial, or to a release. And a program that sets a used
-grave's counts to 0 and back in one transaction can still reserve or release it (see REVIEWS.md).
+It can't know whether a family agreed to a burial, or to a release. And like staff, a program may take
+a grave's burials out, change its reservation, and enter them again.
 
 ### Only tested
 - The SQL that groups graves, says which burial opened one, and says how many years ago each event was.

@@ -231,5 +231,31 @@ pub Migrations is db.Schema {
         create unique index grave_label on grave (section_id, name_key(label))
         """,
     ).ignorable(),
+
+    // The rules above go by a grave's counts, which need only be true at the commit. This looks at
+    // its burials, just after the statement. A step from db_rules would look at the commit, and so
+    // refuse an import that reserves a free grave and then buries someone in it. The row can't be
+    // deleted or renumbered either, or one with another reservation could take its place.
+    db.step(
+      "used_grave_is_not_reserved_or_released",
+      """
+        create function refuse_if_grave_is_used() returns trigger language plpgsql as $$
+        declare
+          is_used boolean;
+        begin
+          execute format('select exists (select from %I.burial where grave_id = $1)', tg_table_schema)
+            into is_used using old.id;
+          if is_used then
+            raise 'grave % has a burial, so it can''t be reserved, released or replaced', old.id;
+          end if;
+          return null;
+        end $$;
+        create trigger used_grave_is_not_reserved_or_released after update on grave for each row
+          when (old.is_reserved <> new.is_reserved or old.id <> new.id)
+          execute function refuse_if_grave_is_used();
+        create trigger used_grave_is_not_replaced after delete on grave for each row
+          execute function refuse_if_grave_is_used()
+        """,
+    ).ignorable(),
   ]
 }

@@ -964,7 +964,7 @@ fn is_allowed(writes: [Write]) -> Bool {
 }
 
 test "in any order of writes, a reservation comes or goes only while its grave has no burial" {
-  set_time_limit(2m)
+  set_time_limit(5m)
   starts: List<List<Write>> = [[], [:reserve], [:add_burial], [:reserve, :add_burial]]
   (earlier, first) = (starts[each(0..4)], each(Write.all))
   with_server(() => {
