@@ -91,9 +91,15 @@ Correction is Json { null_is_none = false }
 
 data Placement is Row { id: Id<Burials>, grave_id: Int, burial_type: BurialType }
 
-fn correct_burial(staff: RecordsStaff, edit tx: Tx, id: Int, new: Correction) -> Burial {
-  if new.buried_on is some(day) { fields.check_date("buried_on", day) }
+fn correct_burial(
+  staff: RecordsStaff,
+  edit tx: Tx,
+  id: Int,
+  correction: http.Later<Correction>,
+) -> Burial {
   current = error.found(tx.find<Placement>(access.burials(staff), id))
+  new = correction.read()
+  if new.buried_on is some(day) { fields.check_date("buried_on", day) }
   kind = new.burial_type else current.burial_type
   state = graves.find(staff, edit tx, current.grave_id).state
   if state.correction_refusal(current.burial_type, kind) is some(reason) {

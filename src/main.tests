@@ -1874,7 +1874,7 @@ test "only staff correct a burial, and its fields are checked as a new one's are
     }
 
     body = `{"name":"Per Lind"}`
-    expect correct(99, body).status() == 404
+    expect correct(99, body).status() == 404 and correct(99, `{"name":null}`).status() == 404
     others = [
       anonymous(),
       add_account("director", :funeral_director),
