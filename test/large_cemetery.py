@@ -10,17 +10,17 @@ TOKEN = "a token for the large cemetery"
 SECTIONS, GRAVES_EACH = 500, 200
 
 
-def call(path, body=None):
+def call(path, body=None, method=None):
     data = None if body is None else json.dumps(body, ensure_ascii=False).encode()
     headers = {"authorization": f"Bearer {TOKEN}", "content-type": "application/json"}
-    request = urllib.request.Request(os.environ["URL"] + path, data, headers)
+    request = urllib.request.Request(os.environ["URL"] + path, data, headers, method=method)
     with urllib.request.urlopen(request, timeout=60) as reply:
         return reply.read()
 
 
-def timed(path, body=None):
+def timed(path, body=None, method=None):
     began = time.monotonic()
-    reply = call(path, body)
+    reply = call(path, body, method)
     print(f"{path}: {len(reply)} bytes in {time.monotonic() - began:.2f} s")
     return json.loads(reply)
 
@@ -113,6 +113,15 @@ try:
     ]
     assert len(timed("/sections/1/graves", {"graves": graves})["graves"]) == 1000
     assert len(timed("/sections/1/graves?status=unusable")["items"]) == 200
+
+    # A correction in the fullest grave that has room for one.
+    common = {"label": "Common", "depth": 100, "ashes_spaces": 100}
+    grave = f"/graves/{timed('/sections/1/graves', {'graves': [common]})['graves'][0]['id']}"
+    entry = {"name": wide * 200, "buried_on": "1000-01-01"}
+    for kind in ["coffin"] * 99 + ["ashes"] * 100:
+        last = json.loads(call(f"{grave}/burials", {**entry, "burial_type": kind, "by_family_right": True}))
+    timed(f"/burials/{last['id']}", {**entry, "burial_type": "coffin"}, "PATCH")
+    assert timed(grave)["coffins_buried"] == 100
 
     # Sections have no limit, and a long faith with accents is the slowest to compare.
     run_sql("""
