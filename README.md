@@ -225,6 +225,8 @@ of a call that panics or of how long one takes.
 - The check on a reservation passes only a free grave. The check on a burial passes only a usable
   grave with room, and a family's grave only with `by_family_right`. A burial is written only after its
   check has passed (5). For a reservation, that's only tested.
+- The check on a correction passes just when the corrected burials fit, given that the grave wasn't
+  overfilled (17). That the route follows that check, and never frees the grave, is only tested.
 
 **The forecast**
 
@@ -289,7 +291,8 @@ It can't know whether a family agreed to a burial, or to a release. And like sta
 a grave's burials out, change its reservation, and enter them again.
 
 ### Only tested
-- The SQL that groups graves, says which burial opened one, and says how many years ago each event was.
+- The SQL that groups graves, says which burial opened one, says how many years ago each event was, and
+  leaves out those dated after tomorrow.
 - Measuring the shift in the shares of burials, and the months observed.
 - In the plan, the order of use, how demand is shared among sections and sorts of grave, and a
   section's years, closing year and `needed_from`.
@@ -300,13 +303,13 @@ a grave's burials out, change its reservation, and enter them again.
 - That the other routes refuse what they should, and that all of them accept and save what's valid.
 - Who may call each route, and races and retries.
 - That no token of an account signs in once its revocation has reported success (12).
-- That two ways of typing a section's name or a grave's label count as one.
+- That two ways of typing a section's name, a grave's label or a faith count as one (18).
 - That nothing a funeral director is sent, on any route, depends on people's names, on dates or on
   demand. A test compares two histories that leave the same numbers of graves free.
 
-The tests compare the server with plain models. One draws runs of reservations, burials, moved and
-resized graves, changes of faith and passing time, and compares every report's counts, shift and years
-after each step. Another draws six sections, and compares every figure of their plans as time passes.
-A third changes the faiths and `use_order`s of up to eight sections, and compares availability's order.
-A script runs the server on 100,000 graves in 500 sections, where the forecast and the plan each take
-under half a second.
+The tests compare the server with plain models. One draws runs of reservations, burials, corrections,
+moved and resized graves, changes of faith and passing time, and compares every report's counts, shift
+and years after each step. Another draws six sections, and compares every figure of their plans as time
+passes. Both include records that are dated ahead. A third changes the faiths and `use_order`s of up to
+eight sections, and compares availability's order. A script runs the server on 100,000 graves in 500
+sections, where the forecast and the plan each take under half a second.

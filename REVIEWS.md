@@ -1,5 +1,9 @@
 # Reviews
 
+The owner has answered both reviews of 7 January 2027. These were mended: the first's bug 1, the mistyped
+year in its question 2, and its question 8, and the second's questions 1, 7, 8 and 9. The behavior in
+their other questions is accepted.
+
 ## 7 January 2027, at be42f3e
 No bug was found through the routes. There's one minor bug, which takes direct access to the database.
 
