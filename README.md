@@ -54,6 +54,9 @@ Correct a burial with `PATCH`, so that its grave is never on offer. It keeps its
 place in the order of entry. That needs no `by_family_right`, and works in an unusable grave. A change to
 a type that has no room gives 409 `no_room`, and changes nothing.
 
+Only a free grave can be reserved, so enter an old reservation before the grave's burials. It uses up
+that grave on its `reserved_on`.
+
 A reservation can't be released while its grave has a burial: that gives 409 `grave_used`. If it was a
 mistake, delete the grave's burials, release the reservation, and enter the burials again.
 
@@ -106,6 +109,7 @@ A report counts graves by status, and then gives these for `coffin` and for `ash
 
 - `outlook` is `runs_out`, `over_100_years`, `no_recent_demand`, `none_free` or `not_offered`. Only
   `runs_out` has a `closing_year`. `years_remaining` is rounded down, and is 0 for `none_free`.
+  There is recent demand only if a free grave was taken in the last five years.
 - `demand` has the last five years' count (`recent`), `last_twelve_months`, the yearly rate and the
   next ten years, for burials that opened a new grave, burials that reused a family one, reservations,
   and free graves taken. A free grave is taken once, by its reservation or else by its first burial,
@@ -168,7 +172,8 @@ group by itself: the general sections under `general`, and each faith's under `f
 4. Have each section ready by its `needed_from`, the year in which it first serves moved demand.
 5. Start to find `graves_short` more graves by the group's `act_by`. That's the year of its first unmet
    demand less `lead_years`, and may be past. `act_now` is true if that demand is at most `lead_years`
-   away. `graves_short` is the unmet demand in the next `years`, rounded up.
+   away. `graves_short` is the unmet demand in the next `years`, rounded up. No other figure depends on
+   `years`.
 
 Say that A has 40 graves free and takes 40 a year, B has 200 and takes 5, and C has 300 and isn't open.
 The forecast gives B 40 years. In January 2027, the plan gives:
@@ -226,16 +231,16 @@ of a call that panics or of how long one takes.
   grave with room, and a family's grave only with `by_family_right`. A burial is written only after its
   check has passed (5). For a reservation, that's only tested.
 - The check on a correction passes just when the corrected burials fit, given that the grave wasn't
-  overfilled (17). That the route follows that check, and never frees the grave, is only tested.
+  overfilled (5). That the route follows that check, and never frees the grave, is only tested.
 
 **The forecast**
 
 - The general report is made from the graves, demand and shift of just the sections with no faith.
   Each faith has one report, made from those of just its sections. A section's is made from its own
   graves and demand, and its group's shift.
-- Burials in a grave that a family already held aren't counted as taking a free one (6, 9). Finding
+- Burials in a grave that a family already held aren't counted as taking a free one (6). Finding
   which those are is only tested.
-- With no free grave taken in the last five years, there's no closing year (3, 9). If there are free
+- With no free grave taken in the last five years, there's no closing year (3, 6). If there are free
   graves, and they'd go in under 50 years at those five years' rate, there is one.
 - The free graves cover the time that's promised: `years_remaining`, the time until `closing_year`
   begins, or the 100 years of `over_100_years` (4). That's at the demand shown as `free_graves_taken`,
@@ -246,26 +251,26 @@ of a call that panics or of how long one takes.
 - If five or more free graves went to a type of burial in the last twelve months, its years remaining
   without the shift are at most its free graves divided by that number (8).
 - A type's shift falls no faster than its own fall in the group, apart from rounding, and not at all if
-  the group's free graves taken held steady or rose each year (10). The limit changes nothing else: a
+  the group's free graves taken held steady or rose each year (9). The limit changes nothing else: a
   rise or a gentler fall is kept, and a steeper one becomes the own fall.
 
 **Availability**
 
 - `GET /availability` gives the true numbers of free graves. Given that no two sections have one id, it
-  lists each exactly once (15).
+  lists each exactly once (11).
 - The general sections come before the dedicated ones. In a group, a section with a `use_order` comes
-  before those with a higher one or none (16), and a tie goes to the lower id.
+  before those with a higher one or none (11), and a tie goes to the lower id.
 - The reply and its order depend only on the sections, their `use_order`s and the numbers free in each.
   Once the route has read the graves it never refuses, so a refusal gives nothing away (7). A director
   who asks every day can still watch the free graves go.
 
 **The plan**
 
-- Each group's plan is made from the graves, demand and shift of just its own sections (14).
+- Each group's plan is made from the graves, demand and shift of just its own sections (2).
 - Each month, all of a group's projected demand for a type is either served once, from free graves that
-  take it, or counted as unmet. None is unmet while the group has such a grave free (13).
+  take it, or counted as unmet. None is unmet while the group has such a grave free (4).
 - A group's free graves cover its years remaining and the time until its closing year. They cover
-  coffins and ashes together, so no grave is promised twice (4, 13).
+  coffins and ashes together, so no grave is promised twice (4).
 - The free graves and both types' `graves_short` add up to enough for the next `years`. That's only a
   count: once those graves are added, the plan can still be short, if the order of use lets one type
   take graves that the other needed.
@@ -278,7 +283,7 @@ of a call that panics or of how long one takes.
   years has no closing year for it (3).
 
 ### Checked by the database
-Whichever route or program writes, it refuses (5, 11, 12):
+Whichever route or program writes, it refuses (5, 10):
 
 - an overfilled grave, or one whose counts differ from its burials;
 - reserving a stored grave that's used or unusable, or changing a reservation without releasing it;
@@ -302,8 +307,8 @@ a grave's burials out, change its reservation, and enter them again.
 - The other three kinds of `demand`, and which sorts of grave a demand goes to.
 - That the other routes refuse what they should, and that all of them accept and save what's valid.
 - Who may call each route, and races and retries.
-- That no token of an account signs in once its revocation has reported success (12).
-- That two ways of typing a section's name, a grave's label or a faith count as one (18).
+- That no token of an account signs in once its revocation has reported success (10).
+- That two ways of typing a section's name, a grave's label or a faith count as one (12).
 - That nothing a funeral director is sent, on any route, depends on people's names, on dates or on
   demand. A test compares two histories that leave the same numbers of graves free.
 
