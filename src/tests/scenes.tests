@@ -1,52 +1,30 @@
-// These tests run the real server beside an empty database, on a simulated network and clock. The
-// clock starts on 2027-03-01.
+// The tests that run the whole server.
 import error
 import json
-import keys { FakeKeys }
 import random
 import sql
 import tasks
 import time { Date }
 import server/access_test { Customer }
-import server/db { Schema }
+import server/db { Tx }
 import server/request_search
-import server/scenarios { Reply, TestClient, anonymous, as_user, day, kill, start, wait }
+import server/scenarios { Reply, anonymous, day, kill, start, wait }
 import server/test_db
 import server/two_worlds
-import ./forecast { faith_key }
-import ./grave { BurialType }
-import ./model { Entry, ModelGrave, ModelPlan, ModelReport, ModelSection }
-import ./supply { Section }
-
-with scenarios
-
-const admin_token: Str = "the admin's token for tests"
-
-// The test database accepts any client, so its password is empty.
-with Keys, KeyChecks =
-  FakeKeys.with_keys([("DATABASE_URL", "".bytes), ("ADMIN_TOKEN", admin_token.bytes)])
-
-fn with_server(scene: fn()) { test_db.run(main, database.Migrations.steps, scene) }
-
-fn with_token(name: Str, token: Str) -> TestClient {
-  as_user(name).with_header("authorization", "Bearer {token}")
+import /src/access { Role }
+import /src/forecast as report { faith_key }
+import /src/grave { BurialType }
+import /src/main { admin_token, with_server, with_upgraded_server }
+import /src/model { Entry, ModelGrave, ModelPlan, ModelReport, ModelSection }
+import /src/supply { Section }
+import ./client {
+  NewGrave, add_account, add_graves, add_section, admin, availability, burial, bury, bury_relative,
+  correct, each_in, forecast, is_bad_field, is_refused, months_ago, offered, outlook_at, pace_at,
+  planned_group, planned_sections, post_graves, post_section, recent_coffins, release, reserve,
+  set_use_order, shift_at, status_of, today, with_token,
 }
 
-fn admin() -> TestClient { with_token("admin", admin_token) }
-
-fn add_account(name: Str, role: Role) -> TestClient {
-  body = json.object().text("name", name).text("role", role.name).finish()
-  id = admin().post("/accounts", body).int_at("id")
-  with_token(name, admin().post("/accounts/{id}/token", "").text_at("token"))
-}
-
-fn is_refused(reply: Reply, code: Str) -> Bool {
-  reply.status() == 409 and reply.text_at("code") == code
-}
-
-fn is_bad_field(reply: Reply, field: Str) -> Bool {
-  reply.status() == 400 and reply.text_at("field") == field
-}
+with main
 
 // ## Accounts
 
@@ -94,7 +72,7 @@ test "a second token that account 1 was once given no longer signs in" {
     insert into account (name, role, token_hash)
     values ('deputy', 'admin', sha256('a token for the deputy'))
     """
-  test_db.run(main, database.Migrations.steps[..15], inserts: [records], () => {
+  with_upgraded_server(lacking: "admin_token_is_not_stored", records, () => {
     expect with_token("second", "a second token for the admin").get("/accounts").status() == 401
     expect with_token("deputy", "a token for the deputy").get("/accounts").status() == 200
     expect admin().get("/accounts").status() == 200
@@ -179,12 +157,6 @@ test "a revocation that races with its account's own request for a token leaves 
 
 // ## Sections
 
-fn add_section(name: Str, faith: Str? = none) -> Int {
-  var body = json.object().text("name", name)
-  if faith is some(dedication) { body = body.text("faith", dedication) }
-  admin().post("/sections", body.finish()).int_at("id")
-}
-
 test "a section has a name of its own, and may be dedicated to a faith" {
   with_server(() => {
     expect admin().post("/sections", `{"name":"Lawn"}`).body
@@ -210,10 +182,6 @@ test "a section can be renamed, rededicated and deleted" {
   })
 }
 
-fn set_use_order(section: Int, use_order: Str) -> Reply {
-  admin().patch("/sections/{section}", "\{\"use_order\":{use_order}}")
-}
-
 test "a section may have a use_order from 1 to 1,000, which others may share" {
   with_server(() => {
     expect admin().post("/sections", `{"name":"Lawn","use_order":1000}`).int_at("use_order") == 1000
@@ -235,7 +203,7 @@ test "a section may have a use_order from 1 to 1,000, which others may share" {
 
 test "a section from before there was a use_order has none" {
   records: Sql = "insert into section (name) values ('Lawn')"
-  test_db.run(main, database.Migrations.steps[..16], inserts: [records], () => {
+  with_upgraded_server(lacking: "use_order", records, () => {
     expect admin().get("/sections").json_at("items.0.use_order") == "null"
     expect set_use_order(1, "3").int_at("use_order") == 3
   })
@@ -243,37 +211,18 @@ test "a section from before there was a use_order has none" {
 
 // ## Graves
 
-data Plan is json.Json { label: Text, depth: Int, ashes_spaces: Int }
-
-fn post_graves(section: Int, plans: [Plan]) -> Reply {
-  admin().post("/sections/{section}/graves", "\{\"graves\":{json.encode(plans)}}")
-}
-
-// Adds graves that are all alike, and returns their ids.
-fn add_graves(section: Int, count: Int, depth: Int, ashes_spaces: Int) -> List<Int> {
-  reply = post_graves(section, List.filled_by(count, i => Plan {
-    label: "{depth}-{ashes_spaces}-{i}",
-    depth,
-    ashes_spaces,
-  }))
-
-  List.filled_by(count, i => reply.int_at("graves.{i}.id"))
-}
-
-fn status_of(grave_id: Int) -> Text { admin().get("/graves/{grave_id}").text_at("status") }
-
 test "graves are added all together or not at all" {
   with_server(() => {
     (lawn, hill) = (add_section("Lawn"), add_section("Hill"))
-    a1 = Plan { label: "A1", depth: 2, ashes_spaces: 4 }
-    a2 = Plan { ..a1, label: "A2" }
+    a1 = NewGrave { label: "A1", depth: 2, ashes_spaces: 4 }
+    a2 = NewGrave { ..a1, label: "A2" }
     expect post_graves(lawn, [a1]).text_at("graves.0.status") == "free"
     expect post_graves(hill, [a1]).status() == 201
 
-    expect is_refused(post_graves(lawn, [a2, Plan { ..a1, label: "a1" }]), "label_taken")
+    expect is_refused(post_graves(lawn, [a2, NewGrave { ..a1, label: "a1" }]), "label_taken")
     expect is_refused(post_graves(lawn, [a2, a2]), "label_taken")
-    expect post_graves(lawn, [Plan { ..a2, depth: 0, ashes_spaces: 0 }]).status() == 400
-    expect post_graves(lawn, [Plan { ..a2, depth: -1 }]).status() == 400
+    expect post_graves(lawn, [NewGrave { ..a2, depth: 0, ashes_spaces: 0 }]).status() == 400
+    expect post_graves(lawn, [NewGrave { ..a2, depth: -1 }]).status() == 400
     expect post_graves(99, [a2]).status() == 404
     expect admin().get("/sections/{lawn}/graves").int_at("items.size") == 1
   })
@@ -308,11 +257,7 @@ test "a grave can be marked unusable, moved and deleted" {
 
 // ## Names that are spelled in two ways
 
-fn plot(label: Str) -> Plan { Plan { label, depth: 1, ashes_spaces: 0 } }
-
-fn post_section(name: Str) -> Reply {
-  admin().post("/sections", json.object().text("name", name).finish())
-}
+fn plot(label: Str) -> NewGrave { NewGrave { label, depth: 1, ashes_spaces: 0 } }
 
 fn count_labeled(section: Int, label: Str) -> Int {
   admin().get("/sections/{section}/graves?label={label.percent_encode()}").int_at("items.size")
@@ -453,7 +398,7 @@ test "a cemetery that already has a name twice keeps both rows, and the later on
       (3, repeat('ß', 100), 1, 0, null, null, null),
       (3, repeat('S', 200), 1, 0, null, null, null)
     """
-  test_db.run(main, database.Migrations.steps[..12], inserts: [records], () => {
+  with_upgraded_server(lacking: "name_key", records, () => {
     expect [0, 1, 2].map(i => admin().get("/sections").text_at("items.{i}.name"))
       == ["Große Wiese", "GROSSE WIESE (duplicate 2)", "Hill"]
     expect [1, 2, 3].map(id => admin().get("/graves/{id}").text_at("label"))
@@ -541,7 +486,7 @@ test "an older cemetery's names that now clash are marked, and a blank faith sta
     insert into grave (section_id, label, depth, ashes_spaces, coffins_buried)
     values (1, 'A 1', 2, 0, 0), (1, 'A\u{a0}1', 2, 0, 1), (2, 'A 1', 2, 0, 0), (3, '\u{200b}', 2, 0, 0)
     """
-  test_db.run(main, database.Migrations.steps[..17], inserts: [records], () => {
+  with_upgraded_server(lacking: "letters_key", records, () => {
     expect each_in(admin().get("/sections"), "items", "name")
       == ["North Lawn", "North\u{a0}Lawn (duplicate 2)", "\u{200b}"]
     expect [1, 2, 3].map(id => admin().get("/graves/{id}").text_at("label"))
@@ -568,7 +513,7 @@ test "an older cemetery still opens if a duplicate's marked name is taken too" {
     insert into grave (section_id, label, depth, ashes_spaces)
     select 1, name, 1, 0 from section order by id
     """
-  test_db.run(main, database.Migrations.steps[..17], inserts: [records], () => {
+  with_upgraded_server(lacking: "letters_key", records, () => {
     names = each_in(admin().get("/sections"), "items", "name")
     expect names[..3] == ["A 1", "A  1 (duplicate 2) (duplicate 2)", "A 1 (duplicate 2)"]
     expect names[5] == "{"x".repeat(164)} (duplicate 6)"
@@ -577,21 +522,6 @@ test "an older cemetery still opens if a duplicate's marked name is taken too" {
 }
 
 // ## Reservations
-
-fn reserve(
-  grave_id: Int,
-  kind: BurialType,
-  on: Str = "2027-02-01",
-  family: Str = "Okafor",
-) -> Reply {
-  body = json.object()
-    .text("reserved_by", family)
-    .text("reserved_for", kind.name)
-    .text("reserved_on", on)
-  admin().post("/graves/{grave_id}/reservation", body.finish())
-}
-
-fn release(grave_id: Int) -> Reply { admin().delete("/graves/{grave_id}/reservation") }
 
 test "a reserved grave is held until it's released" {
   with_server(() => {
@@ -631,23 +561,6 @@ test "when three families reserve a grave at once, one gets it" {
 }
 
 // ## Burials
-
-fn burial(kind: BurialType, on: Str, by_family_right: Bool) -> Text {
-  json.object()
-    .text("name", "Ada Okafor")
-    .text("burial_type", kind.name)
-    .text("buried_on", on)
-    .put("by_family_right", by_family_right)
-    .finish()
-}
-
-fn bury(grave_id: Int, kind: BurialType, on: Str = "2027-02-01") -> Reply {
-  admin().post("/graves/{grave_id}/burials", burial(kind, on, false))
-}
-
-fn bury_relative(grave_id: Int, kind: BurialType, on: Str = "2027-02-01") -> Reply {
-  admin().post("/graves/{grave_id}/burials", burial(kind, on, true))
-}
 
 test "a grave fills with its own family, and then takes no more" {
   with_server(() => {
@@ -864,7 +777,7 @@ test "a cemetery that already has reservations takes on the rules about them" {
       (1, 'B', 0, 2, 0, 'Flooded', 'Berg', 'ashes', '2020-01-01'),
       (1, 'C', 1, 0, 0, null, null, null, null)
     """
-  test_db.run(main, database.Migrations.steps[..7], inserts: [records], () => {
+  with_upgraded_server(lacking: "reservation_fits", records, () => {
     expect reserve_by_sql(1) fails error.Error { status: 500, .. }
     expect release_by_sql(1) fails error.Error { status: 500, .. }
     expect bury_relative(1, :coffin).status() == 201
@@ -1028,15 +941,6 @@ test "only free graves are available, and a faith's aren't general supply" {
   })
 }
 
-fn availability() -> Reply { admin().get("/availability") }
-
-// Returns one field of each item in the list at `path`.
-fn each_in(reply: Reply, path: Str, field: Str) -> List<Text> {
-  List.filled_by(reply.int_at("{path}.size"), i => reply.text_at("{path}.{i}.{field}"))
-}
-
-fn offered() -> List<Text> { each_in(availability(), "sections", "name") }
-
 // Adds a section that has ten free graves.
 fn add_ordered(name: Str, use_order: Str, faith: Str? = none) -> Int {
   id = add_section(name, faith)
@@ -1140,8 +1044,6 @@ test "every role gets the same availability, and it doesn't show a use_order" {
 
 // ## The forecast
 
-fn forecast() -> Reply { admin().get("/forecast") }
-
 test "every grave is counted once, and a family's room is shown apart" {
   with_server(() => {
     lawn = add_section("Lawn")
@@ -1198,12 +1100,6 @@ test "a faith's sections are added up apart from the general ones" {
     expect report.int_at("faiths.0.coffin.free_graves") == 12
     expect report.int_at("faiths.0.coffin.demand.free_graves_taken.recent") == 1
   })
-}
-
-// Returns the outlook, the years remaining and the closing year.
-fn outlook_at(path: Str) -> Text {
-  report = forecast()
-  "{report.text_at("{path}.outlook")} {report.json_at("{path}.years_remaining")} {report.json_at("{path}.closing_year")}"
 }
 
 test "reservations and new graves shorten the years remaining, and family burials don't" {
@@ -1307,21 +1203,9 @@ test "the shift toward cremation stretches the lawn and shortens the garden, but
 
 // ## A busy year
 
-fn months_ago(months: Int) -> Text {
-  "{time.date(Clock.now()).plus_months(-months) else panic("that's a date")}"
-}
-
 // Makes the first burial in each of the next few graves, and takes those off the list.
 fn open_graves(edit free: List<Int>, count: Int, kind: BurialType, on: Str) {
   for _ in 0..count { expect bury(free.remove(0), kind, on).status() == 201 }
-}
-
-// Returns the yearly rate of free graves taken, and the years remaining with and without the shift.
-fn pace_at(path: Str) -> Text {
-  report = forecast()
-  ["demand.free_graves_taken.per_year", "years_remaining", "years_remaining_without_shift"]
-    .map(field => report.json_at("{path}.{field}"))
-    .join(" ")
 }
 
 fn taken_last_year(path: Str) -> Int {
@@ -1361,7 +1245,7 @@ test "a rising demand is projected from where it has got to, and a falling one f
   with_server(() => {
     lawn_id = add_section("Lawn")
     var lawn = add_graves(lawn_id, 1000, 2, 0)
-    _ = post_graves(lawn_id, List.filled_by(35, i => Plan {
+    _ = post_graves(lawn_id, List.filled_by(35, i => NewGrave {
       label: "{i}",
       depth: 2,
       ashes_spaces: 0,
@@ -1494,12 +1378,6 @@ fn add_ground(
 
 fn add_growing_garden() { _ = add_ground("Garden", 600, :ashes, [60, 50, 40, 30, 20]) }
 
-// Returns the shift and the years remaining.
-fn shift_at(path: Str) -> Text {
-  report = forecast()
-  "{report.json_at("{path}.shift_percent_per_year")} {report.json_at("{path}.years_remaining")}"
-}
-
 test "a steady lawn lasts no longer because a garden for ashes has opened" {
   with_server(() => {
     _ = add_ground("Lawn", 600, :coffin, [30; 8])
@@ -1580,26 +1458,6 @@ fn add_old_ground(
   var left = add_ground(name, free + yearly.sum() + 1, kind, yearly, faith)
   open_graves(edit left, 1, kind, "1950-06-01")
   left
-}
-
-// Returns each of a group's sections in order, with its outlook, its years remaining, its closing
-// year and the year that it's needed from.
-fn planned_sections(kind: BurialType = :coffin, group: Str = "general") -> List<Text> {
-  reply = admin().get("/plan")
-  List.filled_by(reply.int_at("{group}.sections.size"), i => {
-    at = "{group}.sections.{i}"
-    "{reply.text_at("{at}.name")} {figures(reply, "{at}.{kind.name}", ["needed_from"])}"
-  })
-}
-
-// Returns a group's outlook, years remaining, closing year, graves short, `act_by` and `act_now`.
-fn planned_group(path: Str, query: Str = "") -> Text {
-  figures(admin().get("/plan?{query}"), path, ["graves_short", "act_by", "act_now"])
-}
-
-fn figures(reply: Reply, path: Str, others: [Str]) -> Text {
-  fields = ["years_remaining", "closing_year"] + others
-  "{reply.text_at("{path}.outlook")} {fields.map(it => reply.json_at("{path}.{it}")).join(" ")}"
 }
 
 test "an empty cemetery has an empty plan, and a plan's terms have limits" {
@@ -1830,8 +1688,6 @@ test "a group that lasts 100 years has nothing to act on, however long its lead"
 
 // ## Correcting a burial
 
-fn correct(burial_id: Int, body: Str) -> Reply { admin().patch("/burials/{burial_id}", body) }
-
 fn all_reports() -> List<Text> {
   ["/availability", "/forecast", "/plan"].map(path => admin().get(path).body)
 }
@@ -1884,8 +1740,6 @@ test "only staff correct a burial, and its fields are checked as a new one's are
     expect admin().get("/graves/1/burials").json_at("items.0") == added.body
   })
 }
-
-fn recent_coffins(demand: Str) -> Int { forecast().int_at("general.coffin.demand.{demand}.recent") }
 
 test "a grave's counts, its opening and the forecast follow a corrected type or date" {
   with_server(() => {
@@ -2092,8 +1946,9 @@ fn set_up_cemetery(name: Str) -> Customer {
 
   section = clerk.post("/sections", json.object().text("name", name).put("use_order", 1).finish())
     .int_at("id")
-  plans = ["A", "B", "C"].map(label => Plan { label: "{name} {label}", depth: 2, ashes_spaces: 1 })
-  added = clerk.post("/sections/{section}/graves", "\{\"graves\":{json.encode(plans)}}")
+  new_graves =
+    ["A", "B", "C"].map(label => NewGrave { label: "{name} {label}", depth: 2, ashes_spaces: 1 })
+  added = clerk.post("/sections/{section}/graves", "\{\"graves\":{json.encode(new_graves)}}")
   (held, used) = (added.int_at("graves.0.id"), added.int_at("graves.1.id"))
   _ = clerk.post(
     "/graves/{held}/reservation",
@@ -2443,8 +2298,6 @@ type Steps = List<Step> where it.size <= 12
 // A section's id is one more than its place.
 data Cemetery { graves: List<ModelGrave> = [], faiths: [Faith?; 3] = [none, none, :muslim] }
 
-fn today() -> Date { time.date(Clock.now()) }
-
 // Reserves a grave or buries someone in it, up to `span` days ago. The newer the day, the likelier
 // it is that `growing` is chosen.
 fn add_entry(edit it: ModelGrave, edit rng: random.Rng, span: Int, growing: BurialType) {
@@ -2489,15 +2342,15 @@ fn Cemetery.drawn(seed: u64) -> Cemetery {
     (add_section("Hill"), 20),
     (add_section("East", "Muslim"), 10),
   ] {
-    plans = List.filled_by(count, i => {
+    new_graves = List.filled_by(count, i => {
       [depth, ashes_spaces] = sorts[rng.below(sorts.size)]
-      Plan { label: "{section}-{i}", depth, ashes_spaces }
+      NewGrave { label: "{section}-{i}", depth, ashes_spaces }
     })
 
-    added = json.parse(post_graves(section, plans).body)
-    for i, plan in plans {
+    added = json.parse(post_graves(section, new_graves).body)
+    for i, new in new_graves {
       id = added.at("graves").item(i).at("id").int()
-      cemetery.graves.push(ModelGrave { id, section, spaces: [plan.depth, plan.ashes_spaces] })
+      cemetery.graves.push(ModelGrave { id, section, spaces: [new.depth, new.ashes_spaces] })
     }
   }
 
