@@ -21,6 +21,10 @@ pub fn add_account(name: Str, role: Role) -> TestClient {
   with_token(name, admin().post("/accounts/{id}/token", "").text_at("token"))
 }
 
+pub fn patch_text(path: Str, field: Str, value: Str) -> Reply {
+  admin().patch(path, json.object().text(field, value).finish())
+}
+
 // ## Replies
 
 pub fn is_refused(reply: Reply, code: Str) -> Bool {
@@ -80,6 +84,10 @@ pub fn add_graves(section: Int, count: Int, depth: Int, ashes_spaces: Int) -> Li
 }
 
 pub fn status_of(grave_id: Int) -> Text { admin().get("/graves/{grave_id}").text_at("status") }
+
+pub fn count_labeled(section: Int, label: Str) -> Int {
+  admin().get("/sections/{section}/graves?label={label.percent_encode()}").int_at("items.size")
+}
 
 // ## Reservations and burials
 

@@ -1,12 +1,9 @@
 // The tests that run the whole server.
-import error
 import json
 import random
-import sql
-import tasks
 import time { Date }
 import server/access_test { Customer }
-import server/db { Tx }
+import server/db
 import server/request_search
 import server/scenarios { Reply, anonymous, day, kill, start, wait }
 import server/test_db
@@ -14,254 +11,23 @@ import server/two_worlds
 import /src/access { Role }
 import /src/forecast as report { faith_key }
 import /src/grave { BurialType }
-import /src/main { admin_token, with_server, with_upgraded_server }
+import /src/main { with_server }
 import /src/model { Entry, ModelGrave, ModelPlan, ModelReport, ModelSection }
 import /src/supply { Section }
 import ./client {
   NewGrave, add_account, add_graves, add_section, admin, availability, burial, bury, bury_relative,
-  correct, each_in, forecast, is_bad_field, is_refused, months_ago, offered, outlook_at, pace_at,
-  planned_group, planned_sections, post_graves, post_section, recent_coffins, release, reserve,
-  set_use_order, shift_at, status_of, today, with_token,
+  correct, count_labeled, each_in, forecast, is_bad_field, is_refused, months_ago, offered,
+  outlook_at, pace_at, patch_text, planned_group, planned_sections, post_graves, post_section,
+  recent_coffins, release, reserve, set_use_order, shift_at, status_of, today,
 }
+import ./direct_sql { import_burial, reserve_by_sql }
+import /src/forecast as report { faith_key }
 
 with main
-
-// ## Accounts
-
-test "only an admin hands out tokens, and a new token ends the last one" {
-  with_server(() => {
-    clerk = add_account("clerk", :records)
-    expect clerk.post("/sections", `{"name":"Lawn"}`).status() == 201
-    expect anonymous().post("/sections", `{"name":"Hill"}`).status() == 401
-    expect clerk.post("/accounts/2/token", "").status() == 403
-    expect admin().post("/accounts/2/token", "").status() == 201
-    expect clerk.post("/sections", `{"name":"Hill"}`).status() == 401
-  })
-}
-
-test "someone whose token is revoked is shut out" {
-  with_server(() => {
-    clerk = add_account("clerk", :records)
-    expect admin().get("/accounts").json_at("items.1") == `{"id":2,"name":"clerk","role":"records"}`
-    expect admin().delete("/accounts/2/token").status() == 204
-    expect clerk.get("/sections").status() == 401
-  })
-}
-
-test "account 1's token can't be replaced or revoked, since it's a setting" {
-  with_server(() => {
-    deputy = add_account("deputy", :admin)
-    for caller in [admin(), deputy] {
-      for reply in [caller.delete("/accounts/1/token"), caller.post("/accounts/1/token", "")] {
-        expect is_refused(reply, "admin_token") and reply.contains("change ADMIN_TOKEN")
-      }
-    }
-
-    clerk = add_account("clerk", :records)
-    expect [anonymous(), clerk].map(it => it.delete("/accounts/1/token").status()) == [401, 403]
-    expect [anonymous(), clerk].map(it => it.post("/accounts/1/token", "").status()) == [401, 403]
-
-    expect admin().delete("/accounts/2/token").status() == 204
-    expect deputy.get("/accounts").status() == 401
-  })
-}
-
-test "a second token that account 1 was once given no longer signs in" {
-  records: Sql = """
-    update account set token_hash = sha256('a second token for the admin');
-    insert into account (name, role, token_hash)
-    values ('deputy', 'admin', sha256('a token for the deputy'))
-    """
-  with_upgraded_server(lacking: "admin_token_is_not_stored", records, () => {
-    expect with_token("second", "a second token for the admin").get("/accounts").status() == 401
-    expect with_token("deputy", "a token for the deputy").get("/accounts").status() == 200
-    expect admin().get("/accounts").status() == 200
-  })
-}
-
-type AccountId = Int where 1 <= it <= 3
-
-// Requests with a key are repeats of any earlier one with the same method and path.
-data TokenRequest { id: AccountId, revokes: Bool, has_key: Bool }
-type TokenRequests = List<TokenRequest> where it.size <= 10
-
-fn signs_in(token: Str) -> Bool {
-  with_token("holder", token).get("/availability").status() != 401
-}
-
-// Goes by the replies alone: after one that reports success, the account's earlier tokens are dead.
-fn expect_tokens_follow_replies(requests: [TokenRequest]) {
-  _ = admin().post("/accounts", `{"name":"deputy","role":"admin"}`)
-  _ = admin().post("/accounts", `{"name":"clerk","role":"records"}`)
-
-  var tokens: List<Text> = [copy admin_token], live = Map.of_pairs([(1, copy admin_token)])
-  for TokenRequest { id, revokes, has_key } in requests {
-    method = if revokes { "DELETE" } else { "POST" }
-    caller = if has_key { admin().with_header("idempotency-key", "{method}-{id}") } else { admin() }
-    reply = caller.call(method, "/accounts/{id}/token", "")
-    if reply.status() == 204 { _ = live.swap_remove(id) }
-    if reply.status() == 201 {
-      live[id] = reply.text_at("token")
-      tokens.push(reply.text_at("token"))
-    }
-
-    for token in tokens { expect signs_in(token) == live.values().has(token) }
-    expect reply.status() == if id == 1 { 409 } else if revokes { 204 } else { 201 }
-  }
-}
-
-test "a revocation that reports success leaves nothing that signs in" (requests: TokenRequests) {
-  set_time_limit(2m)
-  with_server(() => expect_tokens_follow_replies(requests))
-}
-
-test "a revocation that repeats an idempotency key ends a token that was given in between" {
-  revoke = TokenRequest { id: 2, revokes: true, has_key: true }
-  with_server(() => expect_tokens_follow_replies([
-    revoke,
-    TokenRequest { ..revoke, revokes: false },
-    revoke,
-  ]))
-}
-
-test "a revocation isn't undone by a request for a new token that was already on its way" {
-  is_reissued = each(false, true)
-  with_server(() => {
-    thief = add_account("deputy", :admin).with_slow_body(2s)
-    (renewal, _) = tasks.all(
-      () => thief.post("/accounts/2/token", `{}`),
-      () => {
-        wait(1s)
-        expect admin().delete("/accounts/2/token").status() == 204
-        if is_reissued { expect admin().post("/accounts/2/token", "").status() == 201 }
-      },
-    )
-    expect renewal.status() == 401
-  })
-}
-
-test "a revocation that races with its account's own request for a token leaves it none" {
-  with_server(() => {
-    thief = add_account("deputy", :admin)
-    at = each(0, 1)
-    replies = tasks.map_index(2, i => if i == at {
-      admin().delete("/accounts/2/token")
-    } else {
-      thief.post("/accounts/2/token", "")
-    })
-
-    expect replies[at].status() == 204
-    expect test_db.rows("select id from account where token_hash is not null").is_empty()
-  })
-}
-
-// ## Sections
-
-test "a section has a name of its own, and may be dedicated to a faith" {
-  with_server(() => {
-    expect admin().post("/sections", `{"name":"Lawn"}`).body
-      == `{"id":1,"name":"Lawn","faith":null,"use_order":null}`
-    expect admin().post("/sections", `{"name":"East","faith":"Muslim"}`).text_at("faith")
-      == "Muslim"
-    expect is_refused(admin().post("/sections", `{"name":"LAWN"}`), "name_taken")
-    expect admin().post("/sections", `{"name":"Lawn "}`).status() == 400
-    expect admin().post("/sections", `{"name":"West","faith":""}`).status() == 400
-  })
-}
-
-test "a section can be renamed, rededicated and deleted" {
-  with_server(() => {
-    (lawn, east) = (add_section("Lawn"), add_section("East", "Muslim"))
-    expect admin().patch("/sections/{east}", `{"name":"EAST"}`).text_at("faith") == "Muslim"
-    expect admin().patch("/sections/{east}", `{"faith":null}`).json_at("faith") == "null"
-    expect is_refused(admin().patch("/sections/{east}", `{"name":"lawn"}`), "name_taken")
-    expect admin().delete("/sections/{lawn}").status() == 204
-    expect admin().delete("/sections/{lawn}").status() == 404
-    expect admin().get("/sections").json_at("items")
-      == `[{"id":2,"name":"EAST","faith":null,"use_order":null}]`
-  })
-}
-
-test "a section may have a use_order from 1 to 1,000, which others may share" {
-  with_server(() => {
-    expect admin().post("/sections", `{"name":"Lawn","use_order":1000}`).int_at("use_order") == 1000
-    hill = add_section("Hill")
-    expect set_use_order(hill, "1000").int_at("use_order") == 1000
-    expect set_use_order(hill, "1").int_at("use_order") == 1
-    for bad in ["0", "1001", "1.5", `"2"`] {
-      expect set_use_order(hill, bad).status() == 400
-      expect admin().post("/sections", "\{\"name\":\"East\",\"use_order\":{bad}}").status() == 400
-    }
-
-    expect admin().patch("/sections/{hill}", `{"name":"Top"}`).int_at("use_order") == 1
-    expect admin().patch("/sections/{hill}", `{"faith":"Quaker"}`).int_at("use_order") == 1
-    expect set_use_order(hill, "null").body
-      == `{"id":2,"name":"Top","faith":"Quaker","use_order":null}`
-    expect admin().get("/sections").int_at("items.0.use_order") == 1000
-  })
-}
-
-test "a section from before there was a use_order has none" {
-  records: Sql = "insert into section (name) values ('Lawn')"
-  with_upgraded_server(lacking: "use_order", records, () => {
-    expect admin().get("/sections").json_at("items.0.use_order") == "null"
-    expect set_use_order(1, "3").int_at("use_order") == 3
-  })
-}
-
-// ## Graves
-
-test "graves are added all together or not at all" {
-  with_server(() => {
-    (lawn, hill) = (add_section("Lawn"), add_section("Hill"))
-    a1 = NewGrave { label: "A1", depth: 2, ashes_spaces: 4 }
-    a2 = NewGrave { ..a1, label: "A2" }
-    expect post_graves(lawn, [a1]).text_at("graves.0.status") == "free"
-    expect post_graves(hill, [a1]).status() == 201
-
-    expect is_refused(post_graves(lawn, [a2, NewGrave { ..a1, label: "a1" }]), "label_taken")
-    expect is_refused(post_graves(lawn, [a2, a2]), "label_taken")
-    expect post_graves(lawn, [NewGrave { ..a2, depth: 0, ashes_spaces: 0 }]).status() == 400
-    expect post_graves(lawn, [NewGrave { ..a2, depth: -1 }]).status() == 400
-    expect post_graves(99, [a2]).status() == 404
-    expect admin().get("/sections/{lawn}/graves").int_at("items.size") == 1
-  })
-}
-
-test "a section's graves are listed in pages, and found by label" {
-  with_server(() => {
-    lawn = add_section("Lawn")
-    ids = add_graves(lawn, 3, 2, 4)
-    next = admin().get("/sections/{lawn}/graves?limit=2").text_at("next")
-    expect admin().get("/sections/{lawn}/graves?after={next}").int_at("items.0.id") == ids[2]
-    expect admin().get("/sections/{lawn}/graves?label=2-4-1").int_at("items.0.id") == ids[1]
-  })
-}
-
-test "a grave can be marked unusable, moved and deleted" {
-  with_server(() => {
-    (lawn, hill) = (add_section("Lawn"), add_section("Hill"))
-    path = "/graves/{add_graves(lawn, 2, 2, 4)[0]}"
-    expect admin().patch(path, `{"unusable_reason":"Tree roots"}`).text_at("status") == "unusable"
-    expect admin().patch(path, `{"unusable_reason":null,"depth":1}`).text_at("status") == "free"
-    expect is_refused(admin().patch(path, `{"label":"2-4-1"}`), "label_taken")
-    expect admin().patch(path, `{"depth":0,"ashes_spaces":0}`).status() == 400
-    expect admin().patch(path, `{"coffins_buried":1}`).status() == 400
-
-    expect admin().patch(path, "\{\"section_id\":{hill}}").int_at("section_id") == hill
-    expect is_refused(admin().delete("/sections/{hill}"), "section_in_use")
-    expect admin().delete(path).status() == 204
-    expect admin().delete("/sections/{hill}").status() == 204
-  })
-}
 
 // ## Names that are spelled in two ways
 
 fn plot(label: Str) -> NewGrave { NewGrave { label, depth: 1, ashes_spaces: 0 } }
-
-fn count_labeled(section: Int, label: Str) -> Int {
-  admin().get("/sections/{section}/graves?label={label.percent_encode()}").int_at("items.size")
-}
 
 test "a section or a grave isn't entered twice for being typed in capitals, or on another keyboard" {
   (first, second) =
@@ -388,27 +154,6 @@ test "the database and the server ignore just the same characters, and agree on 
   })
 }
 
-test "a cemetery that already has a name twice keeps both rows, and the later one is marked" {
-  records: Sql = """
-    insert into section (name) values ('Große Wiese'), ('GROSSE WIESE'), ('Hill');
-    insert into grave (section_id, label, depth, ashes_spaces, reserved_by, reserved_for, reserved_on)
-    values (1, 'Φως', 1, 0, null, null, null),
-      (1, 'ΦΩΣ', 1, 0, 'Berg', 'coffin', '2020-01-01'),
-      (2, 'ΦΩΣ', 1, 0, null, null, null),
-      (3, repeat('ß', 100), 1, 0, null, null, null),
-      (3, repeat('S', 200), 1, 0, null, null, null)
-    """
-  with_upgraded_server(lacking: "name_key", records, () => {
-    expect [0, 1, 2].map(i => admin().get("/sections").text_at("items.{i}.name"))
-      == ["Große Wiese", "GROSSE WIESE (duplicate 2)", "Hill"]
-    expect [1, 2, 3].map(id => admin().get("/graves/{id}").text_at("label"))
-      == ["Φως", "ΦΩΣ (duplicate 2)", "ΦΩΣ"]
-    expect admin().get("/graves/2").text_at("reserved_by") == "Berg"
-    expect admin().patch("/graves/5", `{"depth":2}`).text_at("label").ends_with("S (duplicate 5)")
-    expect is_refused(admin().patch("/graves/2", `{"label":"ΦΩΣ"}`), "label_taken")
-  })
-}
-
 test "a grave isn't entered twice for a space or an apostrophe that reads the same" {
   with_server(() => {
     lawn = add_section("St Mary's Lawn")
@@ -421,10 +166,6 @@ test "a grave isn't entered twice for a space or an apostrophe that reads the sa
     expect post_graves(lawn, [plot("A1")]).status() == 201
     expect is_refused(post_section("St Mary\u{2019}s Lawn"), "name_taken")
   })
-}
-
-fn patch_text(path: Str, field: Str, value: Str) -> Reply {
-  admin().patch(path, json.object().text(field, value).finish())
 }
 
 test "no route takes a section name, a label or a faith that has nothing to see" {
@@ -472,444 +213,6 @@ test "a faith is planned as one, whichever space or apostrophe it was typed with
     expect each_in(admin().get("/sections"), "items", "faith") == typed
     for report in [forecast(), availability()] {
       expect each_in(report, "sections", "faith") == typed
-    }
-  })
-}
-
-test "an older cemetery's names that now clash are marked, and a blank faith stays a faith" {
-  records: Sql = """
-    insert into section (name, faith)
-    values ('North Lawn', null), ('North\u{a0}Lawn', '\u{200b}'), ('\u{200b}', '\u{feff}');
-    with buried as (
-      insert into burial (grave_id, name, burial_type, buried_on)
-      values (2, 'Ada Okafor', 'coffin', '2021-01-01'))
-    insert into grave (section_id, label, depth, ashes_spaces, coffins_buried)
-    values (1, 'A 1', 2, 0, 0), (1, 'A\u{a0}1', 2, 0, 1), (2, 'A 1', 2, 0, 0), (3, '\u{200b}', 2, 0, 0)
-    """
-  with_upgraded_server(lacking: "letters_key", records, () => {
-    expect each_in(admin().get("/sections"), "items", "name")
-      == ["North Lawn", "North\u{a0}Lawn (duplicate 2)", "\u{200b}"]
-    expect [1, 2, 3].map(id => admin().get("/graves/{id}").text_at("label"))
-      == ["A 1", "A\u{a0}1 (duplicate 2)", "A 1"]
-    expect admin().get("/graves/2/burials").int_at("items.size") == 1
-
-    // What's blank doesn't stop staff from changing the rest.
-    expect patch_text("/sections/2", "name", "East").text_at("faith") == "\u{200b}"
-    expect set_use_order(3, "1").status() == 200
-    expect admin().patch("/graves/4", `{"depth":1}`).status() == 200
-    expect count_labeled(3, "\u{200b}") == 1
-
-    expect availability().int_at("general.graves") == 1
-    expect forecast().int_at("general.graves.free") == 1
-    expect forecast().int_at("faiths.0.graves.free") == 2
-    expect each_in(admin().get("/plan"), "general.sections", "name") == ["North Lawn"]
-  })
-}
-
-test "an older cemetery still opens if a duplicate's marked name is taken too" {
-  records: Sql = """
-    insert into section (name) values ('A 1'), ('A  1'), ('A 1 (duplicate 2)'),
-      (repeat('x', 165) || ' (duplicate 6)'), (repeat('x', 190) || ' 1'), (repeat('x', 190) || '  1');
-    insert into grave (section_id, label, depth, ashes_spaces)
-    select 1, name, 1, 0 from section order by id
-    """
-  with_upgraded_server(lacking: "letters_key", records, () => {
-    names = each_in(admin().get("/sections"), "items", "name")
-    expect names[..3] == ["A 1", "A  1 (duplicate 2) (duplicate 2)", "A 1 (duplicate 2)"]
-    expect names[5] == "{"x".repeat(164)} (duplicate 6)"
-    expect each_in(admin().get("/sections/1/graves"), "items", "label") == names
-  })
-}
-
-// ## Reservations
-
-test "a reserved grave is held until it's released" {
-  with_server(() => {
-    id = add_graves(add_section("Lawn"), 1, 2, 4)[0]
-    expect reserve(id, :coffin).text_at("status") == "reserved"
-    expect is_refused(reserve(id, :ashes, family: "Lind"), "grave_taken")
-    expect is_refused(admin().delete("/graves/{id}"), "grave_taken")
-    expect is_refused(admin().patch("/graves/{id}", `{"depth":0}`), "no_room")
-    expect admin().get("/graves/{id}").text_at("reserved_by") == "Okafor"
-
-    expect admin().delete("/graves/{id}/reservation").status() == 204
-    expect admin().delete("/graves/{id}/reservation").status() == 404
-    expect status_of(id) == "free"
-  })
-}
-
-test "a reservation needs a grave that suits it, and a date that has come" {
-  with_server(() => {
-    id = add_graves(add_section("Garden"), 1, 0, 2)[0]
-    expect is_refused(reserve(id, :coffin), "no_room")
-    for on in ["2027-03-03", "9999-12-31", "0000-01-01", "2027-02-30"] {
-      expect reserve(id, :ashes, on).status() == 400
-    }
-
-    expect reserve(id, :ashes, "2027-03-02").status() == 201
-  })
-}
-
-test "when three families reserve a grave at once, one gets it" {
-  with_server(() => {
-    id = add_graves(add_section("Lawn"), 1, 2, 4)[0]
-    statuses = tasks.map_index(3, i => reserve(id, :coffin, family: "Family {i}").status())
-    expect statuses.sorted() == [201, 409, 409]
-    expect admin().get("/graves/{id}").text_at("reserved_by")
-      == "Family {statuses.find(201) else -1}"
-  })
-}
-
-// ## Burials
-
-test "a grave fills with its own family, and then takes no more" {
-  with_server(() => {
-    id = add_graves(add_section("Lawn"), 1, 2, 1)[0]
-    expect bury(id, :coffin, "2027-03-03").status() == 400
-    expect bury(id, :coffin).json_at("opened_grave") == "true"
-    expect is_refused(bury(id, :coffin), "family_grave")
-    expect is_refused(reserve(id, :coffin), "grave_taken")
-    expect release(id).status() == 404
-
-    expect bury_relative(id, :coffin).json_at("opened_grave") == "false"
-    expect is_refused(bury_relative(id, :coffin), "no_room")
-    expect status_of(id) == "partly_used"
-    expect bury_relative(id, :ashes).status() == 201
-    expect status_of(id) == "full"
-
-    expect is_refused(admin().patch("/graves/{id}", `{"depth":1}`), "no_room")
-    expect is_refused(admin().delete("/graves/{id}"), "grave_taken")
-  })
-}
-
-test "nobody is buried in another family's reservation, or in an unusable grave" {
-  with_server(() => {
-    ids = add_graves(add_section("Lawn"), 2, 2, 1)
-    _ = reserve(ids[0], :coffin)
-    expect is_refused(bury(ids[0], :coffin), "family_grave")
-    expect bury_relative(ids[0], :coffin).json_at("opened_grave") == "true"
-    expect is_refused(release(ids[0]), "grave_used")
-    expect status_of(ids[0]) == "partly_used"
-
-    _ = admin().patch("/graves/{ids[1]}", `{"unusable_reason":"Waterlogged"}`)
-    expect is_refused(bury_relative(ids[1], :coffin), "grave_unusable")
-  })
-}
-
-test "the earliest burial opened the grave, in whatever order they were entered" {
-  with_server(() => {
-    id = add_graves(add_section("Lawn"), 1, 2, 1)[0]
-    later = bury(id, :ashes, "2020-05-01").int_at("id")
-    earlier = bury_relative(id, :coffin, "1985-05-01").int_at("id")
-    listed = admin().get("/graves/{id}/burials")
-    expect listed.int_at("items.0.id") == earlier
-      and listed.json_at("items.0.opened_grave") == "true"
-    expect listed.json_at("items.1.opened_grave") == "false"
-
-    expect admin().delete("/burials/{earlier}").status() == 204
-    expect admin().get("/graves/{id}/burials").json_at("items.0.opened_grave") == "true"
-    expect admin().delete("/burials/{later}").status() == 204
-    expect status_of(id) == "free"
-  })
-}
-
-test "funerals and a reservation that race for a grave don't share it or overfill it" {
-  with_server(() => {
-    ids = add_graves(add_section("Lawn"), 2, 2, 1)
-    strangers = tasks.map_index(3, i => {
-      if i == 0 { reserve(ids[0], :coffin).status() } else { bury(ids[0], :coffin).status() }
-    })
-
-    expect strangers.sorted() == [201, 409, 409]
-
-    relatives = tasks.map_index(3, _ => bury_relative(ids[1], :coffin).status())
-    expect relatives.sorted() == [201, 201, 409]
-  })
-}
-
-test "a retry doesn't record a burial twice, even if a reply is lost" {
-  with_server(() => {
-    path = "/graves/{add_graves(add_section("Lawn"), 1, 2, 1)[0]}/burials"
-    (clerk, body) =
-      (admin().with_header("idempotency-key", "k"), burial(:coffin, "2027-02-01", true))
-    _ = simulate(only: [:lost_reply], () => clerk.post(path, body))
-    expect clerk.post(path, body).status() == 201
-    expect admin().get(path).int_at("items.size") == 1
-  })
-}
-
-test "the database refuses an overfilled grave, or a burial that its grave doesn't count" {
-  with_server(() => {
-    _ = bury(add_graves(add_section("Lawn"), 1, 1, 1)[0], :coffin)
-    with db.Pool = db.new_pool(), db.Db = test_db.of_scene() {
-      expect db.execute("update grave set depth = 0") fails error.Error {
-        cause: :constraint("coffins_fit"),
-        ..,
-      }
-
-      expect db.execute("delete from burial") fails error.Error { status: 500, .. }
-      expect db.execute("update grave set depth = 2") == 1
-    }
-  })
-}
-
-test "the database keeps a reservation, and keeps its grave fit for it" {
-  with_server(() => {
-    ids = add_graves(add_section("Lawn"), 2, 2, 2)
-    _ = reserve(ids[0], :coffin)
-    _ = reserve(ids[1], :ashes)
-    with db.Pool = db.new_pool(), db.Db = test_db.of_scene() {
-      expect db.execute("update grave set depth = 0 where id = {ids[0]}") fails error.Error {
-        cause: :constraint("reservation_fits"),
-        ..,
-      }
-
-      expect db.execute("update grave set ashes_spaces = 0 where id = {ids[1]}") fails error.Error {
-        cause: :constraint("reservation_fits"),
-        ..,
-      }
-
-      expect db.execute("update grave set reserved_by = 'Lind'") fails error.Error {
-        status: 500,
-        ..,
-      }
-
-      expect db.execute("update grave set reserved_for = 'ashes'") fails error.Error {
-        status: 500,
-        ..,
-      }
-
-      expect db.execute("update grave set reserved_on = '2001-01-01'") fails error.Error {
-        status: 500,
-        ..,
-      }
-
-      expect db.execute("delete from grave") fails error.Error { status: 500, .. }
-    }
-
-    // Room that the reservation isn't for can go, and ground that has flooded can be marked.
-    expect admin().patch("/graves/{ids[0]}", `{"depth":1,"ashes_spaces":0}`).status() == 200
-    expect admin()
-        .patch("/graves/{ids[1]}", `{"depth":0,"unusable_reason":"Flooded"}`)
-        .text_at("reserved_by")
-      == "Okafor"
-    expect admin().delete("/graves/{ids[0]}/reservation").status() == 204
-    expect reserve(ids[0], :coffin, family: "Lind").status() == 201
-  })
-}
-
-fn reserve_by_sql(grave_id: Int, kind: BurialType = :coffin, on: Str = "2027-01-01") -> Int {
-  with db.Pool = db.new_pool(), db.Db = test_db.of_scene() {
-    db.execute("""
-      update grave set reserved_by = 'Lind', reserved_for = {kind}, reserved_on = {on}::text::date
-      where id = {grave_id}
-      """)
-  }
-}
-
-test "the database lets only a free grave be reserved" {
-  with_server(() => {
-    ids = add_graves(add_section("Lawn"), 4, 2, 2)
-    _ = bury(ids[0], :coffin)
-    _ = bury(ids[1], :ashes)
-    _ = admin().patch("/graves/{ids[2]}", `{"unusable_reason":"Tree roots"}`)
-    for id in ids[..3] {
-      expect reserve_by_sql(id) fails error.Error { status: 500, .. }
-    }
-
-    expect reserve_by_sql(ids[3]) == 1
-  })
-}
-
-fn release_by_sql(grave_id: Int) -> Int {
-  with db.Pool = db.new_pool(), db.Db = test_db.of_scene() {
-    db.execute("""
-      update grave set reserved_by = null, reserved_for = null, reserved_on = null
-      where id = {grave_id}
-      """)
-  }
-}
-
-test "no route or statement removes a reservation until its grave's last burial has gone" {
-  (kind, on, is_flooded) =
-    (each(BurialType.all), each("2019-01-01", "2021-01-01"), each(false, true))
-  with_server(() => {
-    id = add_graves(add_section("Lawn"), 1, 2, 2)[0]
-    _ = reserve(id, :coffin, "2020-01-01")
-    burial_ids = List.filled_by(2, _ => bury_relative(id, kind, on).int_at("id"))
-    if is_flooded {
-      _ = admin().patch("/graves/{id}", `{"unusable_reason":"Flooded"}`)
-    }
-
-    for burial_id in burial_ids {
-      expect release_by_sql(id) fails error.Error { status: 500, .. }
-      expect is_refused(release(id), "grave_used")
-      expect admin().delete("/burials/{burial_id}").status() == 204
-    }
-
-    expect release(id).status() == 204
-  })
-}
-
-// A release that slipped in after the burial would break the database's rule, and get a 500.
-test "when a burial and a release arrive together, the release comes first or is refused" {
-  with_server(() => {
-    id = add_graves(add_section("Lawn"), 1, 2, 2)[0]
-    _ = reserve(id, :coffin)
-    at = each(0, 1)
-    replies =
-      tasks.map_index(2, i => if i == at { release(id) } else { bury_relative(id, :coffin) })
-    is_kept = admin().get("/graves/{id}").json_at("reserved_by") != "null"
-    expect replies[at].status() == if is_kept { 409 } else { 204 }
-    expect replies[1 - at].status() == 201
-  })
-}
-
-test "a cemetery that already has reservations takes on the rules about them" {
-  records: Sql = """
-    insert into section (name) values ('Lawn');
-    with buried as (
-      insert into burial (grave_id, name, burial_type, buried_on)
-      values (1, 'Ada Okafor', 'coffin', '2021-01-01'))
-    insert into grave (section_id, label, depth, ashes_spaces, coffins_buried, unusable_reason,
-      reserved_by, reserved_for, reserved_on)
-    values (1, 'A', 2, 0, 1, null, 'Okafor', 'coffin', '2020-01-01'),
-      (1, 'B', 0, 2, 0, 'Flooded', 'Berg', 'ashes', '2020-01-01'),
-      (1, 'C', 1, 0, 0, null, null, null, null)
-    """
-  with_upgraded_server(lacking: "reservation_fits", records, () => {
-    expect reserve_by_sql(1) fails error.Error { status: 500, .. }
-    expect release_by_sql(1) fails error.Error { status: 500, .. }
-    expect bury_relative(1, :coffin).status() == 201
-    expect reserve(3, :coffin).status() == 201
-  })
-}
-
-// ## Another program's transactions
-
-const no_counts: Sql = "coffins_buried = 0"
-const true_counts: Sql = "coffins_buried = (select count(*) from burial where grave_id = grave.id)"
-const no_holder: Sql = "reserved_by = null, reserved_for = null, reserved_on = null"
-const a_holder: Sql = "reserved_by = 'Lind', reserved_for = 'coffin', reserved_on = '2027-01-01'"
-
-type Write =
-  | zero_counts
-  | recount
-  | release
-  | reserve
-  | zero_and_release
-  | zero_and_reserve
-  | add_burial
-  | remove_burials
-
-fn Write.send(self, edit tx: Tx, id: Int) {
-  match self {
-    :zero_counts => tx.execute("update grave set {no_counts} where id = {id}")
-    :recount => tx.execute("update grave set {true_counts} where id = {id}")
-    :release => tx.execute("update grave set {no_holder} where id = {id}")
-    :reserve => tx.execute("update grave set {a_holder} where id = {id}")
-    :zero_and_release => tx.execute("update grave set {no_counts}, {no_holder} where id = {id}")
-    :zero_and_reserve => tx.execute("update grave set {no_counts}, {a_holder} where id = {id}")
-    :add_burial => tx.execute("""
-      insert into burial (grave_id, name, burial_type, buried_on)
-      values ({id}, 'Per Lind', 'coffin', '2027-02-01')
-      """)
-    :remove_burials => tx.execute("delete from burial where grave_id = {id}")
-  }
-}
-
-// Sends these in one transaction, and then puts the grave's counts right.
-fn commits(grave_id: Int, writes: [Write]) -> Bool {
-  with db.Pool = db.new_pool(), db.Db = test_db.of_scene() {
-    db.transaction(tx => {
-      for write in writes { write.send(edit tx, grave_id) }
-      Write.recount.send(edit tx, grave_id)
-    }) catch error.Error { status: 500, .. } {
-      return false
-    }
-  }
-
-  true
-}
-
-test "setting a used grave's counts to 0 and back doesn't let it be released or reserved" {
-  with_server(() => {
-    ids = add_graves(add_section("Lawn"), 2, 2, 0)
-    _ = reserve(ids[0], :coffin, months_ago(9))
-    burial_ids = ids.map(id => bury_relative(id, :coffin, months_ago(3)).int_at("id"))
-    before = admin().get("/sections/1/graves").body
-
-    expect not commits(ids[0], [:zero_counts, :release])
-    expect not commits(ids[0], [:zero_and_release])
-    expect not commits(ids[1], [:zero_counts, :reserve])
-    expect not commits(ids[1], [:zero_and_reserve])
-    expect admin().get("/sections/1/graves").body == before
-
-    expect admin().delete("/burials/{burial_ids[0]}").status() == 204
-    expect release(ids[0]).status() == 204
-
-    // An import may enter a reservation and then its burial, and undo them in the other order.
-    expect commits(ids[0], [:reserve, :add_burial])
-    expect commits(ids[0], [:remove_burials, :zero_and_release])
-  })
-}
-
-// A reservation may come or go only while the grave has no burial, and its counts say so.
-fn is_allowed(writes: [Write]) -> Bool {
-  var is_reserved = false, buried = 0, counted = 0
-  for write in writes {
-    if write is :zero_counts | :zero_and_release { counted = 0 }
-    was_reserved = is_reserved
-    match write {
-      :zero_counts => {}
-      :recount => counted = buried
-      :release | :zero_and_release => is_reserved = false
-      :reserve | :zero_and_reserve => is_reserved = true
-      :add_burial => buried += 1
-      :remove_burials => buried = 0
-    }
-
-    if is_reserved != was_reserved and buried + counted > 0 { return false }
-    if write == :zero_and_reserve { counted = 0 }
-  }
-
-  true
-}
-
-test "in any order of writes, a reservation comes or goes only while its grave has no burial" {
-  set_time_limit(5m)
-  starts: List<List<Write>> = [[], [:reserve], [:add_burial], [:reserve, :add_burial]]
-  (earlier, first) = (starts[each(0..4)], each(Write.all))
-  with_server(() => {
-    var ids = add_graves(add_section("Lawn"), Write.all.size.pow(2), 4, 0)
-    for second in Write.all {
-      for third in Write.all {
-        id = ids.remove(0)
-        expect commits(id, earlier)
-        expect commits(id, [first, second, third])
-          == is_allowed(earlier + [:recount, first, second, third])
-      }
-    }
-  })
-}
-
-test "a reserved row can't take a used grave's place" {
-  with_server(() => {
-    ids = add_graves(add_section("Lawn"), 2, 2, 0)
-    _ = bury(ids[0], :coffin)
-    _ = reserve(ids[1], :coffin)
-    with db.Pool = db.new_pool(), db.Db = test_db.of_scene() {
-      expect db.execute("""
-        with gone as (delete from grave where id = 1 returning *)
-        insert into grave (id, section_id, label, depth, ashes_spaces, coffins_buried,
-          reserved_by, reserved_for, reserved_on)
-        select id, section_id, label, 2, 0, 1, 'Lind', 'coffin', '2027-01-01' from gone
-        """) fails error.Error { status: 500, .. }
-
-      expect db.execute("""
-        with gone as (update grave set id = 3, coffins_buried = 0 where id = 1 returning id)
-        update grave set id = 1, coffins_buried = 1 from gone where grave.id = 2
-        """) fails error.Error { status: 500, .. }
     }
   })
 }
@@ -1686,128 +989,7 @@ test "a group that lasts 100 years has nothing to act on, however long its lead"
   })
 }
 
-// ## Correcting a burial
-
-fn all_reports() -> List<Text> {
-  ["/availability", "/forecast", "/plan"].map(path => admin().get(path).body)
-}
-
-test "a burial's name is corrected in place, even in an unusable grave" {
-  with_server(() => {
-    grave_id = add_graves(add_section("Lawn"), 3, 2, 0)[1]
-    misspelt = burial(:coffin, months_ago(3), false).replace("Okafor", "Okafr")
-    id = admin().post("/graves/{grave_id}/burials", misspelt).int_at("id")
-    before = all_reports()
-
-    reply = correct(id, `{"name":"Ada Okafor"}`)
-    expect reply.status() == 200
-    expect reply.body
-      == `{"id":1,"grave_id":2,"name":"Ada Okafor","burial_type":"coffin","buried_on":"2026-12-01","opened_grave":true}`
-    expect correct(id, `{}`).body == reply.body
-    expect all_reports() == before and availability().int_at("general.graves") == 2
-
-    _ = admin().patch("/graves/{grave_id}", `{"unusable_reason":"Flooded"}`)
-    expect correct(id, `{"name":"Ada N. Okafor"}`).text_at("name") == "Ada N. Okafor"
-  })
-}
-
-test "only staff correct a burial, and its fields are checked as a new one's are" {
-  with_server(() => {
-    added = bury(add_graves(add_section("Lawn"), 3, 2, 0)[0], :coffin)
-    id = added.int_at("id")
-    for (field, value) in [
-      ("name", "null"),
-      ("name", `""`),
-      ("name", `"Ada "`),
-      ("burial_type", "null"),
-      ("burial_type", `"urn"`),
-      ("buried_on", "null"),
-      ("buried_on", `"2027-03-03"`),
-      ("buried_on", `"0026-11-03"`),
-      ("grave_id", "2"),
-    ] {
-      expect is_bad_field(correct(id, "\{\"{field}\":{value}}"), field)
-    }
-
-    body = `{"name":"Per Lind"}`
-    expect correct(99, body).status() == 404 and correct(99, `{"name":null}`).status() == 404
-    others = [
-      anonymous(),
-      add_account("director", :funeral_director),
-      add_account("trustee", :trustee),
-    ]
-    expect others.map(it => it.patch("/burials/{id}", body).status()) == [401, 403, 403]
-    expect admin().get("/graves/1/burials").json_at("items.0") == added.body
-  })
-}
-
-test "a grave's counts, its opening and the forecast follow a corrected type or date" {
-  with_server(() => {
-    ids = add_graves(add_section("Lawn"), 2, 1, 1)
-    _ = bury(ids[0], :coffin, months_ago(6))
-    ashes = bury_relative(ids[0], :ashes, months_ago(3))
-    id = ashes.int_at("id")
-    expect is_refused(correct(id, `{"burial_type":"coffin","name":"Per Lind"}`), "no_room")
-    expect admin().get("/graves/{ids[0]}/burials").json_at("items.1") == ashes.body
-
-    demands = ["free_graves_taken", "family_grave_burials"]
-    expect demands.map(recent_coffins) == [1, 0]
-    expect correct(id, `{"buried_on":"1990-06-01"}`).json_at("opened_grave") == "true"
-    expect demands.map(recent_coffins) == [0, 1]
-
-    expect correct(bury(ids[1], :coffin).int_at("id"), `{"burial_type":"ashes"}`).status() == 200
-    shown = admin().get("/graves/{ids[1]}")
-    expect shown.text_at("status") == "partly_used"
-    expect shown.int_at("coffins_buried") == 0 and shown.int_at("ashes_buried") == 1
-  })
-}
-
-test "a grave isn't on offer at any moment while its burial is corrected" {
-  with_server(() => {
-    grave_id = add_graves(add_section("Lawn"), 1, 1, 1)[0]
-    id = bury(grave_id, :coffin).int_at("id")
-    first = each(0..4)
-    _ = tasks.map_index(4, i => match (first + i) % 4 {
-      0 => expect correct(id, `{"burial_type":"ashes"}`).status() == 200
-      1 => expect is_refused(reserve(grave_id, :coffin, family: "Lind"), "grave_taken")
-      2 => expect bury(grave_id, :coffin).status() == 409
-      else => expect availability().int_at("general.graves") == 0
-    })
-  })
-}
-
-test "when two corrections and a funeral race for a grave's last space, one gets it" {
-  with_server(() => {
-    grave_id = add_graves(add_section("Lawn"), 1, 1, 2)[0]
-    ids = List.filled_by(2, _ => bury_relative(grave_id, :ashes).int_at("id"))
-    first = each(0..3)
-    replies = tasks.map_index(3, i => match ids.get((first + i) % 3) {
-      some(id) => correct(id, `{"burial_type":"coffin"}`)
-      none => bury_relative(grave_id, :coffin)
-    })
-
-    expect replies.count(reply => is_refused(reply, "no_room")) == 2
-    expect admin().get("/graves/{grave_id}").int_at("coffins_buried") == 1
-  })
-}
-
 // ## Mistyped years
-
-// Writes a burial as another program might, with no check on its date. Returns its id.
-fn import_burial(grave_id: Int, kind: BurialType, on: Str) -> Int {
-  coffins = if kind == :coffin { 1 } else { 0 }
-  with db.Pool = db.new_pool(), db.Db = test_db.of_scene() {
-    db.execute_one<Int>("""
-      with counted as (
-        update grave set coffins_buried = coffins_buried + {coffins},
-          ashes_buried = ashes_buried + {1 - coffins}
-        where id = {grave_id})
-      insert into burial (grave_id, name, burial_type, buried_on)
-      values ({grave_id}, 'Per Lind', {kind}, {on}::text::date) returning id
-      """)
-      else panic("an insert returns its row")
-  }
-}
 
 // Returns the 122 graves that are still free.
 fn add_new_ground() -> List<Int> {
