@@ -21,6 +21,8 @@ import ./client {
   recent_coffins, release, reserve, set_use_order, shift_at, status_of, today,
 }
 import ./direct_sql { import_burial, reserve_by_sql }
+import ./ground { Ground, add_ground, add_growing_garden, open_graves }
+import /src/forecast as report { faith_key }
 import /src/forecast as report { faith_key }
 
 with main
@@ -198,7 +200,7 @@ test "a faith is planned as one, whichever space or apostrophe it was typed with
     ]
     for i, name in ["R1", "R2", "R3", "B1", "B2"] {
       if name.ends_with("1") {
-        _ = add_old_ground(name, 10, [10; 5], faith: typed[i])
+        _ = add_ground(name, free: 10, took: [10; 5], faith: typed[i], is_old: true)
       } else {
         _ = add_graves(add_section(name, typed[i]), 200, 2, 0)
       }
@@ -244,18 +246,11 @@ test "only free graves are available, and a faith's aren't general supply" {
   })
 }
 
-// Adds a section that has ten free graves.
-fn add_ordered(name: Str, use_order: Str, faith: Str? = none) -> Int {
-  id = add_section(name, faith)
-  expect set_use_order(id, use_order).status() == 200
-  _ = add_graves(id, 10, 2, 0)
-  id
-}
-
 test "availability is in the order of use, and follows a change to it" {
   with_server(() => {
-    (north, south) = (add_ordered("North", "3"), add_ordered("South", "1"))
-    _ = add_ordered("East", "2")
+    north = add_ground("North", free: 10, use_order: 3).id
+    south = add_ground("South", free: 10, use_order: 1).id
+    _ = add_ground("East", free: 10, use_order: 2)
     expect offered() == ["South", "East", "North"]
     expect each_in(admin().get("/plan"), "general.sections", "name") == ["South", "East", "North"]
     expect availability().json_at("general") == `{"graves":30,"for_coffin":30,"for_ashes":0}`
@@ -271,11 +266,11 @@ test "availability is in the order of use, and follows a change to it" {
 
 // Returns M1's id.
 fn add_mixed_faiths() -> Int {
-  first = add_ordered("M1", "2", "Muslim")
-  _ = add_ordered("Lawn", "null")
-  _ = add_ordered("J", "1", "Jewish")
-  _ = add_ordered("M2", "1", "muslim")
-  _ = add_ordered("Field", "1000")
+  first = add_ground("M1", free: 10, faith: "Muslim", use_order: 2).id
+  _ = add_ground("Lawn", free: 10)
+  _ = add_ground("J", free: 10, faith: "Jewish", use_order: 1)
+  _ = add_ground("M2", free: 10, faith: "muslim", use_order: 1)
+  _ = add_ground("Field", free: 10, use_order: 1000)
   first
 }
 
@@ -295,7 +290,7 @@ test "availability lists the general sections and then each faith's, and follows
 test "a section with nothing free keeps its place in availability" {
   with_server(() => {
     _ = set_use_order(add_section("Spare"), "3")
-    _ = add_ordered("New", "2")
+    _ = add_ground("New", free: 10, use_order: 2)
     oldest = add_section("Old")
     _ = set_use_order(oldest, "1")
     expect reserve(add_graves(oldest, 1, 2, 0)[0], :coffin).status() == 201
@@ -307,10 +302,10 @@ test "a section with nothing free keeps its place in availability" {
 
 test "sections that share a use_order are offered in the order that they were entered" {
   with_server(() => {
-    first = add_ordered("A", "2")
-    for (name, use_order) in [("B", "null"), ("C", "2"), ("D", "1")] {
-      _ = add_ordered(name, use_order)
-    }
+    first = add_ground("A", free: 10, use_order: 2).id
+    _ = add_ground("B", free: 10)
+    _ = add_ground("C", free: 10, use_order: 2)
+    _ = add_ground("D", free: 10, use_order: 1)
 
     before = availability().body
     expect offered() == ["D", "A", "C", "B"]
@@ -506,11 +501,6 @@ test "the shift toward cremation stretches the lawn and shortens the garden, but
 
 // ## A busy year
 
-// Makes the first burial in each of the next few graves, and takes those off the list.
-fn open_graves(edit free: List<Int>, count: Int, kind: BurialType, on: Str) {
-  for _ in 0..count { expect bury(free.remove(0), kind, on).status() == 201 }
-}
-
 fn taken_last_year(path: Str) -> Int {
   forecast().int_at("{path}.demand.free_graves_taken.last_twelve_months")
 }
@@ -661,29 +651,9 @@ test "a busy year says which sorts of grave the demand goes to" {
 
 // ## A type's own fall
 
-// Adds a section for one type of burial, with each year's first burials, the latest year first.
-// Returns the graves that are still free.
-fn add_ground(
-  name: Str,
-  size: Int,
-  kind: BurialType,
-  yearly: [Int],
-  faith: Str? = none,
-) -> List<Int> {
-  (depth, ashes_spaces) = if kind == :coffin { (2, 0) } else { (0, 2) }
-  var free = add_graves(add_section(name, faith), size, depth, ashes_spaces)
-  for year, count in yearly {
-    open_graves(edit free, count, kind, months_ago(6 + 12 * year))
-  }
-
-  free
-}
-
-fn add_growing_garden() { _ = add_ground("Garden", 600, :ashes, [60, 50, 40, 30, 20]) }
-
 test "a steady lawn lasts no longer because a garden for ashes has opened" {
   with_server(() => {
-    _ = add_ground("Lawn", 600, :coffin, [30; 8])
+    _ = add_ground("Lawn", free: 360, took: [30; 8])
     var garden = add_graves(add_section("Garden"), 150, 0, 2)
     open_graves(edit garden, 30, :ashes, months_ago(11))
 
@@ -699,15 +669,15 @@ test "a steady lawn lasts no longer because a garden for ashes has opened" {
 
 test "a type falls no faster than its own graves taken, in the general sections or in a faith's" {
   with_server(() => {
-    _ = add_ground("Lawn", 600, :coffin, [38, 39, 40, 41, 42])
+    _ = add_ground("Lawn", free: 400, took: [38, 39, 40, 41, 42])
     add_growing_garden()
     expect shift_at("general.coffin") == "-2.5 10.6"
     expect forecast().json_at("general.coffin.years_remaining_without_shift") == "9.1"
     expect shift_at("general.ashes") == "5.0 5.6"
 
     general = forecast().json_at("general")
-    _ = add_ground("St Anne", 600, :coffin, [60, 50, 40, 30, 20], "Catholic")
-    _ = add_ground("St Anne's Garden", 300, :ashes, [20; 5], "Catholic")
+    _ = add_ground("St Anne", free: 400, took: [60, 50, 40, 30, 20], faith: "Catholic")
+    _ = add_ground("St Anne's Garden", free: 200, took: [20; 5], kind: :ashes, faith: "Catholic")
     expect shift_at("faiths.0.ashes") == "0.0 9.1"
     expect shift_at("faiths.0.coffin") == "2.5 6.0"
     expect forecast().json_at("general") == general
@@ -716,7 +686,7 @@ test "a type falls no faster than its own graves taken, in the general sections 
 
 test "fewer burials in families' graves aren't a fall in demand for free ones" {
   with_server(() => {
-    var lawn = add_ground("Lawn", 350, :coffin, [20; 5])
+    var lawn = add_ground("Lawn", free: 250, took: [20; 5]).free
     for year, count in [0, 5, 10, 15, 20] {
       for _ in 0..count {
         id = lawn.remove(0)
@@ -733,7 +703,7 @@ test "fewer burials in families' graves aren't a fall in demand for free ones" {
 
 test "a type's own fall counts reservations, and a year in which no grave was taken" {
   with_server(() => {
-    lawn = add_ground("Lawn", 270, :coffin, [10, 20, 0, 21, 20])
+    lawn = add_ground("Lawn", free: 199, took: [10, 20, 0, 21, 20]).free
     for id in lawn[..9] { _ = reserve(id, :coffin, months_ago(6)) }
     add_growing_garden()
     expect shift_at("general.coffin") == "-1.9 11.2"
@@ -747,20 +717,6 @@ fn in_january(scene: fn()) {
     scenarios.move_clock(day * -45)
     scene()
   })
-}
-
-// Adds a section with one burial from 1950, each year's first burials, the latest year first, and
-// `free` graves besides. Returns those.
-fn add_old_ground(
-  name: Str,
-  free: Int,
-  yearly: [Int],
-  kind: BurialType = :coffin,
-  faith: Str? = none,
-) -> List<Int> {
-  var left = add_ground(name, free + yearly.sum() + 1, kind, yearly, faith)
-  open_graves(edit left, 1, kind, "1950-06-01")
-  left
 }
 
 test "an empty cemetery has an empty plan, and a plan's terms have limits" {
@@ -785,7 +741,7 @@ test "an empty cemetery has an empty plan, and a plan's terms have limits" {
 
 test "a misspelt term of the plan is refused, and doesn't give another plan" {
   with_server(() => {
-    _ = add_old_ground("A", 100, [10; 5])
+    _ = add_ground("A", free: 100, took: [10; 5], is_old: true)
     expect is_bad_field(admin().get("/plan?year=100"), "year")
     expect is_bad_field(admin().get("/plan?years=100&lead-years=12"), "lead-years")
     expect planned_group("general.coffin", "years=100&lead_years=12")
@@ -814,7 +770,7 @@ fn slips_of(term: Str) -> List<Text> {
 
 test "every name in a plan's query is either used or refused, wherever it comes" {
   with_server(() => {
-    _ = add_old_ground("A", 10, [1; 5])
+    _ = add_ground("A", free: 10, took: [1; 5], is_old: true)
     others: List<Text> = ["years[]", "years.0", "years ", "limit", "after", "?years", "a&years"]
     for name in slips_of("years") + slips_of("lead_years") + others {
       for query in ["#=1", "#", "#=&years=1", "years=0&lead_years=1&#=1"] {
@@ -829,10 +785,9 @@ test "every name in a plan's query is either used or refused, wherever it comes"
 
 test "when the main lawn fills, its demand goes to the next section in the order of use" {
   in_january(() => {
-    _ = add_old_ground("A", 40, [40; 5])
-    _ = add_old_ground("B", 200, [5; 5])
-    spare = add_section("C")
-    _ = add_graves(spare, 300, 2, 0)
+    _ = add_ground("A", free: 40, took: [40; 5], is_old: true)
+    _ = add_ground("B", free: 200, took: [5; 5], is_old: true)
+    spare = add_ground("C", free: 300).id
 
     expect planned_sections() == [
       "A runs_out 1.0 2028 null",
@@ -870,10 +825,9 @@ test "when the main lawn fills, its demand goes to the next section in the order
 
 test "the plan follows demand that has already left a full section" {
   in_january(() => {
-    _ = add_old_ground("Old", 0, [0, 40, 40, 40, 40])
-    spare = add_section("Spare")
-    _ = add_graves(spare, 100, 2, 0)
-    _ = add_old_ground("New", 200, [40])
+    _ = add_ground("Old", free: 0, took: [0, 40, 40, 40, 40], is_old: true)
+    spare = add_ground("Spare", free: 100).id
+    _ = add_ground("New", free: 200, took: [40], is_old: true)
 
     lines: List<Text> = [
       "New runs_out 5.0 2032 null",
@@ -891,12 +845,10 @@ test "the plan follows demand that has already left a full section" {
 
 test "each faith has a plan of its own, and no group's demand takes another's graves" {
   in_january(() => {
-    _ = add_old_ground("Lawn", 24, [12; 5])
-    _ = add_old_ground("M1", 0, [6; 5], faith: "Muslim")
-    m2 = add_section("M2", "muslim")
-    _ = add_graves(m2, 63, 2, 0)
-    _ = set_use_order(m2, "1")
-    _ = add_old_ground("J", 0, [1, 1], faith: "Jewish")
+    _ = add_ground("Lawn", free: 24, took: [12; 5], is_old: true)
+    _ = add_ground("M1", free: 0, took: [6; 5], faith: "Muslim", is_old: true)
+    _ = add_ground("M2", free: 63, faith: "muslim", use_order: 1)
+    _ = add_ground("J", free: 0, took: [1, 1], faith: "Jewish", is_old: true)
 
     expect [0, 1].map(i => admin().get("/plan").text_at("faiths.{i}.faith")) == ["Muslim", "Jewish"]
     expect planned_group("general.coffin", "years=4") == "runs_out 2.0 2029 24 2024 true"
@@ -915,7 +867,7 @@ test "a full garden's ashes take the lawn's graves, unless other ground comes fi
       open_graves(edit lawn, 12, :coffin, months_ago(6 + 12 * year))
     }
 
-    _ = add_old_ground("Garden", 24, [24; 5], :ashes)
+    _ = add_ground("Garden", free: 24, took: [24; 5], kind: :ashes, is_old: true)
 
     expect outlook_at("sections.0.coffin") == "runs_out 10.0 2037"
     expect planned_sections()
@@ -946,7 +898,7 @@ test "a full garden's ashes take the lawn's graves, unless other ground comes fi
 
 test "the plan follows the shift" {
   in_january(() => {
-    _ = add_ground("Lawn", 600, :coffin, [38, 39, 40, 41, 42])
+    _ = add_ground("Lawn", free: 400, took: [38, 39, 40, 41, 42])
     add_growing_garden()
     _ = add_graves(add_section("Field"), 300, 2, 2)
 
@@ -967,8 +919,8 @@ test "the plan follows the shift" {
 
 test "the last twelve months set the shares once five graves were taken in them" {
   in_january(() => {
-    _ = add_old_ground("A", 3, [0, 5, 5, 5])
-    free = add_old_ground("B", 30, [4, 1])
+    _ = add_ground("A", free: 3, took: [0, 5, 5, 5], is_old: true)
+    free = add_ground("B", free: 30, took: [4, 1], is_old: true).free
     expect planned_sections() == ["B runs_out 8.2 2035 2028", "A runs_out 1.0 2028 null"]
 
     expect reserve(free[0], :coffin, months_ago(6)).status() == 201
@@ -978,7 +930,7 @@ test "the last twelve months set the shares once five graves were taken in them"
 
 test "a group that lasts 100 years has nothing to act on, however long its lead" {
   in_january(() => {
-    free = add_old_ground("Lawn", 20, [1])
+    free = add_ground("Lawn", free: 20, took: [1], is_old: true).free
     expect planned_sections() == ["Lawn over_100_years null null null"]
     expect planned_group("general.coffin", "years=100&lead_years=50")
       == "over_100_years null null 0 null false"
@@ -991,16 +943,9 @@ test "a group that lasts 100 years has nothing to act on, however long its lead"
 
 // ## Mistyped years
 
-// Returns the 122 graves that are still free.
-fn add_new_ground() -> List<Int> {
-  var free = add_graves(add_section("New"), 152, 2, 0)
-  open_graves(edit free, 30, :coffin, months_ago(2))
-  free
-}
-
 test "no route takes a date before the year 1000" {
   with_server(() => {
-    free = add_new_ground()
+    free = add_ground("New", free: 122, took: [30], months_back: 2).free
     for on in ["0026-11-03", "0999-12-31"] {
       expect is_bad_field(bury(free[0], :coffin, on), "buried_on")
       expect is_bad_field(reserve(free[0], :coffin, on), "reserved_on")
@@ -1014,7 +959,7 @@ test "no route takes a date before the year 1000" {
 test "a stored date that's years ahead holds its grave, and is otherwise left out of the reports" {
   on = each("2062-01-01", "20270-01-01", "infinity")
   with_server(() => {
-    free = add_new_ground()
+    free = add_ground("New", free: 122, took: [30], months_back: 2).free
     id = import_burial(free[0], :coffin, on)
     _ = reserve_by_sql(free[1], on: on)
 
@@ -1034,7 +979,8 @@ test "a stored date that's years ahead holds its grave, and is otherwise left ou
 
 test "an early date that's already stored still counts, and its burial's name can be corrected" {
   with_server(() => {
-    id = import_burial(add_new_ground()[0], :coffin, "0026-11-03")
+    free = add_ground("New", free: 122, took: [30], months_back: 2).free
+    id = import_burial(free[0], :coffin, "0026-11-03")
     expect correct(id, `{"name":"Per A. Lind"}`).text_at("buried_on") == "0026-11-03"
     expect outlook_at("general.coffin") == "runs_out 4.0 2031"
 
@@ -1108,9 +1054,8 @@ test "a funeral director can't tell whose the other graves are, or when or how f
 
 test "where sections tie, availability's order doesn't show which is busier, as the plan's does" {
   with_server(() => {
-    ids = [("A", "null"), ("B", "null"), ("C", "1"), ("D", "1")].map(
-      ((name, use_order)) => add_ordered(name, use_order)
-    )
+    ids = ["A", "B"].map(name => add_ground(name, free: 10).id)
+      + ["C", "D"].map(name => add_ground(name, free: 10, use_order: 1).id)
     before = availability().body
     for busier in [ids[1], ids[3]] { _ = take_lately(add_graves(busier, 4, 2, 1)) }
 
