@@ -40,6 +40,16 @@ pub fn each_in(reply: Reply, path: Str, field: Str) -> List<Text> {
   List.filled_by(reply.int_at("{path}.size"), i => reply.text_at("{path}.{i}.{field}"))
 }
 
+// Returns some fields of the object at `path`, with spaces between them. An outlook has no quotes.
+pub fn figures(reply: Reply, path: Str, fields: [Str]) -> Text {
+  shown = fields.map(field => {
+    at = "{path}.{field}"
+    if field == "outlook" { reply.text_at(at) } else { reply.json_at(at) }
+  })
+
+  shown.join(" ")
+}
+
 // ## Dates
 
 pub fn today() -> Date { time.date(Clock.now()) }
@@ -133,46 +143,28 @@ pub fn offered() -> List<Text> { each_in(availability(), "sections", "name") }
 
 pub fn forecast() -> Reply { admin().get("/forecast") }
 
-// Returns the outlook, the years remaining and the closing year.
-pub fn outlook_at(path: Str) -> Text {
-  report = forecast()
-  "{report.text_at("{path}.outlook")} {report.json_at("{path}.years_remaining")} {report.json_at("{path}.closing_year")}"
+pub fn plan(query: Str = "") -> Reply {
+  admin().get(if query == "" { "/plan" } else { "/plan?{query}" })
 }
 
-// Returns the yearly rate of free graves taken, and the years remaining with and without the shift.
-pub fn pace_at(path: Str) -> Text {
-  report = forecast()
-  ["demand.free_graves_taken.per_year", "years_remaining", "years_remaining_without_shift"]
-    .map(field => report.json_at("{path}.{field}"))
-    .join(" ")
-}
+const outlook_fields: [Str; 3] = ["outlook", "years_remaining", "closing_year"]
 
-// Returns the shift and the years remaining.
-pub fn shift_at(path: Str) -> Text {
-  report = forecast()
-  "{report.json_at("{path}.shift_percent_per_year")} {report.json_at("{path}.years_remaining")}"
-}
+pub fn outlook_at(path: Str) -> Text { figures(forecast(), path, outlook_fields) }
 
 pub fn recent_coffins(demand: Str) -> Int {
   forecast().int_at("general.coffin.demand.{demand}.recent")
 }
 
-// Returns each of a group's sections in order, with its outlook, its years remaining, its closing
-// year and the year that it's needed from.
+pub fn planned_group(path: Str, query: Str = "") -> Text {
+  figures(plan(query), path, outlook_fields + ["graves_short", "act_by", "act_now"])
+}
+
+// Returns a line for each of a group's sections, in the plan's order.
 pub fn planned_sections(kind: BurialType = :coffin, group: Str = "general") -> List<Text> {
-  reply = admin().get("/plan")
+  reply = plan()
   List.filled_by(reply.int_at("{group}.sections.size"), i => {
     at = "{group}.sections.{i}"
-    "{reply.text_at("{at}.name")} {figures(reply, "{at}.{kind.name}", ["needed_from"])}"
+    planned = figures(reply, "{at}.{kind.name}", outlook_fields + ["needed_from"])
+    "{reply.text_at("{at}.name")} {planned}"
   })
-}
-
-// Returns a group's outlook, years remaining, closing year, graves short, `act_by` and `act_now`.
-pub fn planned_group(path: Str, query: Str = "") -> Text {
-  figures(admin().get("/plan?{query}"), path, ["graves_short", "act_by", "act_now"])
-}
-
-fn figures(reply: Reply, path: Str, others: [Str]) -> Text {
-  fields = ["years_remaining", "closing_year"] + others
-  "{reply.text_at("{path}.outlook")} {fields.map(it => reply.json_at("{path}.{it}")).join(" ")}"
 }

@@ -16,12 +16,13 @@ import /src/model { Entry, ModelGrave, ModelPlan, ModelReport, ModelSection }
 import /src/supply { Section }
 import ./client {
   NewGrave, add_account, add_graves, add_section, admin, availability, burial, bury, bury_relative,
-  correct, count_labeled, each_in, forecast, is_bad_field, is_refused, months_ago, offered,
-  outlook_at, pace_at, patch_text, planned_group, planned_sections, post_graves, post_section,
-  recent_coffins, release, reserve, set_use_order, shift_at, status_of, today,
+  correct, count_labeled, each_in, figures, forecast, is_bad_field, is_refused, months_ago, offered,
+  outlook_at, patch_text, plan, planned_group, planned_sections, post_graves, post_section,
+  recent_coffins, release, reserve, set_use_order, status_of, today,
 }
 import ./direct_sql { import_burial, reserve_by_sql }
 import ./ground { Ground, add_ground, add_growing_garden, open_graves }
+import /src/forecast as report { faith_key }
 import /src/forecast as report { faith_key }
 import /src/forecast as report { faith_key }
 
@@ -206,7 +207,7 @@ test "a faith is planned as one, whichever space or apostrophe it was typed with
       }
     }
 
-    for report in [forecast(), admin().get("/plan")] {
+    for report in [forecast(), plan()] {
       expect each_in(report, "faiths", "faith") == ["Roman Catholic", "Bahá'í"]
     }
 
@@ -252,7 +253,7 @@ test "availability is in the order of use, and follows a change to it" {
     south = add_ground("South", free: 10, use_order: 1).id
     _ = add_ground("East", free: 10, use_order: 2)
     expect offered() == ["South", "East", "North"]
-    expect each_in(admin().get("/plan"), "general.sections", "name") == ["South", "East", "North"]
+    expect each_in(plan(), "general.sections", "name") == ["South", "East", "North"]
     expect availability().json_at("general") == `{"graves":30,"for_coffin":30,"for_ashes":0}`
     expect each_in(forecast(), "sections", "name") == ["North", "South", "East"]
     expect each_in(admin().get("/sections"), "items", "name") == ["North", "South", "East"]
@@ -341,6 +342,12 @@ test "every role gets the same availability, and it doesn't show a use_order" {
 }
 
 // ## The forecast
+
+const rate_and_years: [Str; 3] = [
+  "demand.free_graves_taken.per_year", "years_remaining", "years_remaining_without_shift",
+]
+
+const shift_and_years: [Str; 2] = ["shift_percent_per_year", "years_remaining"]
 
 test "every grave is counted once, and a family's room is shown apart" {
   with_server(() => {
@@ -517,7 +524,7 @@ test "a new garden's plots last no longer for being counted with an old lawn" {
 
     for path in ["sections.1.ashes", "general.ashes"] {
       expect taken_last_year(path) == 30
-      expect pace_at(path) == "30.0 2.8 4.0"
+      expect figures(forecast(), path, rate_and_years) == "30.0 2.8 4.0"
     }
   })
 }
@@ -528,7 +535,7 @@ test "reopened ground lasts no longer for having an old burial on its books" {
     open_graves(edit free, 1, :coffin, "1950-06-01")
     open_graves(edit free, 40, :coffin, months_ago(11))
 
-    expect pace_at("sections.0.coffin") == "40.0 5.0 5.0"
+    expect figures(forecast(), "sections.0.coffin", rate_and_years) == "40.0 5.0 5.0"
     expect outlook_at("general.coffin") == "runs_out 5.0 2032"
     expect forecast().int_at("sections.0.months_observed") == 60
   })
@@ -553,10 +560,10 @@ test "a rising demand is projected from where it has got to, and a falling one f
     report = forecast()
     expect report.int_at("sections.1.ashes.demand.free_graves_taken.recent") == 220
     expect report.json_at("sections.1.ashes.demand.free_graves_taken.projected.0") == "53.2"
-    expect pace_at("sections.1.ashes") == "50.0 6.4 8.0"
-    expect pace_at("sections.0.coffin") == "56.0 9.7 7.0"
-    expect shift_at("general.coffin") == "-5.0 9.7"
-    expect shift_at("general.ashes") == "6.4 6.4"
+    expect figures(forecast(), "sections.1.ashes", rate_and_years) == "50.0 6.4 8.0"
+    expect figures(forecast(), "sections.0.coffin", rate_and_years) == "56.0 9.7 7.0"
+    expect figures(forecast(), "general.coffin", shift_and_years) == "-5.0 9.7"
+    expect figures(forecast(), "general.ashes", shift_and_years) == "6.4 6.4"
   })
 }
 
@@ -565,10 +572,10 @@ test "a busy year takes five, and each kind of demand is judged by itself" {
     var free = add_graves(add_section("Lawn"), 45, 2, 0)
     open_graves(edit free, 1, :coffin, "1950-06-01")
     open_graves(edit free, 4, :coffin, months_ago(6))
-    expect pace_at("sections.0.coffin") == "0.8 50.0 50.0"
+    expect figures(forecast(), "sections.0.coffin", rate_and_years) == "0.8 50.0 50.0"
 
     _ = reserve(free[0], :coffin, months_ago(6))
-    expect pace_at("sections.0.coffin") == "5.0 7.7 7.7"
+    expect figures(forecast(), "sections.0.coffin", rate_and_years) == "5.0 7.7 7.7"
     expect forecast().json_at("sections.0.coffin.demand.new_grave_burials.per_year") == "0.8"
     expect forecast().json_at("sections.0.coffin.demand.reservations.per_year") == "0.2"
   })
@@ -581,7 +588,7 @@ test "the last twelve months run from the day after a year ago until tomorrow" {
       open_graves(edit free, 1, :coffin, "1950-06-01")
       open_graves(edit free, 10, :coffin, on)
       expect taken_last_year("sections.{i}.coffin") == if i == 0 { 0 } else { 10 }
-      expect pace_at("sections.{i}.coffin")
+      expect figures(forecast(), "sections.{i}.coffin", rate_and_years)
         == if i == 0 { "2.0 50.0 50.0" } else { "10.0 10.0 10.0" }
     }
   })
@@ -597,7 +604,7 @@ test "demand that has only moved to a new section isn't counted twice" {
 
     open_graves(edit new_ground, 40, :coffin, months_ago(11))
 
-    expect pace_at("general.coffin") == "40.0 5.0 5.0"
+    expect figures(forecast(), "general.coffin", rate_and_years) == "40.0 5.0 5.0"
   })
 }
 
@@ -627,7 +634,7 @@ test "family burials still count in the shift, which can bring the end within 10
 
     for id in held[..30] { _ = bury_relative(id, :coffin, months_ago(42)) }
     for id in held[30..] { _ = bury_relative(id, :ashes, months_ago(6)) }
-    expect pace_at("sections.0.ashes") == "1.0 79.7 null"
+    expect figures(forecast(), "sections.0.ashes", rate_and_years) == "1.0 79.7 null"
   })
 }
 
@@ -658,12 +665,12 @@ test "a steady lawn lasts no longer because a garden for ashes has opened" {
     open_graves(edit garden, 30, :ashes, months_ago(11))
 
     for path in ["sections.0.coffin", "general.coffin"] {
-      expect shift_at(path) == "0.0 12.0"
+      expect figures(forecast(), path, shift_and_years) == "0.0 12.0"
       expect forecast().json_at("{path}.demand.free_graves_taken.projected")
         == "[30.0,30.0,30.0,30.0,30.0,30.0,30.0,30.0,30.0,30.0]"
     }
 
-    expect shift_at("general.ashes") == "20.0 2.8"
+    expect figures(forecast(), "general.ashes", shift_and_years) == "20.0 2.8"
   })
 }
 
@@ -671,15 +678,15 @@ test "a type falls no faster than its own graves taken, in the general sections 
   with_server(() => {
     _ = add_ground("Lawn", free: 400, took: [38, 39, 40, 41, 42])
     add_growing_garden()
-    expect shift_at("general.coffin") == "-2.5 10.6"
+    expect figures(forecast(), "general.coffin", shift_and_years) == "-2.5 10.6"
     expect forecast().json_at("general.coffin.years_remaining_without_shift") == "9.1"
-    expect shift_at("general.ashes") == "5.0 5.6"
+    expect figures(forecast(), "general.ashes", shift_and_years) == "5.0 5.6"
 
     general = forecast().json_at("general")
     _ = add_ground("St Anne", free: 400, took: [60, 50, 40, 30, 20], faith: "Catholic")
     _ = add_ground("St Anne's Garden", free: 200, took: [20; 5], kind: :ashes, faith: "Catholic")
-    expect shift_at("faiths.0.ashes") == "0.0 9.1"
-    expect shift_at("faiths.0.coffin") == "2.5 6.0"
+    expect figures(forecast(), "faiths.0.ashes", shift_and_years) == "0.0 9.1"
+    expect figures(forecast(), "faiths.0.coffin", shift_and_years) == "2.5 6.0"
     expect forecast().json_at("general") == general
   })
 }
@@ -696,7 +703,7 @@ test "fewer burials in families' graves aren't a fall in demand for free ones" {
     }
 
     add_growing_garden()
-    expect shift_at("general.coffin") == "0.0 10.0"
+    expect figures(forecast(), "general.coffin", shift_and_years) == "0.0 10.0"
     expect forecast().json_at("general.ashes.shift_percent_per_year") == "3.8"
   })
 }
@@ -706,7 +713,7 @@ test "a type's own fall counts reservations, and a year in which no grave was ta
     lawn = add_ground("Lawn", free: 199, took: [10, 20, 0, 21, 20]).free
     for id in lawn[..9] { _ = reserve(id, :coffin, months_ago(6)) }
     add_growing_garden()
-    expect shift_at("general.coffin") == "-1.9 11.2"
+    expect figures(forecast(), "general.coffin", shift_and_years) == "-1.9 11.2"
   })
 }
 
@@ -725,7 +732,7 @@ test "an empty cemetery has an empty plan, and a plan's terms have limits" {
       \{"outlook":"not_offered","years_remaining":null,"closing_year":null,
       "graves_short":0,"act_by":null,"act_now":false}
       """.replace("\n", "")
-    expect admin().get("/plan").body == """
+    expect plan().body == """
       \{"as_of":"2027-03-01","general":\{"coffin":{nothing},"ashes":{nothing},"sections":[]},"faiths":[]}
       """
 
@@ -801,7 +808,7 @@ test "when the main lawn fills, its demand goes to the next section in the order
     expect planned_group("general.coffin", "years=13&lead_years=11")
       == "runs_out 12.0 2039 45 2028 false"
 
-    (plan_before, forecast_before) = (admin().get("/plan").body, forecast().body)
+    (plan_before, forecast_before) = (plan().body, forecast().body)
     free_before = availability()
     expect set_use_order(spare, "1").status() == 200
     expect planned_sections() == [
@@ -810,8 +817,7 @@ test "when the main lawn fills, its demand goes to the next section in the order
       "B runs_out 12.0 2039 2035",
     ]
     expect planned_group("general.coffin") == "runs_out 12.0 2039 810 2034 false"
-    expect [0, 1].map(i => admin().get("/plan").json_at("general.sections.{i}.use_order"))
-      == ["1", "null"]
+    expect [0, 1].map(i => plan().json_at("general.sections.{i}.use_order")) == ["1", "null"]
     expect outlook_at("sections.1.coffin") == "runs_out 40.0 2067"
     expect forecast().body == forecast_before
     expect availability().json_at("general") == free_before.json_at("general")
@@ -819,7 +825,7 @@ test "when the main lawn fills, its demand goes to the next section in the order
       == [2, 0, 1].map(i => free_before.json_at("sections.{i}"))
 
     expect set_use_order(spare, "null").status() == 200
-    expect admin().get("/plan").body == plan_before and availability().body == free_before.body
+    expect plan().body == plan_before and availability().body == free_before.body
   })
 }
 
@@ -850,7 +856,7 @@ test "each faith has a plan of its own, and no group's demand takes another's gr
     _ = add_ground("M2", free: 63, faith: "muslim", use_order: 1)
     _ = add_ground("J", free: 0, took: [1, 1], faith: "Jewish", is_old: true)
 
-    expect [0, 1].map(i => admin().get("/plan").text_at("faiths.{i}.faith")) == ["Muslim", "Jewish"]
+    expect [0, 1].map(i => plan().text_at("faiths.{i}.faith")) == ["Muslim", "Jewish"]
     expect planned_group("general.coffin", "years=4") == "runs_out 2.0 2029 24 2024 true"
     expect planned_group("faiths.0.coffin", "years=4") == "runs_out 10.5 2037 0 2032 false"
     expect planned_group("faiths.1.coffin", "years=4") == "none_free 0.0 null 2 2022 true"
@@ -970,7 +976,7 @@ test "a stored date that's years ahead holds its grave, and is otherwise left ou
     expect report.int_at("general.months_observed") == 3
     expect recent_coffins("free_graves_taken") == 30
     expect report.json_at("general.coffin.years_remaining") == "1.0"
-    expect admin().get("/plan").json_at("general.coffin.years_remaining") == "1.0"
+    expect plan().json_at("general.coffin.years_remaining") == "1.0"
 
     expect correct(id, `{"buried_on":"2027-01-01"}`).status() == 200
     expect recent_coffins("free_graves_taken") == 31
@@ -1059,7 +1065,7 @@ test "where sections tie, availability's order doesn't show which is busier, as 
     before = availability().body
     for busier in [ids[1], ids[3]] { _ = take_lately(add_graves(busier, 4, 2, 1)) }
 
-    expect each_in(admin().get("/plan"), "general.sections", "name") == ["D", "C", "B", "A"]
+    expect each_in(plan(), "general.sections", "name") == ["D", "C", "B", "A"]
     expect offered() == ["C", "D", "A", "B"]
     expect availability().body == before
   })
@@ -1689,7 +1695,7 @@ fn Setting.save(self, id: Int) {
 // order of the faiths is taken from the forecast, which has its own model.
 fn expect_offered(current: [Setting]) {
   faiths = each_in(forecast(), "faiths", "faith")
-  expect each_in(admin().get("/plan"), "faiths", "faith") == faiths
+  expect each_in(plan(), "faiths", "faith") == faiths
 
   var expected = List<Int>()
   groups: List<Text> = [""]  // The general sections have no faith.
