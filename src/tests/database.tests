@@ -7,11 +7,11 @@ import /src/main { with_server }
 import ./client {
   add_graves, add_section, admin, bury, bury_relative, is_refused, months_ago, release, reserve,
 }
-import ./direct_sql { Write, commits, release_by_sql, reserve_by_sql }
+import ./direct_sql { Write, commits }
 
 with main
 
-// ## Single statements
+// ## One write at a time
 
 test "the database refuses an overfilled grave, or a burial that its grave doesn't count" {
   with_server(() => {
@@ -79,11 +79,9 @@ test "the database lets only a free grave be reserved" {
     _ = bury(ids[0], :coffin)
     _ = bury(ids[1], :ashes)
     _ = admin().patch("/graves/{ids[2]}", `{"unusable_reason":"Tree roots"}`)
-    for id in ids[..3] {
-      expect reserve_by_sql(id) fails error.Error { status: 500, .. }
-    }
+    for id in ids[..3] { expect not commits(id, [:reserve]) }
 
-    expect reserve_by_sql(ids[3]) == 1
+    expect commits(ids[3], [:reserve])
   })
 }
 
@@ -99,7 +97,7 @@ test "no route or statement removes a reservation until its grave's last burial 
     }
 
     for burial_id in burial_ids {
-      expect release_by_sql(id) fails error.Error { status: 500, .. }
+      expect not commits(id, [:release])
       expect is_refused(release(id), "grave_used")
       expect admin().delete("/burials/{burial_id}").status() == 204
     }
@@ -108,7 +106,7 @@ test "no route or statement removes a reservation until its grave's last burial 
   })
 }
 
-// ## Transactions
+// ## Several writes in a transaction
 
 test "setting a used grave's counts to 0 and back doesn't let it be released or reserved" {
   with_server(() => {

@@ -20,8 +20,9 @@ import ./client {
   outlook_at, patch_text, plan, planned_group, planned_sections, post_graves, post_section,
   recent_coffins, release, reserve, set_use_order, status_of, today,
 }
-import ./direct_sql { import_burial, reserve_by_sql }
+import ./direct_sql { commits, import_burial }
 import ./ground { Ground, add_ground, add_growing_garden, open_graves }
+import /src/forecast as report { faith_key }
 import /src/forecast as report { faith_key }
 import /src/forecast as report { faith_key }
 import /src/forecast as report { faith_key }
@@ -967,7 +968,7 @@ test "a stored date that's years ahead holds its grave, and is otherwise left ou
   with_server(() => {
     free = add_ground("New", free: 122, took: [30], months_back: 2).free
     id = import_burial(free[0], :coffin, on)
-    _ = reserve_by_sql(free[1], on: on)
+    expect commits(free[1], [:reserve], on: on)
 
     report = forecast()
     expect report.status() == 200
@@ -1459,7 +1460,7 @@ fn import_entries_ahead(edit graves: List<ModelGrave>, edit rng: random.Rng) {
     (kind, on) = (BurialType.all[rng.below(2)], today().plus_days(days) else panic("that's a date"))
     if not it.has_room(kind) { continue }
     if it.status() == "free" and rng.chance(0.5) {
-      expect reserve_by_sql(it.id, kind, "{on}") == 1
+      expect commits(it.id, [:reserve], kind, "{on}")
       it.reservation = Entry { kind, on }
     } else {
       it.burials.push(Entry { id: import_burial(it.id, kind, "{on}"), kind, on })

@@ -1,13 +1,12 @@
 // The server starts on a database that an older build has filled. These are in the order of the
 // steps in database.stet.
-import error
 import sql
 import /src/main { with_upgraded_server }
 import ./client {
   admin, availability, bury_relative, count_labeled, each_in, forecast, is_refused, patch_text,
   reserve, set_use_order, with_token,
 }
-import ./direct_sql { release_by_sql, reserve_by_sql }
+import ./direct_sql { commits }
 
 with main
 
@@ -24,8 +23,8 @@ test "a cemetery that already has reservations takes on the rules about them" {
       (1, 'C', 1, 0, 0, null, null, null, null)
     """
   with_upgraded_server(lacking: "reservation_fits", records, () => {
-    expect reserve_by_sql(1) fails error.Error { status: 500, .. }
-    expect release_by_sql(1) fails error.Error { status: 500, .. }
+    expect not commits(1, [:reserve])
+    expect not commits(1, [:release])
     expect bury_relative(1, :coffin).status() == 201
     expect reserve(3, :coffin).status() == 201
   })
