@@ -81,7 +81,7 @@ fn show_grave(staff: RecordsStaff, edit tx: Tx, id: Int) -> GraveView {
 
 data Filter is http.Query { label: Name?, status: Status? }
 
-// This has to agree with Grave.status, and main.tests compares both with a model.
+// This has to agree with Grave.status, and tests/models/graves.tests checks both.
 fn having_status(status: Status) -> sql.Where<Graves> {
   match status {
     :unusable => "is_unusable"

@@ -10,6 +10,7 @@ import ./client {
   is_bad_field, is_refused, patch_text, plan, planned_group, post_graves, post_section,
 }
 import ./ground { add_ground }
+import /src/forecast as report { faith_key }
 
 with main
 

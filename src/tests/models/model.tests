@@ -1,8 +1,8 @@
 // A plain model of the cemetery, written from the spec's words and the README's. It calls nothing
-// of the server's. main.tests compares the two.
+// of the server's. The other files in this folder compare the two.
 import json { Json }
 import time { Date }
-import ./grave { BurialType }
+import /src/grave { BurialType }
 
 pub data Entry { id: Int = 0, kind: BurialType, on: Date }
 
