@@ -82,15 +82,21 @@ pub fn post_graves(section: Int, new_graves: [NewGrave]) -> Reply {
   admin().post("/sections/{section}/graves", "\{\"graves\":{json.encode(new_graves)}}")
 }
 
-// Adds graves that are all alike, and returns their ids.
+// Adds graves that are all alike, and returns their ids. A request takes at most 1,000.
 pub fn add_graves(section: Int, count: Int, depth: Int, ashes_spaces: Int) -> List<Int> {
-  reply = post_graves(section, List.filled_by(count, i => NewGrave {
+  new_graves = List.filled_by(count, i => NewGrave {
     label: "{depth}-{ashes_spaces}-{i}",
     depth,
     ashes_spaces,
-  }))
+  })
 
-  List.filled_by(count, i => reply.int_at("graves.{i}.id"))
+  var ids = List<Int>()
+  for batch in new_graves.chunks(1000) {
+    reply = post_graves(section, batch)
+    for i in 0..batch.size { ids.push(reply.int_at("graves.{i}.id")) }
+  }
+
+  ids
 }
 
 pub fn status_of(grave_id: Int) -> Text { admin().get("/graves/{grave_id}").text_at("status") }

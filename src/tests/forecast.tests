@@ -2,8 +2,8 @@
 import server/scenarios { day, kill, start, wait }
 import /src/main { with_server }
 import ./client {
-  NewGrave, add_graves, add_section, admin, bury, bury_relative, figures, forecast, is_refused,
-  months_ago, outlook_at, post_graves, release, reserve,
+  add_graves, add_section, admin, bury, bury_relative, figures, forecast, is_refused, months_ago,
+  outlook_at, release, reserve,
 }
 import ./ground { Ground, add_ground, add_growing_garden, open_graves }
 
@@ -211,14 +211,7 @@ test "reopened ground lasts no longer for having an old burial on its books" {
 
 test "a rising demand is projected from where it has got to, and a falling one from its average" {
   with_server(() => {
-    lawn_id = add_section("Lawn")
-    var lawn = add_graves(lawn_id, 1000, 2, 0)
-    _ = post_graves(lawn_id, List.filled_by(35, i => NewGrave {
-      label: "{i}",
-      depth: 2,
-      ashes_spaces: 0,
-    }))
-
+    var lawn = add_graves(add_section("Lawn"), 1035, 2, 0)
     var garden = add_graves(add_section("Garden"), 765, 0, 2)
     for year in 0..10 {
       open_graves(edit garden, 50 - 3 * year, :ashes, months_ago(6 + 12 * year))

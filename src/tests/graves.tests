@@ -1,6 +1,6 @@
 // Adding, listing, changing and deleting graves.
 import /src/main { with_server }
-import ./client { NewGrave, add_graves, add_section, admin, is_refused, post_graves }
+import ./client { NewGrave, add_graves, add_section, admin, is_bad_field, is_refused, post_graves }
 
 with main
 
@@ -45,5 +45,26 @@ test "a grave can be marked unusable, moved and deleted" {
     expect is_refused(admin().delete("/sections/{hill}"), "section_in_use")
     expect admin().delete(path).status() == 204
     expect admin().delete("/sections/{hill}").status() == 204
+  })
+}
+
+test "a change to a section or a grave that's refused, or is empty, leaves it as it was entered" {
+  with_server(() => {
+    east = admin().post("/sections", `{"name":"East","faith":"Muslim","use_order":2}`).body
+    entered = `{"graves":[{"label":"A1","depth":2,"ashes_spaces":1,"unusable_reason":"Rock"}]}`
+    a1 = admin().post("/sections/1/graves", entered).json_at("graves.0")
+
+    for (path, field) in [("/sections", "name"), ("/graves", "label"), ("/graves", "depth")] {
+      body = "\{\"{field}\":null}"
+      expect is_bad_field(admin().patch("{path}/1", body), field)
+      expect admin().patch("{path}/99", body).status() == 404
+    }
+
+    expect admin().patch("/graves/1", `{"section_id":99,"label":"B1"}`).status() == 404
+
+    for (path, as_entered) in [("/sections/1", east), ("/graves/1", a1)] {
+      reply = admin().patch(path, `{}`)
+      expect reply.status() == 200 and reply.body == as_entered
+    }
   })
 }
