@@ -45,9 +45,9 @@ spec fn InSection.describes(self, section: Section) -> Bool {
   @id == section.id
     and @name == section.name
     and @faith == section.faith
-    and @free.graves == with_status(section.groups, :free)
-    and @free.for_coffin == open_to_newcomers(section.groups, :coffin)
-    and @free.for_ashes == open_to_newcomers(section.groups, :ashes)
+    and @free.graves == with_status(section.tallies, :free)
+    and @free.for_coffin == open_to_newcomers(section.tallies, :coffin)
+    and @free.for_ashes == open_to_newcomers(section.tallies, :ashes)
 }
 
 // Whether `a` has to be offered first. This leaves the order of two faiths open.
@@ -125,9 +125,9 @@ spec fn look_alike(a: Section, b: Section) -> Bool {
     and a.name == b.name
     and a.faith == b.faith
     and a.use_order == b.use_order
-    and with_status(a.groups, :free) == with_status(b.groups, :free)
-    and open_to_newcomers(a.groups, :coffin) == open_to_newcomers(b.groups, :coffin)
-    and open_to_newcomers(a.groups, :ashes) == open_to_newcomers(b.groups, :ashes)
+    and with_status(a.tallies, :free) == with_status(b.tallies, :free)
+    and open_to_newcomers(a.tallies, :coffin) == open_to_newcomers(b.tallies, :coffin)
+    and open_to_newcomers(a.tallies, :ashes) == open_to_newcomers(b.tallies, :ashes)
 }
 
 // The reply can't show how many graves aren't free, or why, even by its order. This covers a field

@@ -1,19 +1,19 @@
-// Reads the records as totals, with no names in them. The database groups graves and events
-// that are alike, and supply.stet and demand.stet decide what each group counts as.
+// Reads the records as totals, with no names in them. The database counts graves and events
+// that are alike, and supply.stet and demand.stet decide what they count as.
 import sql { Row }
 import time { Date }
 import server/db { Tx }
 import ./access { Trustee }
 import ./burials
 import ./demand { Events }
-import ./supply { Group, Section }
+import ./supply { Section, Tally }
 
 data Heading is Row { id: Int, name: Text, faith: Text?, use_order: Int? }
-data GroupInSection is Row { section_id: Int, group: Group }
+data TallyInSection is Row { section_id: Int, tally: Tally }
 
 pub fn sections(edit tx: Tx) -> List<Section> {
   records = access.records_to_count()
-  groups = tx.all<GroupInSection>("""
+  tallies = tx.all<TallyInSection>("""
     select section_id, depth, ashes_spaces, coffins_buried, ashes_buried, is_reserved, is_unusable,
       count(*) as count
     from {records.graves}
@@ -29,13 +29,13 @@ pub fn sections(edit tx: Tx) -> List<Section> {
       name: heading.name,
       faith: heading.faith,
       use_order: heading.use_order,
-      groups: [],
+      tallies: [],
     }
   }
 
-  for each in groups {
+  for each in tallies {
     edit section = by_id.get(each.section_id) else panic("every grave is in a section")
-    section.groups.push(each.group)
+    section.tallies.push(each.tally)
   }
 
   by_id.values()

@@ -176,12 +176,12 @@ pub fn faith_key(section: Section) -> Text? {
 }
 
 pub fn ground_of(sections: [Section], history: History) -> Ground {
-  claim result.groups == sections.flat_map(section => section.groups)
+  claim result.tallies == sections.flat_map(section => section.tallies)
   claim result.free == supply.free_stock(sections)
   claim result.events == history.within(sections)
 
   Ground {
-    groups: sections.flat_map(section => section.groups),
+    tallies: sections.flat_map(section => section.tallies),
     free: supply.free_stock(sections),
     events: history.of(sections),
   }
@@ -194,13 +194,13 @@ pub fn trend_in(sections: [Section], history: History) -> Trend {
 }
 
 fn Report.of(ground: Ground, trend: Trend, today: Date) -> Report {
-  claim result.graves == supply.counts(ground.groups)
+  claim result.graves == supply.counts(ground.tallies)
   claim result.months_observed == demand.months_observed(ground.events, today)
   claim result.coffin == TypeReport.of(ground, :coffin, trend, today)
   claim result.ashes == TypeReport.of(ground, :ashes, trend, today)
 
   Report {
-    graves: supply.counts(ground.groups),
+    graves: supply.counts(ground.tallies),
     months_observed: demand.months_observed(ground.events, today),
     coffin: TypeReport.of(ground, :coffin, trend, today),
     ashes: TypeReport.of(ground, :ashes, trend, today),
@@ -220,8 +220,8 @@ fn TypeReport.of(ground: Ground, kind: BurialType, trend: Trend, today: Date) ->
     == ground.outlook(kind, Trend {}, today).years_remaining
   claim result.shift_percent_per_year.units == trend.of(kind)
   claim result.free_graves == ground.free.taking(kind)
-  claim if supply.none_overfilled(ground.groups) {
-    result.room_in_family_graves == supply.left_to_families(ground.groups, kind)
+  claim if supply.none_overfilled(ground.tallies) {
+    result.room_in_family_graves == supply.left_to_families(ground.tallies, kind)
   }
 
   // The demand that's shown is the one that the years come from.
@@ -240,7 +240,7 @@ fn TypeReport.of(ground: Ground, kind: BurialType, trend: Trend, today: Date) ->
     years_remaining_without_shift: ground.outlook(kind, Trend {}, today).years_remaining,
     shift_percent_per_year: Percent.units(change),
     free_graves: ground.free.taking(kind),
-    room_in_family_graves: supply.family_room(ground.groups, kind),
+    room_in_family_graves: supply.family_room(ground.tallies, kind),
     demand: Demands {
       new_grave_burials: Demand.of(events, kind, :new_grave_burials, months, change),
       family_grave_burials: Demand.of(events, kind, :family_grave_burials, months, change),

@@ -4,10 +4,10 @@ import time { Date }
 import ./demand { Events }
 import ./grave { BurialType }
 import ./projection { Pace, Rate, Takings, Trend }
-import ./supply { Group, Stock }
+import ./supply { Stock, Tally }
 
 // One section, or several taken together.
-pub data Ground { groups: List<Group>, free: Stock, events: List<Events> }
+pub data Ground { tallies: List<Tally>, free: Stock, events: List<Events> }
 
 pub type Verdict = not_offered | none_free | no_recent_demand | runs_out | over_100_years
 pub type Years = Decimal(1)
@@ -106,7 +106,7 @@ pub fn Ground.outlook(self, kind: BurialType, trend: Trend, today: Date) -> Outl
   }
 
   if @free.taking(kind) == 0 {
-    is_offered = @groups.any(group => group.grave.is_made_for(kind))
+    is_offered = @tallies.any(tally => tally.grave.is_made_for(kind))
     return if is_offered {
       Outlook { outlook: :none_free, years_remaining: 0 }
     } else {

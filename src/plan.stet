@@ -113,11 +113,11 @@ fn faith_plans(
 }
 
 spec fn free_for(sections: [Section], kind: BurialType) -> Int {
-  sections.sum(section => supply.open_to_newcomers(section.groups, kind))
+  sections.sum(section => supply.open_to_newcomers(section.tallies, kind))
 }
 
 spec fn free_in_all(sections: [Section]) -> Int {
-  sections.sum(section => supply.with_status(section.groups, :free))
+  sections.sum(section => supply.with_status(section.tallies, :free))
 }
 
 // Whether trustees can rely on this, if the group has `free` graves that take this type.

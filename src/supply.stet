@@ -3,10 +3,10 @@ import json { Json }
 import sql { Row }
 import ./grave { BurialType, Grave, Status }
 
-// Some graves that are all alike.
-pub data Group is Row { grave: Grave, count: Size }
+// A count of graves that are all alike.
+pub data Tally is Row { grave: Grave, count: Size }
 
-pub data Section { id: Int, name: Text, faith: Text?, use_order: Int?, groups: List<Group> }
+pub data Section { id: Int, name: Text, faith: Text?, use_order: Int?, tallies: List<Tally> }
 
 // The sections that are open to anyone.
 pub fn general(sections: [Section]) -> List<Section> {
@@ -24,30 +24,30 @@ pub data Counts {
 
 pub Counts is Json
 
-pub spec fn with_status(groups: [Group], status: Status) -> Int {
-  groups.sum(group => if group.grave.status() == status { group.count } else { 0 })
+pub spec fn with_status(tallies: [Tally], status: Status) -> Int {
+  tallies.sum(tally => if tally.grave.status() == status { tally.count } else { 0 })
 }
 
-pub fn counts(groups: [Group]) -> Counts {
+pub fn counts(tallies: [Tally]) -> Counts {
   // Every grave is counted exactly once, under its own status.
-  claim result.total == groups.sum(group => group.count)
+  claim result.total == tallies.sum(tally => tally.count)
   claim result.total
     == result.free + result.reserved + result.partly_used + result.full + result.unusable
-  claim result.free == with_status(groups, :free)
-  claim result.reserved == with_status(groups, :reserved)
-  claim result.partly_used == with_status(groups, :partly_used)
-  claim result.full == with_status(groups, :full)
-  claim result.unusable == with_status(groups, :unusable)
+  claim result.free == with_status(tallies, :free)
+  claim result.reserved == with_status(tallies, :reserved)
+  claim result.partly_used == with_status(tallies, :partly_used)
+  claim result.full == with_status(tallies, :full)
+  claim result.unusable == with_status(tallies, :unusable)
 
   var counted = Counts {}
-  for group in groups {
-    counted.total += group.count
-    match group.grave.status() {
-      :free => counted.free += group.count
-      :reserved => counted.reserved += group.count
-      :partly_used => counted.partly_used += group.count
-      :full => counted.full += group.count
-      :unusable => counted.unusable += group.count
+  for tally in tallies {
+    counted.total += tally.count
+    match tally.grave.status() {
+      :free => counted.free += tally.count
+      :reserved => counted.reserved += tally.count
+      :partly_used => counted.partly_used += tally.count
+      :full => counted.full += tally.count
+      :unusable => counted.unusable += tally.count
     }
   }
 
@@ -55,30 +55,30 @@ pub fn counts(groups: [Group]) -> Counts {
 }
 
 // The spaces for this type that are left in usable graves that are reserved or have a burial.
-pub spec fn left_to_families(groups: [Group], kind: BurialType) -> Int {
-  groups.sum(group => {
+pub spec fn left_to_families(tallies: [Tally], kind: BurialType) -> Int {
+  tallies.sum(tally => {
     Grave { depth, ashes_spaces, coffins_buried, ashes_buried, is_reserved, is_unusable } =
-      group.grave
+      tally.grave
     is_held = is_reserved or coffins_buried > 0 or ashes_buried > 0
     left = if kind == :coffin { depth - coffins_buried } else { ashes_spaces - ashes_buried }
-    if is_held and not is_unusable { left * group.count } else { 0 }
+    if is_held and not is_unusable { left * tally.count } else { 0 }
   })
 }
 
 // The database refuses an overfilled grave.
-pub spec fn none_overfilled(groups: [Group]) -> Bool {
-  every group in groups {
-    group.grave.coffins_buried <= group.grave.depth
-      and group.grave.ashes_buried <= group.grave.ashes_spaces
+pub spec fn none_overfilled(tallies: [Tally]) -> Bool {
+  every tally in tallies {
+    tally.grave.coffins_buried <= tally.grave.depth
+      and tally.grave.ashes_buried <= tally.grave.ashes_spaces
   }
 }
 
 // How many more burials of this type fit in graves that families hold. That's never supply.
-pub fn family_room(groups: [Group], kind: BurialType) -> Int {
-  claim if none_overfilled(groups) { result == left_to_families(groups, kind) }
+pub fn family_room(tallies: [Tally], kind: BurialType) -> Int {
+  claim if none_overfilled(tallies) { result == left_to_families(tallies, kind) }
 
-  groups.sum(group => match group.grave.status() {
-    :reserved | :partly_used => group.grave.room(kind) * group.count
+  tallies.sum(tally => match tally.grave.status() {
+    :reserved | :partly_used => tally.grave.room(kind) * tally.count
     :free | :full | :unusable => 0
   })
 }
@@ -105,21 +105,21 @@ spec fn is_open_to_newcomers(grave: Grave, kind: BurialType) -> Bool {
     and (if kind == :coffin { grave.depth > 0 } else { grave.ashes_spaces > 0 })
 }
 
-pub spec fn open_to_newcomers(groups: [Group], kind: BurialType) -> Int {
-  groups.sum(group => if is_open_to_newcomers(group.grave, kind) { group.count } else { 0 })
+pub spec fn open_to_newcomers(tallies: [Tally], kind: BurialType) -> Int {
+  tallies.sum(tally => if is_open_to_newcomers(tally.grave, kind) { tally.count } else { 0 })
 }
 
-fn Stock.add_free(edit self, groups: [Group]) {
-  claim @taking(:coffin) == (old self).taking(:coffin) + open_to_newcomers(groups, :coffin)
-  claim @taking(:ashes) == (old self).taking(:ashes) + open_to_newcomers(groups, :ashes)
-  claim @total() == (old self).total() + with_status(groups, :free)
+fn Stock.add_free(edit self, tallies: [Tally]) {
+  claim @taking(:coffin) == (old self).taking(:coffin) + open_to_newcomers(tallies, :coffin)
+  claim @taking(:ashes) == (old self).taking(:ashes) + open_to_newcomers(tallies, :ashes)
+  claim @total() == (old self).total() + with_status(tallies, :free)
 
-  for group in groups {
-    if group.grave.status() != :free { continue }
-    match (group.grave.room(:coffin) > 0, group.grave.room(:ashes) > 0) {
-      (true, true) => @either += group.count
-      (true, false) => @coffin_only += group.count
-      (false, true) => @ashes_only += group.count
+  for tally in tallies {
+    if tally.grave.status() != :free { continue }
+    match (tally.grave.room(:coffin) > 0, tally.grave.room(:ashes) > 0) {
+      (true, true) => @either += tally.count
+      (true, false) => @coffin_only += tally.count
+      (false, true) => @ashes_only += tally.count
       (false, false) => panic("the database refuses a grave that has no space")
     }
   }
@@ -128,18 +128,18 @@ fn Stock.add_free(edit self, groups: [Group]) {
 pub fn free_stock(sections: [Section]) -> Stock {
   // Room in a family's grave is never supply.
   claim result.taking(:coffin)
-    == sections.sum(section => open_to_newcomers(section.groups, :coffin))
-  claim result.taking(:ashes) == sections.sum(section => open_to_newcomers(section.groups, :ashes))
-  claim result.total() == sections.sum(section => with_status(section.groups, :free))
+    == sections.sum(section => open_to_newcomers(section.tallies, :coffin))
+  claim result.taking(:ashes) == sections.sum(section => open_to_newcomers(section.tallies, :ashes))
+  claim result.total() == sections.sum(section => with_status(section.tallies, :free))
 
   var stock = Stock {}
-  for section in sections { stock.add_free(section.groups) }
+  for section in sections { stock.add_free(section.tallies) }
   stock
 }
 
 pub spec fn open_to_anyone(sections: [Section], kind: BurialType) -> Int {
   sections.sum(section => if section.faith is none {
-    open_to_newcomers(section.groups, kind)
+    open_to_newcomers(section.tallies, kind)
   } else {
     0
   })
@@ -147,7 +147,7 @@ pub spec fn open_to_anyone(sections: [Section], kind: BurialType) -> Int {
 
 pub spec fn free_in_general(sections: [Section]) -> Int {
   sections.sum(section => if section.faith is none {
-    with_status(section.groups, :free)
+    with_status(section.tallies, :free)
   } else {
     0
   })

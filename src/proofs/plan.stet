@@ -21,9 +21,9 @@ proof fn fewer_fit(pace: Pace, months: [Int; 2], fewer: [Int; 2], graves: Int) {
 
 spec fn are_members(members: [Member], sections: [Section]) -> Bool {
   members.size == sections.size and every i, section in sections {
-    members[i].free.taking(:coffin) == supply.open_to_newcomers(section.groups, :coffin)
-      and members[i].free.taking(:ashes) == supply.open_to_newcomers(section.groups, :ashes)
-      and members[i].free.total() == supply.with_status(section.groups, :free)
+    members[i].free.taking(:coffin) == supply.open_to_newcomers(section.tallies, :coffin)
+      and members[i].free.taking(:ashes) == supply.open_to_newcomers(section.tallies, :ashes)
+      and members[i].free.total() == supply.with_status(section.tallies, :free)
   }
 }
 

@@ -125,7 +125,7 @@ fn expect_read_as(pattern: Str, plain: Str, expected: [Int]) {
 }
 
 fn key_of_faith(faith: Str) -> Text? {
-  faith_key(Section { id: 1, name: "East", faith, use_order: none, groups: [] })
+  faith_key(Section { id: 1, name: "East", faith, use_order: none, tallies: [] })
 }
 
 test "the database and the server ignore just the same characters, and agree on spaces and apostrophes" {
