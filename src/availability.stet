@@ -5,8 +5,8 @@ import server/http { SignedIn }
 import server/verbs { Verbs }
 import ./access { Caller }
 import ./census
-import ./forecast
-import ./supply { Section, Stock, free_in_general, open_to_anyone, open_to_newcomers, with_status }
+import ./groups { faith_key, free_in_general, open_to_anyone }
+import ./supply { Section, Stock, open_to_newcomers, with_status }
 
 pub fn add_routes(edit router: http.Router<Caller>) {
   // Comparing the faiths of many thousands of sections can pass the usual limit.
@@ -52,7 +52,7 @@ spec fn InSection.describes(self, section: Section) -> Bool {
 
 // Whether `a` has to be offered first. This leaves the order of two faiths open.
 spec fn comes_before(a: Section, b: Section) -> Bool {
-  if forecast.faith_key(a) != forecast.faith_key(b) { return a.faith is none }
+  if faith_key(a) != faith_key(b) { return a.faith is none }
   if a.use_order == b.use_order { return a.id < b.id }
   first = a.use_order else return false
   second = b.use_order else return true
@@ -86,8 +86,8 @@ fn Availability.of(sections: [Section]) -> Availability {
   }
 
   Availability {
-    general: Free.of(supply.general_stock(sections)),
-    sections: in_order_of_use(sections.map(Listing.of)).map(listing => listing.shown),
+    general: Free.of(groups.general_stock(sections)),
+    sections: by_use_order_then_id(sections.map(Listing.of)).map(listing => listing.shown),
   }
 }
 
@@ -102,20 +102,20 @@ fn Listing.of(section: Section) -> Listing {
       faith: section.faith,
       free: Free.of(supply.free_stock([section])),
     },
-    faith_key: forecast.faith_key(section),
+    faith_key: faith_key(section),
     use_order: section.use_order,
   }
 }
 
 // The general sections come first. The faiths follow in the order of their first sections, as in
 // the forecast. A tie goes to the lower id, and not to the busier section as in the plan, since a
-// funeral director isn't to learn anything about demand.
-fn in_order_of_use(listings: [Listing]) -> List<Listing> {
-  groups = listings.group_by(listing => listing.faith_key)
+// funeral director isn't to learn anything about demand (rule 7).
+fn by_use_order_then_id(listings: [Listing]) -> List<Listing> {
+  by_faith = listings.group_by(listing => listing.faith_key)
   listings.sorted_by(listing => {
-    peers = groups.get(listing.faith_key) else panic("every section is in a group")
+    peers = by_faith.get(listing.faith_key) else panic("every section is in a group")
     group = (listing.faith_key is not none, peers[0].shown.id)
-    (group, listing.use_order is none, listing.use_order else 0, listing.shown.id)
+    (group, groups.use_rank(listing.use_order), listing.shown.id)
   })
 }
 

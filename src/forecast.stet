@@ -8,8 +8,8 @@ import server/verbs { Verbs }
 import ./access { Caller, Trustee }
 import ./census { History }
 import ./demand { Events, Kind }
-import ./fields
 import ./grave { BurialType }
+import ./groups { FaithGroup, faith_key, ground_of, trend_in }
 import ./outlook { Ground, Outlook, Years }
 import ./projection { Change, Months, Trend }
 import ./shift
@@ -80,13 +80,13 @@ fn show_forecast(trustee: Trustee, edit tx: Tx) -> Forecast {
 fn Forecast.of(sections: [Section], history: History, today: Date) -> Forecast {
   claim result.as_of == today
   claim result.general == general_report(sections, history, today)
-  claim result.faiths == faith_reports(by_faith(sections).values(), history, today)
+  claim result.faiths == faith_reports(groups.dedicated(sections), history, today)
   claim result.sections == section_reports(sections, history, today)
 
   Forecast {
     as_of: today,
     general: general_report(sections, history, today),
-    faiths: faith_reports(by_faith(sections).values(), history, today),
+    faiths: faith_reports(groups.dedicated(sections), history, today),
     sections: section_reports(sections, history, today),
   }
 }
@@ -96,27 +96,28 @@ fn general_report(sections: [Section], history: History, today: Date) -> Report 
 
   // It has the graves, the events and the shift of just the sections with no faith.
   claim result == Report.of(ground_of(members, history), trend_in(members, history), today)
-  claim result.coffin.free_graves == supply.open_to_anyone(sections, :coffin)
-  claim result.ashes.free_graves == supply.open_to_anyone(sections, :ashes)
+  claim result.coffin.free_graves == groups.open_to_anyone(sections, :coffin)
+  claim result.ashes.free_graves == groups.open_to_anyone(sections, :ashes)
 
-  general = supply.general(sections)
+  general = groups.general(sections)
   Report.of(ground_of(general, history), trend_in(general, history), today)
 }
 
-fn faith_reports(groups: [List<Section>], history: History, today: Date) -> List<FaithReport> {
-  spec dedicated = groups.filter(members => members.first()?.faith is not none)
-
+fn faith_reports(faiths: [FaithGroup], history: History, today: Date) -> List<FaithReport> {
   // Each faith has one report, with the graves, the events and the shift of just its sections.
-  claim result.size == dedicated.size
-  claim every i, members in dedicated {
-    result[i].faith == members[0].faith
+  claim result.size == faiths.size
+  claim every i, group in faiths {
+    result[i].faith == group.faith
       and result[i].report.value
-        == Report.of(ground_of(members, history), trend_in(members, history), today)
+        == Report.of(ground_of(group.sections, history), trend_in(group.sections, history), today)
   }
 
-  groups.filter(members => members.first()?.faith is not none).map(members => FaithReport {
-    faith: members[0].faith else panic("these sections are dedicated"),
-    report: Flat(Report.of(ground_of(members, history), trend_in(members, history), today)),
+  faiths.map(group => {
+    FaithGroup { faith, sections } = group
+    FaithReport {
+      faith,
+      report: Flat(Report.of(ground_of(sections, history), trend_in(sections, history), today)),
+    }
   })
 }
 
@@ -137,11 +138,11 @@ fn section_reports(sections: [Section], history: History, today: Date) -> List<S
       == Report.of(ground_of([section], history), trend_in(peers, history), today)
   }
 
-  groups = by_faith(sections)
+  by_faith = groups.by_faith(sections)
   var trends = Map<Text?, Trend>()
-  for key, members in groups {
+  for key, members in by_faith {
     invariant every known, trend in trends {
-      groups.get(known) is some(peers) and trend == trend_in(peers, history)
+      by_faith.get(known) is some(peers) and trend == trend_in(peers, history)
     }
 
     trends[key] = trend_in(members, history)
@@ -156,41 +157,6 @@ fn section_reports(sections: [Section], history: History, today: Date) -> List<S
       report: Flat(Report.of(ground_of([section], history), trend, today)),
     }
   })
-}
-
-// The general sections are under none.
-pub fn by_faith(sections: [Section]) -> Map<Text?, List<Section>> {
-  claim every section in sections { result.has(faith_key(section)) }
-  claim every key, members in result {
-    members.size > 0 and members == sections.filter(section => faith_key(section) == key)
-  }
-
-  sections.group_by(faith_key)
-}
-
-// "Muslim" and "muslim" are one faith.
-pub fn faith_key(section: Section) -> Text? {
-  claim if section.faith is some(faith) { result == fields.name_key(faith) } else { result is none }
-
-  section.faith.map(faith => fields.name_key(faith))
-}
-
-pub fn ground_of(sections: [Section], history: History) -> Ground {
-  claim result.tallies == sections.flat_map(section => section.tallies)
-  claim result.free == supply.free_stock(sections)
-  claim result.events == history.within(sections)
-
-  Ground {
-    tallies: sections.flat_map(section => section.tallies),
-    free: supply.free_stock(sections),
-    events: history.of(sections),
-  }
-}
-
-pub fn trend_in(sections: [Section], history: History) -> Trend {
-  claim result == shift.trend(history.of(sections))
-
-  shift.trend(history.of(sections))
 }
 
 fn Report.of(ground: Ground, trend: Trend, today: Date) -> Report {

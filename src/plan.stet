@@ -13,8 +13,8 @@ import ./access { Caller, Trustee }
 import ./census { History }
 import ./demand { Events }
 import ./filling { Course, Member, Outcome, Share, both_fit }
-import ./forecast
 import ./grave { BurialType }
+import ./groups { FaithGroup, ground_of, trend_in }
 import ./outlook { Outlook }
 import ./projection { Pace, Trend, horizon_months }
 import ./supply { Section }
@@ -83,32 +83,30 @@ fn Plan.of(sections: [Section], history: History, terms: Terms, today: Date) -> 
   // Each group's plan is made from its own sections, and from no others.
   claim result.general
     == GroupPlan.of(sections.filter(section => section.faith is none), history, terms, today)
-  claim result.faiths == faith_plans(forecast.by_faith(sections).values(), history, terms, today)
+  claim result.faiths == faith_plans(groups.dedicated(sections), history, terms, today)
 
   Plan {
     as_of: today,
-    general: GroupPlan.of(supply.general(sections), history, terms, today),
-    faiths: faith_plans(forecast.by_faith(sections).values(), history, terms, today),
+    general: GroupPlan.of(groups.general(sections), history, terms, today),
+    faiths: faith_plans(groups.dedicated(sections), history, terms, today),
   }
 }
 
 fn faith_plans(
-  groups: [List<Section>],
+  faiths: [FaithGroup],
   history: History,
   terms: Terms,
   today: Date,
 ) -> List<FaithPlan> {
-  spec dedicated = groups.filter(members => members.first()?.faith is not none)
-
-  claim result.size == dedicated.size
-  claim every i, members in dedicated {
-    result[i].faith == members[0].faith
-      and result[i].plan.value == GroupPlan.of(members, history, terms, today)
+  claim result.size == faiths.size
+  claim every i, group in faiths {
+    result[i].faith == group.faith
+      and result[i].plan.value == GroupPlan.of(group.sections, history, terms, today)
   }
 
-  groups.filter(members => members.first()?.faith is not none).map(members => FaithPlan {
-    faith: members[0].faith else panic("these sections are dedicated"),
-    plan: Flat(GroupPlan.of(members, history, terms, today)),
+  faiths.map(group => FaithPlan {
+    faith: group.faith,
+    plan: Flat(GroupPlan.of(group.sections, history, terms, today)),
   })
 }
 
@@ -156,8 +154,7 @@ spec fn SectionPlan.describes(self, section: Section, history: History) -> Bool 
 }
 
 fn GroupPlan.of(sections: [Section], history: History, terms: Terms, today: Date) -> GroupPlan {
-  spec pace =
-    forecast.ground_of(sections, history).pace(forecast.trend_in(sections, history), today)
+  spec pace = ground_of(sections, history).pace(trend_in(sections, history), today)
 
   claim result.coffin.is_true_to(pace, :coffin, free_for(sections, :coffin), terms, today)
   claim result.ashes.is_true_to(pace, :ashes, free_for(sections, :ashes), terms, today)
@@ -177,13 +174,13 @@ fn GroupPlan.of(sections: [Section], history: History, terms: Terms, today: Date
   )
 
   claim result.sections.size == sections.size
-  claim every i, section in in_order_of_use(sections, history) {
+  claim every i, section in by_use_order_then_demand(sections, history) {
     result.sections[i].describes(section, history)
   }
 
-  ground = forecast.ground_of(sections, history)
-  trend = forecast.trend_in(sections, history)
-  ordered = in_order_of_use(sections, history)
+  ground = ground_of(sections, history)
+  trend = trend_in(sections, history)
+  ordered = by_use_order_then_demand(sections, history)
   members = members_of(ordered, history, ground.events)
   found = filling.run(members, ground.pace(trend, today), 12 * terms.years)
   coffin = GroupNeed.of(ground.outlook(:coffin, trend, today), found.coffin, terms, today)
@@ -215,13 +212,15 @@ fn GroupPlan.of(sections: [Section], history: History, terms: Terms, today: Date
   }
 }
 
-fn in_order_of_use(sections: [Section], history: History) -> List<Section> {
+// A tie goes to the busier section, where families already go. Availability mustn't use this order,
+// since it would show demand to funeral directors (rule 7).
+fn by_use_order_then_demand(sections: [Section], history: History) -> List<Section> {
   claim is_permutation(result, sections)
 
   sections.sorted_by(section => {
     events = history.of([section])
     taken = BurialType.all.sum(kind => demand.last_twelve_months(events, kind, :free_graves_taken))
-    (section.use_order is none, section.use_order else 0, -taken, section.id)
+    (groups.use_rank(section.use_order), -taken, section.id)
   })
 }
 
@@ -276,7 +275,7 @@ fn SectionPlan.of(
 ) -> SectionPlan {
   claim result.describes(section, history)
 
-  ground = forecast.ground_of([section], history)
+  ground = ground_of([section], history)
   SectionPlan {
     id: section.id,
     name: section.name,

@@ -8,11 +8,6 @@ pub data Tally is Row { grave: Grave, count: Size }
 
 pub data Section { id: Int, name: Text, faith: Text?, use_order: Int?, tallies: List<Tally> }
 
-// The sections that are open to anyone.
-pub fn general(sections: [Section]) -> List<Section> {
-  sections.filter(section => section.faith is none)
-}
-
 pub data Counts {
   total: Size = 0,
   free: Size = 0,
@@ -135,29 +130,4 @@ pub fn free_stock(sections: [Section]) -> Stock {
   var stock = Stock {}
   for section in sections { stock.add_free(section.tallies) }
   stock
-}
-
-pub spec fn open_to_anyone(sections: [Section], kind: BurialType) -> Int {
-  sections.sum(section => if section.faith is none {
-    open_to_newcomers(section.tallies, kind)
-  } else {
-    0
-  })
-}
-
-pub spec fn free_in_general(sections: [Section]) -> Int {
-  sections.sum(section => if section.faith is none {
-    with_status(section.tallies, :free)
-  } else {
-    0
-  })
-}
-
-pub fn general_stock(sections: [Section]) -> Stock {
-  // Room in a dedicated section is never general supply.
-  claim result.taking(:coffin) == open_to_anyone(sections, :coffin)
-  claim result.taking(:ashes) == open_to_anyone(sections, :ashes)
-  claim result.total() == free_in_general(sections)
-
-  free_stock(general(sections))
 }

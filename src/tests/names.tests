@@ -2,7 +2,7 @@
 import json
 import server/db
 import server/test_db
-import /src/forecast as report { faith_key }
+import /src/groups { faith_key }
 import /src/main { with_server }
 import /src/supply { Section }
 import ./client {
@@ -10,7 +10,6 @@ import ./client {
   is_bad_field, is_refused, patch_text, plan, planned_group, post_graves, post_section,
 }
 import ./ground { add_ground }
-import /src/forecast as report { faith_key }
 
 with main
 
