@@ -2,7 +2,7 @@
 import sql { Row }
 import time { Date }
 import ./grave { BurialType }
-import ./projection { Change, Months, Rate, Takings }
+import ./projection { Change, Months, Rate, Taken, Takings }
 
 pub const recent_years = 5
 
@@ -123,14 +123,12 @@ pub fn takings(
   claim result.rate() == rate_taken(history, burial_type, observed, change)
 
   Period { years, months } = period(history, burial_type, :free_graves_taken, observed)
-  (of_own, of_either) = taken_by_sort(history, burial_type, years)
-  Takings { of_own, of_either, months, change }
+  Takings { graves: taken_by_sort(history, burial_type, years), months, change }
 }
 
-// Of the free graves that went to this type of burial in the last so many years, returns how many
-// were made only for it, and how many for either.
-pub fn taken_by_sort(history: [Events], burial_type: BurialType, years: Int) -> (Size, Size) {
-  claim result.0 + result.1 == taken_within(history, burial_type, years)
+// The free graves that went to this type of burial in the last so many years.
+pub fn taken_by_sort(history: [Events], burial_type: BurialType, years: Int) -> Taken {
+  claim result.of_own + result.of_either == taken_within(history, burial_type, years)
 
   var of_own: Size = 0, of_either: Size = 0
   for events in history {
@@ -138,7 +136,7 @@ pub fn taken_by_sort(history: [Events], burial_type: BurialType, years: Int) -> 
     if events.grave_takes_either { of_either += events.count } else { of_own += events.count }
   }
 
-  (of_own, of_either)
+  Taken { of_own, of_either }
 }
 
 // The years whose free graves taken say how a group's demand is shared among its sections. Unlike

@@ -21,7 +21,7 @@ test "each event goes to its own kinds of demand, for five years" {
   ]
   expect Kind.all.map(kind => recent(history, :coffin, kind)) == [110, 1000, 1, 11]
   expect Kind.all.all(kind => recent(history, :ashes, kind) == 0)
-  expect takings(history, :coffin, 60, 0) == Takings { of_either: 11, months: 60 }
+  expect takings(history, :coffin, 60, 0) == Takings { graves: Taken { of_either: 11 }, months: 60 }
 }
 
 // Returns the months of the period that sets the rate.

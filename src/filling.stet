@@ -2,16 +2,14 @@
 part proofs/filling
 
 import ./grave { BurialType }
-import ./projection { Pace, Rate, horizon_months, level_in, level_over, other }
+import ./projection { Pace, Rate, Taken, horizon_months, level_in, level_over, other }
 import ./supply { Stock }
 
-// A section's weight in its group's demand for one type of burial: the free graves that it took
-// that were made only for that type, and those that were made for either.
-pub data Share { of_own: Size = 0, of_either: Size = 0 }
+// One of a group's sections. The graves that a type of burial took there are its weight in the
+// group's demand for that type.
+pub data Member { free: Stock, coffin: Taken = Taken {}, ashes: Taken = Taken {} }
 
-pub data Member { free: Stock, coffin: Share = Share {}, ashes: Share = Share {} }
-
-fn Member.of(self, kind: BurialType) -> Share {
+fn Member.of(self, kind: BurialType) -> Taken {
   match kind {
     :coffin => @coffin
     :ashes => @ashes
@@ -185,17 +183,13 @@ fn divisor(members: [Member], pace: Pace, kind: BurialType) -> Parts {
   claim result * pace.of(kind).total()
     == pace.of(kind).months * weight_of(members, kind) * pace.of(kind).total()
 
-  weight = members.sum(member => member.of(kind).of_own + member.of(kind).of_either)
+  weight = members.sum(member => member.of(kind).total())
   if weight == 0 and pace.of(kind).total() > 0 { panic("a demand has a section to go to") }
   i128(pace.of(kind).months) * max(weight, 1)
 }
 
-fn Side.new(own: Parts, share: Share, per_weight: Parts) -> Side {
-  Side {
-    own,
-    wants: per_weight * (share.of_own + share.of_either),
-    wants_own: per_weight * share.of_own,
-  }
+fn Side.new(own: Parts, taken: Taken, per_weight: Parts) -> Side {
+  Side { own, wants: per_weight * taken.total(), wants_own: per_weight * taken.of_own }
 }
 
 fn Outcome.of(sites: [Site], kind: BurialType, unmet: Unmet, grave: Parts) -> Outcome {

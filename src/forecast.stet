@@ -11,7 +11,7 @@ import ./demand { Events, Kind }
 import ./grave { BurialType }
 import ./groups { FaithGroup, faith_key, ground_of, trend_in }
 import ./outlook { Ground, Outlook, Years }
-import ./projection { Change, Months, Trend }
+import ./projection { Change, Months, Rate, Trend }
 import ./shift
 import ./supply { Counts, Section }
 
@@ -54,10 +54,16 @@ data Demands is Json {
   free_graves_taken: Demand,
 }
 
-type Rate = Decimal(1)
+// A yearly figure as it's shown, to the nearest tenth.
+type PerYear = Decimal(1)
 
 // `projected` has a number for each of the next ten years.
-data Demand is Json { recent: Int, last_twelve_months: Int, per_year: Rate, projected: List<Rate> }
+data Demand is Json {
+  recent: Int,
+  last_twelve_months: Int,
+  per_year: PerYear,
+  projected: List<PerYear>,
+}
 
 fn show_forecast(trustee: Trustee, edit tx: Tx) -> Forecast {
   // The reply is the forecast for the records that were read, as of the day that dated their
@@ -217,16 +223,11 @@ fn TypeReport.of(ground: Ground, kind: BurialType, trend: Trend, today: Date) ->
 }
 
 // Whether this is the yearly rate to the nearest tenth. `level` is in thousandths of it.
-spec fn is_yearly(shown: Rate, count: Int, months: Int, level: Int) -> Bool {
+spec fn is_yearly(shown: PerYear, count: Int, months: Int, level: Int) -> Bool {
   2 * (shown.units * months * 100 - count * 12 * level).abs() <= months * 100
 }
 
-spec fn Demand.shows_takings(
-  self,
-  events: [Events],
-  kind: BurialType,
-  rate: projection.Rate,
-) -> Bool {
+spec fn Demand.shows_takings(self, events: [Events], kind: BurialType, rate: Rate) -> Bool {
   @recent == demand.taken_within(events, kind, 5)
     and @last_twelve_months == demand.taken_within(events, kind, 1)
     and is_yearly(@per_year, rate.count, rate.period, 1000)
@@ -265,9 +266,9 @@ fn Demand.of(
 }
 
 // `level` is in thousandths of the recent rate.
-fn yearly(count: Int, months: Int, level: Int) -> Rate {
+fn yearly(count: Int, months: Int, level: Int) -> PerYear {
   claim if months > 0 { is_yearly(result, count, months, level) }
 
-  Rate.from_ratio(count * 12 * level, months * 1000, :half_up)
-    else panic("a count of rows fits a Rate")
+  PerYear.from_ratio(count * 12 * level, months * 1000, :half_up)
+    else panic("a count of rows fits a PerYear")
 }

@@ -12,7 +12,7 @@ import server/verbs { Verbs }
 import ./access { Caller, Trustee }
 import ./census { History }
 import ./demand { Events }
-import ./filling { Course, Member, Outcome, Share, both_fit }
+import ./filling { Course, Member, Outcome, both_fit }
 import ./grave { BurialType }
 import ./groups { FaithGroup, ground_of, trend_in }
 import ./outlook { Outlook }
@@ -231,14 +231,9 @@ fn members_of(sections: [Section], history: History, group_events: [Events]) -> 
   ashes_years = demand.years_for_shares(group_events, :ashes)
   sections.map(section => Member {
     free: supply.free_stock([section]),
-    coffin: share_of(history.of([section]), :coffin, coffin_years),
-    ashes: share_of(history.of([section]), :ashes, ashes_years),
+    coffin: demand.taken_by_sort(history.of([section]), :coffin, coffin_years),
+    ashes: demand.taken_by_sort(history.of([section]), :ashes, ashes_years),
   })
-}
-
-fn share_of(events: [Events], kind: BurialType, years: Int) -> Share {
-  (of_own, of_either) = demand.taken_by_sort(events, kind, years)
-  Share { of_own, of_either }
 }
 
 // The plan's months replace the forecast's, where it has any.

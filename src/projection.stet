@@ -55,15 +55,20 @@ pub spec fn Rate.is_met(self, graves: Int, months: Int) -> Bool {
   @count * level_over(@change, months) <= 1000 * graves * @period
 }
 
-// The free graves that were taken for one type of burial over a number of months. Some were made
-// only for that type, and some for either.
-pub data Takings { of_own: Size = 0, of_either: Size = 0, months: Months = 12, change: Change = 0 }
+// Free graves that went to one type of burial, by their sort: those that were made only for that
+// type, and those that were made for either.
+pub data Taken { of_own: Size = 0, of_either: Size = 0 }
+
+pub fn Taken.total(self) -> Int { @of_own + @of_either }
+
+// A type's demand for free graves: those that it took in so many months, and how that's changing.
+pub data Takings { graves: Taken = Taken {}, months: Months = 12, change: Change = 0 }
 pub type Months = Int where 1 <= it <= 60
 
-pub fn Takings.total(self) -> Int { @of_own + @of_either }
+pub fn Takings.total(self) -> Int { @graves.total() }
 
 pub spec fn Takings.rate(self) -> Rate {
-  Rate { count: @of_own + @of_either, period: @months, change: @change }
+  Rate { count: @graves.of_own + @graves.of_either, period: @months, change: @change }
 }
 
 pub data Pace { coffin: Takings, ashes: Takings }
@@ -89,8 +94,8 @@ fn Pace.parts_per_grave(self) -> Int { 1000 * @coffin.months * @ashes.months }
 // A month's demand for one type of burial, in those parts.
 spec fn wanted_in(pace: Pace, kind: BurialType, month: Int) -> Int {
   takings = pace.of(kind)
-  (takings.of_own + takings.of_either) * (1000 + takings.change * min(month / 12 + 1, 10))
-    * pace.of(other(kind)).months
+  (takings.graves.of_own + takings.graves.of_either)
+    * (1000 + takings.change * min(month / 12 + 1, 10)) * pace.of(other(kind)).months
 }
 
 spec fn wanted_by(pace: Pace, kind: BurialType, months: Int) -> Int {
@@ -122,7 +127,7 @@ fn serve(edit own: Size, edit either: Size, pace: Pace, kind: BurialType, month:
     return false
   }
 
-  from_own = max(min(takings.of_own * rate, own), wanted - either)
+  from_own = max(min(takings.graves.of_own * rate, own), wanted - either)
   own -= from_own
   either -= wanted - from_own
   true

@@ -18,7 +18,7 @@ spec fn shared_parts(stock: Stock, pace: Pace) -> Int {
 spec fn own_wanted_in(pace: Pace, kind: BurialType, month: Int) -> Int {
   claim if month >= 0 { 0 <= result <= wanted_in(pace, kind, month) }
 
-  pace.of(kind).of_own * level_in(pace.of(kind).change, month) * pace.of(other(kind)).months
+  pace.of(kind).graves.of_own * level_in(pace.of(kind).change, month) * pace.of(other(kind)).months
 }
 
 spec fn own_wanted_by(pace: Pace, kind: BurialType, months: Int) -> Int {
