@@ -126,7 +126,7 @@ gives no early warning of the graves that such families will need.
 ### The yearly rate
 The rate is the average over `months_observed`, which is at most five years. But **if the last twelve
 months' count is five or more, and is above that average, then it is the rate.** Every report applies
-that to each burial type and each kind of demand separately, and the shift goes on top. The twelve
+that to each burial type and each measure of demand separately, and the shift goes on top. The twelve
 months run from the day after a year ago, and include tomorrow. Where they set the rate of free graves
 taken, they also say whether that demand goes to graves for the one type or for either.
 
@@ -304,7 +304,7 @@ a grave's burials out, change its reservation, and enter them again.
 - That the plan gives a closing year to a group that runs out, that its years aren't too few, and which
   year `act_by` gives.
 - That availability keeps each faith's sections together, with the faiths in the forecast's order.
-- The other three kinds of `demand`, and which sorts of grave a demand goes to.
+- The other three measures of `demand`, and which sorts of grave a demand goes to.
 - That the other routes refuse what they should, and that all of them accept and save what's valid.
 - Who may call each route, and races and retries.
 - That no token of an account signs in once its revocation has reported success (10).

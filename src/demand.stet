@@ -1,4 +1,4 @@
-// Sorts recent burials and reservations into kinds of demand.
+// Counts recent burials and reservations as demand.
 import sql { Row }
 import time { Date }
 import ./grave { BurialType }
@@ -35,9 +35,10 @@ pub data Events {
 
 pub Events is Row
 
-pub type Kind = new_grave_burials | family_grave_burials | reservations | free_graves_taken
+// What a demand counts. A report gives each of these for each type of burial.
+pub type Measure = new_grave_burials | family_grave_burials | reservations | free_graves_taken
 
-fn Kind.includes(self, event: Event) -> Bool {
+fn Measure.includes(self, event: Event) -> Bool {
   match self {
     :new_grave_burials => event.opens_grave
     :family_grave_burials => event == :burial_in_family_grave
@@ -46,20 +47,20 @@ fn Kind.includes(self, event: Event) -> Bool {
   }
 }
 
-fn Events.is_within(self, burial_type: BurialType, kind: Kind, years: Int) -> Bool {
-  @years_ago < years and @burial_type == burial_type and kind.includes(@event)
+fn Events.is_within(self, kind: BurialType, measure: Measure, years: Int) -> Bool {
+  @years_ago < years and @burial_type == kind and measure.includes(@event)
 }
 
-pub fn count_within(history: [Events], burial_type: BurialType, kind: Kind, years: Int) -> Int {
-  history.sum(events => if events.is_within(burial_type, kind, years) { events.count } else { 0 })
+pub fn count_within(history: [Events], kind: BurialType, measure: Measure, years: Int) -> Int {
+  history.sum(events => if events.is_within(kind, measure, years) { events.count } else { 0 })
 }
 
-pub fn recent(history: [Events], burial_type: BurialType, kind: Kind) -> Int {
-  count_within(history, burial_type, kind, recent_years)
+pub fn recent(history: [Events], kind: BurialType, measure: Measure) -> Int {
+  count_within(history, kind, measure, recent_years)
 }
 
-pub fn last_twelve_months(history: [Events], burial_type: BurialType, kind: Kind) -> Int {
-  count_within(history, burial_type, kind, 1)
+pub fn last_twelve_months(history: [Events], kind: BurialType, measure: Measure) -> Int {
+  count_within(history, kind, measure, 1)
 }
 
 // What sets a demand's rate: its events in the last `years`, spread over `months`.
@@ -67,9 +68,9 @@ pub data Period { years: Int, months: Months }
 
 // The records can't say whether a busy year will last, so it's assumed to. The two rates are
 // compared before any rounding.
-pub fn period(history: [Events], burial_type: BurialType, kind: Kind, observed: Months) -> Period {
-  latest = last_twelve_months(history, burial_type, kind)
-  if latest >= fewest_in_busy_year and latest * observed > recent(history, burial_type, kind) * 12 {
+pub fn period(history: [Events], kind: BurialType, measure: Measure, observed: Months) -> Period {
+  latest = last_twelve_months(history, kind, measure)
+  if latest >= fewest_in_busy_year and latest * observed > recent(history, kind, measure) * 12 {
     Period { years: 1, months: 12 }
   } else {
     Period { years: recent_years, months: observed }
@@ -77,10 +78,10 @@ pub fn period(history: [Events], burial_type: BurialType, kind: Kind, observed: 
 }
 
 // How many free graves went to this type of burial in the last so many years.
-pub spec fn taken_within(history: [Events], burial_type: BurialType, years: Int) -> Int {
+pub spec fn taken_within(history: [Events], kind: BurialType, years: Int) -> Int {
   history.sum(events => {
     took_grave = events.event == :reservation or events.event == :burial_in_free_grave
-    if took_grave and events.burial_type == burial_type and events.years_ago < years {
+    if took_grave and events.burial_type == kind and events.years_ago < years {
       events.count
     } else {
       0
@@ -88,25 +89,19 @@ pub spec fn taken_within(history: [Events], burial_type: BurialType, years: Int)
   })
 }
 
-pub fn taken_in_year(history: [Events], burial_type: BurialType, years_ago: Size) -> Int {
+pub fn taken_in_year(history: [Events], kind: BurialType, years_ago: Size) -> Int {
   claim result
-    == taken_within(history, burial_type, years_ago + 1)
-      - taken_within(history, burial_type, years_ago)
+    == taken_within(history, kind, years_ago + 1) - taken_within(history, kind, years_ago)
 
-  count_within(history, burial_type, :free_graves_taken, years_ago + 1)
-    - count_within(history, burial_type, :free_graves_taken, years_ago)
+  count_within(history, kind, :free_graves_taken, years_ago + 1)
+    - count_within(history, kind, :free_graves_taken, years_ago)
 }
 
 // The rate is that of the last twelve months if they were busy, and otherwise of the last five
 // years. A burial in a grave that its family already held never uses up another.
-pub spec fn rate_taken(
-  history: [Events],
-  burial_type: BurialType,
-  observed: Int,
-  change: Change,
-) -> Rate {
-  in_five_years = taken_within(history, burial_type, 5)
-  in_last_year = taken_within(history, burial_type, 1)
+pub spec fn rate_taken(history: [Events], kind: BurialType, observed: Int, change: Change) -> Rate {
+  in_five_years = taken_within(history, kind, 5)
+  in_last_year = taken_within(history, kind, 1)
   if in_last_year >= 5 and in_last_year * observed > in_five_years * 12 {
     Rate { count: in_last_year, period: 12, change }
   } else {
@@ -114,25 +109,20 @@ pub spec fn rate_taken(
   }
 }
 
-pub fn takings(
-  history: [Events],
-  burial_type: BurialType,
-  observed: Months,
-  change: Change,
-) -> Takings {
-  claim result.rate() == rate_taken(history, burial_type, observed, change)
+pub fn takings(history: [Events], kind: BurialType, observed: Months, change: Change) -> Takings {
+  claim result.rate() == rate_taken(history, kind, observed, change)
 
-  Period { years, months } = period(history, burial_type, :free_graves_taken, observed)
-  Takings { graves: taken_by_sort(history, burial_type, years), months, change }
+  Period { years, months } = period(history, kind, :free_graves_taken, observed)
+  Takings { graves: taken_by_sort(history, kind, years), months, change }
 }
 
 // The free graves that went to this type of burial in the last so many years.
-pub fn taken_by_sort(history: [Events], burial_type: BurialType, years: Int) -> Taken {
-  claim result.of_own + result.of_either == taken_within(history, burial_type, years)
+pub fn taken_by_sort(history: [Events], kind: BurialType, years: Int) -> Taken {
+  claim result.of_own + result.of_either == taken_within(history, kind, years)
 
   var of_own: Size = 0, of_either: Size = 0
   for events in history {
-    if not events.is_within(burial_type, :free_graves_taken, years) { continue }
+    if not events.is_within(kind, :free_graves_taken, years) { continue }
     if events.grave_takes_either { of_either += events.count } else { of_own += events.count }
   }
 
@@ -141,8 +131,8 @@ pub fn taken_by_sort(history: [Events], burial_type: BurialType, years: Int) -> 
 
 // The years whose free graves taken say how a group's demand is shared among its sections. Unlike
 // the rate, the shares follow the last twelve months even if those were below the average.
-pub fn years_for_shares(history: [Events], burial_type: BurialType) -> Int {
-  latest = last_twelve_months(history, burial_type, :free_graves_taken)
+pub fn years_for_shares(history: [Events], kind: BurialType) -> Int {
+  latest = last_twelve_months(history, kind, :free_graves_taken)
   if latest >= fewest_in_busy_year { 1 } else { recent_years }
 }
 

@@ -11,7 +11,7 @@ fn coffins(event: Event, count: Size, years_ago: Size = 0, earliest: Str = "2026
   }
 }
 
-test "each event goes to its own kinds of demand, for five years" {
+test "each event goes to its own measures of demand, for five years" {
   history = [
     coffins(:reservation, 1),
     coffins(:burial_in_free_grave, 10, years_ago: 4),
@@ -19,8 +19,8 @@ test "each event goes to its own kinds of demand, for five years" {
     coffins(:burial_in_family_grave, 1000),
     coffins(:burial_in_free_grave, 10_000, years_ago: 5),
   ]
-  expect Kind.all.map(kind => recent(history, :coffin, kind)) == [110, 1000, 1, 11]
-  expect Kind.all.all(kind => recent(history, :ashes, kind) == 0)
+  expect Measure.all.map(measure => recent(history, :coffin, measure)) == [110, 1000, 1, 11]
+  expect Measure.all.all(measure => recent(history, :ashes, measure) == 0)
   expect takings(history, :coffin, 60, 0) == Takings { graves: Taken { of_either: 11 }, months: 60 }
 }
 

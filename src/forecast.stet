@@ -7,7 +7,7 @@ import server/http
 import server/verbs { Verbs }
 import ./access { Caller, Trustee }
 import ./census { History }
-import ./demand { Events, Kind }
+import ./demand { Events, Measure }
 import ./grave { BurialType }
 import ./groups { FaithGroup, faith_key, ground_of, trend_in }
 import ./outlook { Ground, Outlook, Years }
@@ -239,24 +239,20 @@ spec fn Demand.shows_takings(self, events: [Events], kind: BurialType, rate: Rat
 
 fn Demand.of(
   events: [Events],
-  burial_type: BurialType,
-  kind: Kind,
+  kind: BurialType,
+  measure: Measure,
   observed: Months,
   change: Change,
 ) -> Demand {
-  claim if kind == :free_graves_taken {
-    result.shows_takings(
-      events,
-      burial_type,
-      demand.rate_taken(events, burial_type, observed, change),
-    )
+  claim if measure == :free_graves_taken {
+    result.shows_takings(events, kind, demand.rate_taken(events, kind, observed, change))
   }
 
-  period = demand.period(events, burial_type, kind, observed)
-  count = demand.count_within(events, burial_type, kind, period.years)
+  period = demand.period(events, kind, measure, observed)
+  count = demand.count_within(events, kind, measure, period.years)
   Demand {
-    recent: demand.recent(events, burial_type, kind),
-    last_twelve_months: demand.last_twelve_months(events, burial_type, kind),
+    recent: demand.recent(events, kind, measure),
+    last_twelve_months: demand.last_twelve_months(events, kind, measure),
     per_year: yearly(count, period.months, 1000),
     projected: List.filled_by(
       projection.trend_years,

@@ -151,10 +151,10 @@ test "a grave's counts, its opening and the forecast follow a corrected type or 
     expect is_refused(correct(id, `{"burial_type":"coffin","name":"Per Lind"}`), "no_room")
     expect admin().get("/graves/{ids[0]}/burials").json_at("items.1") == ashes.body
 
-    demands = ["free_graves_taken", "family_grave_burials"]
-    expect demands.map(recent_coffins) == [1, 0]
+    measures = ["free_graves_taken", "family_grave_burials"]
+    expect measures.map(recent_coffins) == [1, 0]
     expect correct(id, `{"buried_on":"1990-06-01"}`).json_at("opened_grave") == "true"
-    expect demands.map(recent_coffins) == [0, 1]
+    expect measures.map(recent_coffins) == [0, 1]
 
     expect correct(bury(ids[1], :coffin).int_at("id"), `{"burial_type":"ashes"}`).status() == 200
     shown = admin().get("/graves/{ids[1]}")

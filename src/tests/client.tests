@@ -157,8 +157,8 @@ const outlook_fields: [Str; 3] = ["outlook", "years_remaining", "closing_year"]
 
 pub fn outlook_at(path: Str) -> Text { figures(forecast(), path, outlook_fields) }
 
-pub fn recent_coffins(demand: Str) -> Int {
-  forecast().int_at("general.coffin.demand.{demand}.recent")
+pub fn recent_coffins(measure: Str) -> Int {
+  forecast().int_at("general.coffin.demand.{measure}.recent")
 }
 
 pub fn planned_group(path: Str, query: Str = "") -> Text {

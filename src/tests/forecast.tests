@@ -228,7 +228,7 @@ test "a rising demand is projected from where it has got to, and a falling one f
   })
 }
 
-test "a busy year takes five, and each kind of demand is judged by itself" {
+test "a busy year takes five, and each measure of demand is judged by itself" {
   with_server(() => {
     var free = add_graves(add_section("Lawn"), 45, 2, 0)
     open_graves(edit free, 1, :coffin, "1950-06-01")

@@ -32,9 +32,9 @@ data Batch {
 type Batches = List<Batch> where it.size <= 8
 const graves_of_each_sort = 48
 
-// The day on which a batch added to this kind of demand, if it did.
-fn Batch.day_of(self, demand: Str) -> Day? {
-  match demand {
+// The day on which a batch added to this measure of demand, if it did.
+fn Batch.day_of(self, measure: Str) -> Day? {
+  match measure {
     "free_graves_taken" => @taken_on
     "reservations" => if @is_reserved { @taken_on } else { none }
     "new_grave_burials" => if @is_reserved { @relative_day() } else { @taken_on }
@@ -68,20 +68,26 @@ fn expect_rates(report: Reply, path: Str, places: [Place], all_batches: [Batch],
   batches = in_places.filter(it => it.kind == kind)
   free = places.size * graves_of_each_sort - batches.sum(it => it.size)
 
-  for demand in ["new_grave_burials", "family_grave_burials", "reservations", "free_graves_taken"] {
+  for measure in [
+    "new_grave_burials", "family_grave_burials", "reservations", "free_graves_taken",
+  ] {
     recent =
-      batches.sum(it => if it.day_of(demand) is some(on) and on.is_recent { it.size } else { 0 })
-    last_year =
-      batches.sum(it => if it.day_of(demand) is some(on) and on.is_last_year { it.size } else { 0 })
+      batches.sum(it => if it.day_of(measure) is some(on) and on.is_recent { it.size } else { 0 })
+    last_year = batches.sum(it => if it.day_of(measure) is some(on) and on.is_last_year {
+      it.size
+    } else {
+      0
+    })
+
     is_busy = last_year >= 5 and F64(last_year) > F64(recent * 12) / F64(observed)
     (count, months) = if is_busy { (last_year, 12) } else { (recent, observed) }
 
     at = "{path}.{kind.name}"
-    expect report.int_at("{at}.demand.{demand}.recent") == recent
-    expect report.int_at("{at}.demand.{demand}.last_twelve_months") == last_year
-    expect report.json_at("{at}.demand.{demand}.per_year")
+    expect report.int_at("{at}.demand.{measure}.recent") == recent
+    expect report.int_at("{at}.demand.{measure}.last_twelve_months") == last_year
+    expect report.json_at("{at}.demand.{measure}.per_year")
       == tenths((count * 240 + months) / (2 * months))
-    if demand == "free_graves_taken" {
+    if measure == "free_graves_taken" {
       lasts = if count == 0 { 1200 } else { free * months / count }
       expect report.json_at("{at}.years_remaining_without_shift")
         == if free == 0 { "0.0" } else if lasts >= 1200 { "null" } else { tenths(lasts * 10 / 12) }
