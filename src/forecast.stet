@@ -1,4 +1,6 @@
 // The trustees' report, for each section, for each faith, and for the general sections together.
+part proofs/forecast
+
 import format { Flat }
 import json { Json }
 import time { Date }
@@ -199,10 +201,12 @@ fn TypeReport.of(ground: Ground, kind: BurialType, trend: Trend, today: Date) ->
   // The demand that's shown is the one that the years come from.
   claim result.demand.free_graves_taken.shows_takings(ground.events, kind, rate)
 
-  // In every report, the free graves cover the years without the shift at last year's pace.
+  // Rule 8: the free graves cover the years without the shift at a busy last year's pace.
   spec taken_last_year = demand.taken_within(ground.events, kind, 1)
   claim if taken_last_year >= 5 and result.years_remaining_without_shift is some(years) {
     years.units * taken_last_year <= 10 * result.free_graves
+  } by {
+    years_are_met(ground.outlook(kind, Trend {}, today), taken_last_year, result.free_graves, today)
   }
 
   (events, change) = (ground.events, trend.of(kind))

@@ -3,7 +3,7 @@ import json { Json }
 import time { Date }
 import ./demand { Events }
 import ./grave { BurialType }
-import ./projection { Pace, Rate, Takings, Trend }
+import ./projection { Pace, Rate, Trend }
 import ./supply { Stock, Tally }
 
 // One section, or several taken together.
@@ -14,16 +14,6 @@ pub type Years = Decimal(1)
 
 pub data Outlook { outlook: Verdict, years_remaining: Years? = none, closing_year: Int? = none }
 pub Outlook is Json { writes_null = true }
-
-// Whether this promises no longer than `free` graves would last at `per_year`.
-spec fn Outlook.promises_at_most(self, free: Int, per_year: Int) -> Bool {
-  match @outlook {
-    :not_offered | :none_free => free == 0
-    :runs_out => @years_remaining is some(years) and years.units * per_year <= 10 * free
-    :over_100_years => 100 * per_year <= free
-    :no_recent_demand => false
-  }
-}
 
 // The most months that a trustee could take this to promise, by its years or by its closing year.
 pub spec fn Outlook.months_promised(self, today: Date) -> Int {
@@ -60,15 +50,25 @@ pub fn Ground.pace(self, trend: Trend, today: Date) -> Pace {
 }
 
 pub fn Ground.outlook(self, kind: BurialType, trend: Trend, today: Date) -> Outlook {
-  spec taken = demand.taken_within(@events, kind, 5)
-  spec taken_last_year = demand.taken_within(@events, kind, 1)
   spec free = @free.taking(kind)
+  spec taken = demand.taken_within(@events, kind, 5)
   spec change = trend.of(kind)
   spec projected = demand.rate_taken(@events, kind, demand.months_observed(@events, today), change)
   spec average = Rate { count: taken, period: 60, change }
-  spec last_year = Rate { count: taken_last_year, period: 12, change }
+  spec last_year = Rate { count: demand.taken_within(@events, kind, 1), period: 12, change }
 
-  // The years remaining and the closing year are those of the months that the free graves cover.
+  // What each verdict means, and which figures come with it.
+  claim (result.outlook is :none_free | :not_offered) == (free == 0)
+  claim (result.outlook == :no_recent_demand) == (free > 0 and taken == 0)
+  claim (result.years_remaining is not none) == (result.outlook is :runs_out | :none_free)
+  claim (result.closing_year is not none) == (result.outlook == :runs_out)
+
+  // Rule 3: with no recent demand there's no closing year.
+  claim if taken == 0 { result.closing_year is none }
+
+  // Rule 4: the free graves cover what's promised, at the projected demand. The figures are those
+  // of `months_covered`, which promises no grave to both types.
+  claim projected.is_met(free, result.months_promised(today))
   claim if free > 0 and taken > 0 {
     covered = projection.months_covered(@free, @pace(trend, today), kind)
     if covered < 100 * 12 {
@@ -78,32 +78,14 @@ pub fn Ground.outlook(self, kind: BurialType, trend: Trend, today: Date) -> Outl
     }
   }
 
-  claim (result.outlook == :no_recent_demand) == (free > 0 and taken == 0)
-  claim (result.outlook is :none_free | :not_offered) == (free == 0)
-
-  // The town is never promised more than its free graves cover at the projected demand, whichever
-  // way the shift runs. However the rate is chosen, that's no less than the last five years'
-  // average or a busy last year, with the shift on top.
-  claim projected.is_met(free, result.months_promised(today))
+  // Rule 4 would mean little if the demand were set too low. However the rate is chosen, it's no
+  // less than the last five years' average, with the shift on top. And if what's free would go in
+  // under 50 years at that average, there's a closing year.
   claim average.is_met(free, result.months_promised(today))
-  claim if taken_last_year >= 5 { last_year.is_met(free, result.months_promised(today)) }
-
-  // With no recent demand there's no closing year.
-  claim if taken == 0 { result.closing_year is none }
-  claim (result.closing_year is not none) == (result.outlook == :runs_out)
-
-  // The warning is never left out: if what's free would go in under 50 years at the rate of the
-  // last five, there's a closing year.
   claim if 0 < free and free * 5 < taken * 50 { result.closing_year is not none }
 
-  // Whatever the trend, the years are at most twice what's free, divided by that rate.
-  claim if result.years_remaining is some(years) { years.units * taken <= 10 * 2 * free * 5 }
-
-  // Quiet years don't hide a busy one. Unless the shift is away from this type, the town is never
-  // promised longer than what's free would last if it went as it did in the last twelve months.
-  claim if taken_last_year >= 5 and trend.of(kind) >= 0 {
-    result.promises_at_most(free, taken_last_year)
-  }
+  // Rule 8: quiet years don't hide a busy one. `TypeReport.of` carries this over to the report.
+  claim if last_year.count >= 5 { last_year.is_met(free, result.months_promised(today)) }
 
   if @free.taking(kind) == 0 {
     is_offered = @tallies.any(tally => tally.grave.is_made_for(kind))
@@ -117,21 +99,17 @@ pub fn Ground.outlook(self, kind: BurialType, trend: Trend, today: Date) -> Outl
   pace = @pace(trend, today)
   if pace.of(kind).total() == 0 { return Outlook { outlook: :no_recent_demand } }
 
-  // The rate is no lower than the last five years', or than a busy last year's.
-  spec mine = pace.of(kind)
-  prove taken * mine.months <= 60 * mine.total()
-  prove if taken_last_year >= 5 { taken_last_year * mine.months <= 12 * mine.total() }
-
   months = projection.months_covered(@free, pace, kind)
-  proof lasts_no_longer(months, 2 * free, mine, taken, 60)
-  proof lasts_no_longer(months, free, mine, taken_last_year, 12)
   outlook = Outlook.after(months, today)
+
+  // The graves meet the projected demand for those months, and so they meet the two slower ones.
   spec promised = outlook.months_promised(today)
   proof projection.in_whole_graves(pace, kind, free, months)
   proof projection.meets_less(projected, free, months, average, promised)
-
-  // As for the five years' average, so for a busy last year.
   proof projection.meets_less(projected, free, months, last_year, promised)
+
+  // A shift at most doubles the time, so under 50 years can't become 100.
+  proof projection.least_level(change, promised)
   outlook
 }
 
@@ -149,12 +127,3 @@ pub fn Outlook.after(months: Size, today: Date) -> Outlook {
 
 // The year of the first month after so many, of which this month is the first.
 pub fn year_after(months: Size, today: Date) -> Int { today.year + (today.month - 1 + months) / 12 }
-
-// Graves that cover some months at the rate of `takings` also cover them at any lower rate.
-proof fn lasts_no_longer(months: Int, graves: Int, takings: Takings, count: Int, period: Int) {
-  require months >= 0, period > 0
-  claim if months * takings.total() <= graves * takings.months
-      and count * takings.months <= period * takings.total() {
-    months * count <= graves * period
-  }
-}

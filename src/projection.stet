@@ -137,8 +137,6 @@ fn serve(edit own: Size, edit either: Size, pace: Pace, kind: BurialType, month:
 // up to the horizon. Coffins and ashes compete for the graves that take either.
 pub fn months_covered(stock: Stock, pace: Pace, kind: BurialType) -> Int {
   spec parts = stock.taking(kind) * 1000 * pace.coffin.months * pace.ashes.months
-  spec mine = pace.of(kind)
-  spec theirs = pace.of(other(kind))
 
   claim 0 <= result <= horizon_months
 
@@ -153,16 +151,6 @@ pub fn months_covered(stock: Stock, pace: Pace, kind: BurialType) -> Int {
   claim result == horizon_months
     or wanted_by(pace, kind, result + 1) + wanted_by(pace, other(kind), result + 1) > parts
 
-  // Whatever the trend, the town is never promised more than twice the time that the graves would
-  // last at the recent rate.
-  claim result * mine.total() <= 2 * stock.taking(kind) * mine.months by {
-    // Without this, the proof takes a long search.
-    at_half_rate(pace, kind, stock.taking(kind), result)
-  }
-
-  // If demand isn't falling, it's never promised more than that time.
-  claim if mine.change >= 0 { result * mine.total() <= stock.taking(kind) * mine.months }
-
   unit = pace.parts_per_grave()
   (own_graves, other_graves) = match kind {
     :coffin => (stock.coffin_only, stock.ashes_only)
@@ -176,11 +164,6 @@ pub fn months_covered(stock: Stock, pace: Pace, kind: BurialType) -> Int {
     invariant own + either <= parts - wanted_by(pace, kind, month)
     invariant own + either
       >= parts - wanted_by(pace, kind, month) - wanted_by(pace, other(kind), month)
-    invariant own + either <= parts - 500 * month * mine.total() * theirs.months
-    invariant if mine.change >= 0 {
-      own + either <= parts - 1000 * month * mine.total() * theirs.months
-    }
-
     invariant shares_out(stock, pace, kind, month, own, others, either)
 
     // The other type goes first, so that a close call comes out early.

@@ -18,13 +18,12 @@ pub proof fn in_whole_graves(pace: Pace, kind: BurialType, graves: Int, months: 
   in_parts(pace, kind, months)
 }
 
-// Demand never falls below half of its recent rate, which is 500 thousandths.
-proof fn at_half_rate(pace: Pace, kind: BurialType, graves: Int, months: Int) {
-  spec (mine, theirs) = (pace.of(kind), pace.of(other(kind)))
-  claim if 500 * months * mine.total() * theirs.months
-      <= graves * 1000 * pace.coffin.months * pace.ashes.months {
-    months * mine.total() <= 2 * graves * mine.months
-  }
+// A falling shift at most halves a demand, and no other shift lowers it.
+pub proof fn least_level(change: Change, months: Int) {
+  claim level_over(change, months) >= 500 * months
+  claim if change >= 0 { level_over(change, months) >= 1000 * months }
+
+  if months > 0 { least_level(change, months - 1) }
 }
 
 // Graves that meet a demand for some months also meet a slower one, and for fewer months.
