@@ -81,41 +81,48 @@ fn add_burial(staff: RecordsStaff, edit tx: Tx, id: Int, new: NewBurial) -> Crea
     insert into {access.burials(staff)} (grave_id, name, burial_type, buried_on)
     values ({id}, {new.name}, {new.burial_type}, {new.buried_on}) returning id
     """))
-  recount(staff, edit tx, id)
-  Created(row.required(in_grave(staff, edit tx, id).first_where(each => each.id == added)))
+  Created(recount_and_show(staff, edit tx, id, added))
 }
 
 // Only the fields that are sent are checked, so an imported record can be mended a field at a time.
-data Correction { name: Name?, burial_type: BurialType?, buried_on: Date? }
-Correction is Json { null_is_none = false }
+data Changes { name: Name?, burial_type: BurialType?, buried_on: Date? }
+Changes is Json { null_is_none = false }
 
-data Placement is Row { id: Id<Burials>, grave_id: Int, burial_type: BurialType }
+// An imported date, such as one in the year 20270, may not be readable as a Date. A correction is
+// how it's mended, so a correction never reads the stored one.
+data UndatedBurial is Row { id: Id<Burials>, grave_id: Int, name: Text, burial_type: BurialType }
+
+fn Changes.applied_to(self, current: UndatedBurial) -> UndatedBurial {
+  UndatedBurial {
+    ..current,
+    name: @name else current.name,
+    burial_type: @burial_type else current.burial_type,
+  }
+}
 
 fn correct_burial(
   staff: RecordsStaff,
   edit tx: Tx,
   id: Int,
-  correction: http.Later<Correction>,
+  changes: http.Later<Changes>,
 ) -> Burial {
-  current = error.found(tx.find<Placement>(access.burials(staff), id))
-  new = correction.read()
-  if new.buried_on is some(day) { fields.check_date("buried_on", day) }
-  kind = new.burial_type else current.burial_type
+  current = error.found(tx.find<UndatedBurial>(access.burials(staff), id))
+  sent = changes.read()
+  if sent.buried_on is some(day) { fields.check_date("buried_on", day) }
+  new = sent.applied_to(current)
   state = graves.find(staff, edit tx, current.grave_id).state
-  if state.correction_refusal(current.burial_type, kind) is some(reason) {
+  if state.correction_refusal(current.burial_type, new.burial_type) is some(reason) {
     fail graves.refused(reason)
   }
 
+  // The date is the one field that wasn't read, so the database merges it.
   tx.must_change("""
     update {access.burials(staff)}
-    set name = coalesce({new.name}, name), burial_type = {kind},
-      buried_on = coalesce({new.buried_on}, buried_on)
+    set name = {new.name}, burial_type = {new.burial_type},
+      buried_on = coalesce({sent.buried_on}, buried_on)
     where id = {id}
     """)
-  recount(staff, edit tx, current.grave_id)
-  row.required(
-    in_grave(staff, edit tx, current.grave_id).first_where(each => each.id == current.id)
-  )
+  recount_and_show(staff, edit tx, current.grave_id, current.id)
 }
 
 // This is for a record that was made by mistake.
@@ -124,6 +131,13 @@ fn delete_burial(staff: RecordsStaff, edit tx: Tx, id: Int) {
     tx.execute_one<Int>("delete from {access.burials(staff)} where id = {id} returning grave_id")
   )
   recount(staff, edit tx, grave_id)
+}
+
+// Finishes writing a burial. It's read back with the rest of its grave's, since those decide
+// whether it opened the grave.
+fn recount_and_show(staff: RecordsStaff, edit tx: Tx, grave_id: Int, id: Id<Burials>) -> Burial {
+  recount(staff, edit tx, grave_id)
+  row.required(in_grave(staff, edit tx, grave_id).first_where(each => each.id == id))
 }
 
 // A grave's row keeps its counts, so that a constraint can stop it from being overfilled.

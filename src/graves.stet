@@ -152,32 +152,23 @@ data Changes {
 
 Changes is Json { null_is_none = false }
 
-data Details {
-  section_id: Int,
-  label: Text,
-  depth: Spaces,
-  ashes_spaces: Spaces,
-  unusable_reason: Text?,
-}
-
-fn Changes.applied_to(self, current: StoredGrave) -> Details {
-  Details {
+fn Changes.applied_to(self, current: StoredGrave) -> StoredGrave {
+  StoredGrave {
+    ..current,
     section_id: @section_id else current.section_id,
     label: @label else current.label,
-    depth: @depth else current.state.depth,
-    ashes_spaces: @ashes_spaces else current.state.ashes_spaces,
+    state: Grave {
+      ..current.state,
+      depth: @depth else current.state.depth,
+      ashes_spaces: @ashes_spaces else current.state.ashes_spaces,
+    },
     unusable_reason: @unusable_reason else current.unusable_reason,
   }
 }
 
-fn StoredGrave.fits_in(self, depth: Spaces, ashes_spaces: Spaces) -> Bool {
-  fits_reservation = match @reserved_for {
-    some(:coffin) => depth > 0
-    some(:ashes) => ashes_spaces > 0
-    none => true
-  }
-
-  fits_reservation and @state.coffins_buried <= depth and @state.ashes_buried <= ashes_spaces
+fn StoredGrave.is_large_enough(self) -> Bool {
+  fits_reservation = @reserved_for.map(kind => @state.is_made_for(kind)) else true
+  fits_reservation and @state.room(:coffin) >= 0 and @state.room(:ashes) >= 0
 }
 
 fn change_grave(
@@ -189,8 +180,8 @@ fn change_grave(
   graves = access.graves(staff)
   current = find(staff, edit tx, id)
   new = changes.read().applied_to(current)
-  check_has_space(new.depth, new.ashes_spaces)
-  if not current.fits_in(new.depth, new.ashes_spaces) {
+  check_has_space(new.state.depth, new.state.ashes_spaces)
+  if not new.is_large_enough() {
     fail error.conflict("that leaves no room for what's buried or reserved there", code: "no_room")
   }
 
@@ -202,8 +193,9 @@ fn change_grave(
   if namesakes.any(other => other != id) { fail label_taken() }
 
   tx.must_change("""
-    update {graves} set section_id = {new.section_id}, label = {new.label}, depth = {new.depth},
-      ashes_spaces = {new.ashes_spaces}, unusable_reason = {new.unusable_reason}
+    update {graves}
+    set section_id = {new.section_id}, label = {new.label}, depth = {new.state.depth},
+      ashes_spaces = {new.state.ashes_spaces}, unusable_reason = {new.unusable_reason}
     where id = {id}
     """)
   find(staff, edit tx, id).view()

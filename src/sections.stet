@@ -49,6 +49,15 @@ fn add_section(staff: RecordsStaff, edit tx: Tx, new: NewSection) -> Created<Sec
 data Changes { name: VisibleName?, faith: VisibleName??, use_order: UseOrder?? }
 Changes is Json { null_is_none = false }
 
+fn Changes.applied_to(self, current: Section) -> Section {
+  Section {
+    id: current.id,
+    name: @name else current.name,
+    faith: @faith else current.faith,
+    use_order: @use_order else current.use_order,
+  }
+}
+
 fn change_section(
   staff: RecordsStaff,
   edit tx: Tx,
@@ -57,15 +66,12 @@ fn change_section(
 ) -> Section {
   sections = access.sections(staff)
   current = find(staff, edit tx, id)
-  new = changes.read()
-  name: Text = new.name else current.name
-  faith: Text? = new.faith else current.faith
-  use_order: Int? = new.use_order else current.use_order
-  namesakes = tx.all<Int>("select id from {sections} where name_key(name) = name_key({name})")
+  new = changes.read().applied_to(current)
+  namesakes = tx.all<Int>("select id from {sections} where name_key(name) = name_key({new.name})")
   if namesakes.any(other => other != id) { fail name_taken() }
 
   error.found(tx.execute_one<Section>("""
-    update {sections} set name = {name}, faith = {faith}, use_order = {use_order}
+    update {sections} set name = {new.name}, faith = {new.faith}, use_order = {new.use_order}
     where id = {id} returning *
     """))
 }
