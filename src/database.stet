@@ -1,4 +1,47 @@
-// The tables.
+// The database: first what holds today, and then the steps that built it. When you add a step,
+// bring this summary up to date. The rules' numbers are those in NOTES.md.
+//
+// ## Tables
+// Each has an `id`, and a column that's marked ? may be null.
+//
+//   account   name, role, token_hash?
+//   section   name, faith?, use_order? (1 to 1,000)
+//   grave     section_id, label, depth and ashes_spaces (each 0 to 100),
+//             coffins_buried, ashes_buried,
+//             unusable_reason?, from which is_unusable is generated,
+//             reserved_by?, from which is_reserved is generated,
+//             reserved_for? (coffin or ashes), reserved_on?
+//   burial    grave_id, name, burial_type (coffin or ashes), buried_on
+//
+// `section_id` and `grave_id` are indexed foreign keys. The other tables are the server library's.
+//
+// ## Guards on names and tokens
+//   section_name                No two sections have the same name_key(name) (rule 12).
+//   grave_label                 No two graves in a section have the same name_key(label).
+//   account_token_hash_key      No two accounts have the same token.
+//   admin_token_is_not_stored   Account 1 has no stored token (rule 10).
+//
+// The function name_key compares names as README.md says, and has to agree with fields.name_key. It
+// deals with hidden characters, spaces and apostrophes, and calls letters_key for case and accents.
+//
+// ## Guards on a grave's room (rule 5)
+//   has_space                   It has at least one space.
+//   coffins_fit, ashes_fit      Its counts fit in its spaces.
+//   grave_counts_its_burials    At the commit, those counts match its rows in `burial`.
+//
+// ## Guards on reservations (rule 5)
+//   whole_reservation                        The three columns are all set, or all null.
+//   reservation_fits                         The grave has a space of the reserved type.
+//   reservation_is_not_overwritten           A reservation is released, and never edited.
+//   reserved_grave_is_not_deleted            A grave that's reserved isn't deleted.
+//   used_grave_is_not_replaced               A grave that has a burial isn't deleted.
+//   used_grave_is_not_reserved_or_released   Nor is it reserved, released or given another id.
+//   only_a_free_grave_is_reserved            Reserving needs a usable grave, with counts of 0.
+//   used_grave_keeps_its_reservation         Releasing needs counts of 0.
+//
+// The last three overlap. The first of them looks at the rows in `burial`, and is the one that
+// keeps rule 5. The other two are older, and go by counts that a transaction can set to 0 and back.
+// They still run, and only_a_free_grave_is_reserved alone refuses an unusable grave.
 import server/db
 import server/db_rules
 import server/idempotency_sql
@@ -111,9 +154,10 @@ pub Migrations is db.Schema {
     ).ignorable(),
     db_rules.on_delete("reserved_grave_is_not_deleted", "grave", "not old.is_reserved").ignorable(),
 
-    // Names with the same key are one name, as they are by unicode.name_key. Postgres's own `lower`
-    // depends on the database's locale. Going down and then up brings ß and SS together, and σ and
-    // ς. The Turkish ı is set aside, or it would become i's capital.
+    // This is today's letters_key, since extend_name_key renames it. It folds case and how accents
+    // are typed, as unicode.name_key does. Postgres's own `lower` depends on the database's locale.
+    // Going down and then up brings ß and SS together, and σ and ς. The Turkish ı is set aside, or
+    // it would become i's capital.
     db.step(
       "create_name_key",
       """
@@ -124,7 +168,8 @@ pub Migrations is db.Schema {
     ).ignorable(),
 
     // Only staff can say whether two rows are one section or one grave, so both are kept, and the
-    // later one is marked. Its name still has to fit in 200 characters.
+    // later one is marked. Its name still has to fit in 200 characters. Both of these indexes are
+    // rebuilt after extend_name_key.
     db.step(
       "compare_section_names_by_key",
       """
@@ -167,8 +212,7 @@ pub Migrations is db.Schema {
       "alter table section add column use_order int check (use_order between 1 and 1000)",
     ).ignorable(),
 
-    // This has to agree with fields.name_key. The indexes keep the first function until the next
-    // two steps.
+    // This is today's name_key. The indexes keep the first function until the next two steps.
     db.step(
       "extend_name_key",
       """
