@@ -72,8 +72,7 @@ are compared in this way:
 - U+2018, U+2019 and U+02BC count as the plain apostrophe.
 - Case doesn't matter, and nor does how an accent was typed.
 
-Entering one that this leaves empty gives 400. **Other lookalikes, such as a Cyrillic А and a Latin A,
-stay distinct.**
+Entering one that this leaves empty gives 400.
 
 ## Mistyped years
 The routes give 400 for a `buried_on` or `reserved_on` before 1000-01-01, or after tomorrow in UTC. An
@@ -82,9 +81,6 @@ earlier date that's already stored counts like any other old record.
 A stored burial or reservation that's dated after tomorrow, as an import might write, is left out of
 demand, the shift and `months_observed` for as long as that's so. Its grave still counts as used or
 reserved.
-
-**Other mistyped years can't be caught.** One burial entered as 1926 in place of 2026 spreads a new
-section's demand over a longer time, and so lengthens its years remaining until it's corrected.
 
 ## Availability
 `GET /availability` gives the free graves in each section, and in the general sections together.
@@ -120,9 +116,6 @@ A report counts graves by status, and then gives these for `coffin` and for `ash
 - `free_graves` can take that type of burial. One that takes either is counted under both, and the
   two types compete for it. `room_in_family_graves` is shown, but is never supply.
 
-A family whose grave is full or unusable counts as demand only when it takes another. So the forecast
-gives no early warning of the graves that such families will need.
-
 ### The yearly rate
 The rate is the average over `months_observed`, which is at most five years. But **if the last twelve
 months' count is five or more, and is above that average, then it is the rate.** Every report applies
@@ -130,12 +123,7 @@ that to each burial type and each measure of demand separately, and the shift go
 months run from the day after a year ago, and include tomorrow. Where they set the rate of free graves
 taken, they also say whether that demand goes to graves for the one type or for either.
 
-The records can't say whether a busy year will last, so the rule warns early. It has two limits:
-
-- One busy year brings the closing year nearer until that year has passed, even if it was chance.
-- A rise that is only months old isn't yet fully counted, since the twelve months include the quieter
-  ones before it. So a section that has just opened may show far fewer years than the combined report,
-  which is then too hopeful.
+The records can't say whether a busy year will last, so the rule assumes that it will, and warns early.
 
 ### A falling shift
 A type's share also falls when only the other type grows. So **a falling shift is no steeper than that
@@ -147,12 +135,6 @@ general sections or all of a faith's. The years go back to the oldest of the las
 of either type, and a year with none taken counts as 0. The own fall is the yearly drop of the
 least-squares line through those counts, divided by the mean of the latest five, or of all if there are
 fewer. It's rounded to a tenth of a percent, and is 0 if the line doesn't drop or that mean is 0.
-
-The rule has two limits:
-
-- With few graves taken, chance can look like a fall.
-- A section still follows its group. One whose own demand is steady is projected to fall if the group's
-  is falling.
 
 ## The plan
 `GET /plan` says where demand goes when a section fills, and when to find new ground. It plans each
@@ -202,15 +184,58 @@ begins with no free grave for that type, or turns any of it away. Where the fore
 `none_free` or `no_recent_demand`, so does the plan. So unopened ground has no closing year, even if the
 plan fills it.
 
-The plan has three limits:
+## Limits
+These are known and accepted. Trustees should read the first two lists before they act on a figure.
 
-- A section that took nothing lately may get no share. It then fills only with moved demand, and may
+### Limits of the forecast
+The plan starts from the forecast's demand, so it shares these.
+
+- **Growth in all burials isn't projected.** If coffins and ashes are rising together, both are held at
+  their present rate, and the years remaining are too hopeful.
+- **A rise that is only months old isn't fully counted,** since the last twelve months include the
+  quieter ones before it. A section that has just opened may show far fewer years than its group, whose
+  figure is then too hopeful.
+- **A month that has just begun counts as a whole one observed.** That lowers the rate of ground that
+  has only a few months of records.
+- **One busy year brings the closing year nearer** until that year has passed, even if it was chance.
+- **Demand that has risen for five years may be projected to fall,** because a type's own fall looks at
+  ten.
+- **Chance can look like a fall** where few graves are taken.
+- **A section follows its group's shift.** One whose own demand is steady is projected to fall if the
+  group's is falling.
+- **A family whose grave is full or unusable counts as demand only when it takes another.** There is no
+  early warning of the graves that such families will need.
+- **Dedicating a busy section takes its past demand to the faith,** and the general sections may then
+  show none. To avoid that, move just its free graves to a new, dedicated section.
+- **Resizing a used grave changes which sort of grave its demand went to.** That can change the years
+  remaining, though no free grave has changed.
+
+### Limits of the plan
+- **The plan lags ground that was opened months ago,** since it uses the whole group's rate. A new
+  section can have one year left in the forecast, and four in the plan.
+- **Ground that has long been full hides demand.** The records don't show families who went elsewhere,
+  so a group that took no free grave in five years shows nothing short and nothing to act on.
+- **A section that took nothing lately may get no share.** It then fills only with moved demand, and may
   last longer than in the forecast.
-- Ground that's long been full hides demand. The records don't show families who went elsewhere, so a
-  group that took no free grave in five years shows nothing short and nothing to act on.
-- Graves that take either type can make it differ from the combined forecast, in either direction. The
-  forecast pools a group's graves, while the plan uses them section by section, and serves coffins
-  first.
+- **Graves that take either type can make the plan differ from the group's forecast,** in either
+  direction. The forecast pools a group's graves, while the plan uses them section by section, and
+  serves coffins first.
+- **`graves_short` is only a count.** Once those graves are added, the plan can still be short, if the
+  order of use lets one type take graves that the other needed.
+
+### Limits of the records and the service
+- **Unopened ground shows as free to funeral directors.** Marking its graves unusable hides them, but
+  the plan then loses them too.
+- **A mistyped year that could be real isn't caught.** One burial entered as 1926 in place of 2026
+  spreads a new section's demand over a longer time, and lengthens its years until it's corrected.
+- **A five-digit year written by another program makes the routes that read that record give 500.** For
+  a reservation, those include its section's list of graves. The three reports still work. `PATCH` can
+  mend a burial's date if you know its id, but a reservation has to be released in the database.
+- **Lookalike letters, such as a Cyrillic А and a Latin A, stay distinct** in names, labels and faiths.
+- **The service can't know whether a family agreed** to a burial or to a release. Staff or another
+  program may also take a grave's burials out, change its reservation, and enter them again.
+- **Restoring a backup brings back the tokens that were revoked since it was made.** Revoke them again
+  after a restore.
 
 ## What's proved, and what's tested
 The numbers are those of the rules in NOTES.md.
@@ -272,8 +297,7 @@ of a call that panics or of how long one takes.
 - A group's free graves cover its years remaining and the time until its closing year. They cover
   coffins and ashes together, so no grave is promised twice (4).
 - The free graves and both types' `graves_short` add up to enough for the next `years`. That's only a
-  count: once those graves are added, the plan can still be short, if the order of use lets one type
-  take graves that the other needed.
+  count, as [the plan's limits](#limits-of-the-plan) explain.
 - If a type's demand alone would outrun its free graves within 100 years, there's an `act_by`. If it
   would within `lead_years`, `act_now` is true. Where it takes both types to use the graves up, those
   warnings are only tested.
@@ -291,9 +315,6 @@ Whichever route or program writes, it refuses (5, 10):
 - storing a token for account 1;
 - deleting a reserved or used grave, or leaving one with no space of the type that it's reserved for.
   A space that the family has already filled counts.
-
-It can't know whether a family agreed to a burial, or to a release. And like staff, a program may take
-a grave's burials out, change its reservation, and enter them again.
 
 ### Only tested
 - The SQL that groups graves, says which burial opened one, says how many years ago each event was, and
