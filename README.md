@@ -1,31 +1,98 @@
 # Years of Burial Space
 
-An HTTP service on Postgres that keeps a cemetery's records, and estimates when each section will
-run out of new graves. It allows for reservations, shared family graves and the shift toward
-cremation.
+A town needs years of warning before its cemetery fills. This HTTP service keeps the cemetery's records
+in Postgres, and estimates when each section will run out of new graves. It allows for reservations,
+shared family graves and the shift toward cremation.
 
-## Running it
-Build it with `stet build`, which writes tmp/main. It needs a UTF-8 database on Postgres 14 or later,
-built with ICU as the usual packages are. It creates its own tables, and listens on 127.0.0.1:8080
-unless HOST or PORT is set.
+Records staff enter the sections, graves, reservations and burials. Trustees get [a forecast](#the-forecast)
+of the years remaining, and [a plan](#the-plan) that says when to find new ground. Funeral directors see
+only [what's free today](#availability).
 
-    export ADMIN_TOKEN=$(openssl rand -hex 16)
-    DATABASE_URL=postgres://... tmp/main
+The figures are estimates, and have [limits](#limits). This page also says
+[what's proved and what's only tested](#whats-proved-and-whats-only-tested), and
+[where things are in the code](#where-things-are-in-the-code).
 
-To try it on a development database, run `kit/bin/with-database tmp/main` instead. Then:
+## Try it
+You need Stet, Postgres, openssl, jq and curl 7.82 or later. Run these in one shell, from this folder.
+First, build the server and start it in the background, on a new, temporary database:
 
-    api() { curl -s -H "Authorization: Bearer $ADMIN_TOKEN" "127.0.0.1:8080$@"; echo; }
-    api /sections --json '{"name": "Lawn"}'
-    api /sections/1/graves --json '{"graves": [
-      {"label": "A1", "depth": 2, "ashes_spaces": 4}, {"label": "A2", "depth": 2, "ashes_spaces": 4},
-      {"label": "A3", "depth": 1, "ashes_spaces": 0}, {"label": "P1", "depth": 0, "ashes_spaces": 2}]}'
-    api /graves/1/burials --json '{"name": "Ada Okafor", "burial_type": "coffin", "buried_on": "2025-11-03"}'
-    api /graves/2/reservation --json '{"reserved_by": "Per Lind", "reserved_for": "coffin", "reserved_on": "2026-04-20"}'
-    api /availability
-    api /forecast
-    api /plan
+```sh
+stet build
+export ADMIN_TOKEN=$(openssl rand -hex 16)
+DATABASE_URL= DATA=$(mktemp -d) PORT=8080 kit/bin/with-database tmp/main > tmp/server.log 2>&1 &
+server=$!
+api() { curl -s -H "Authorization: Bearer $ADMIN_TOKEN" "127.0.0.1:8080$@"; }
+api /healthz --retry 30 --retry-delay 1 --retry-connrefused > /dev/null
+```
+
+Enter a lawn of 15 graves, each of which holds two coffins. A new grave has been opened in each of the
+last six years, and a family reserved another long ago:
+
+```sh
+{
+  api /sections --json '{"name": "Lawn"}'
+  jq -n '{graves: [range(1; 16) | {"label": "A\(.)", depth: 2, ashes_spaces: 0}]}' |
+    api /sections/1/graves --json @-
+  for grave in 1 2 3 4 5 6; do
+    jq -n --arg day "$(($(date -u +%Y) + 1 - grave))-01-01" \
+      '{name: "Ada Okafor", burial_type: "coffin", buried_on: $day}' |
+      api /graves/$grave/burials --json @-
+  done
+  api /graves/7/reservation \
+    --json '{"reserved_by": "Per Lind", "reserved_for": "coffin", "reserved_on": "1998-04-20"}'
+} > tmp/entered.json
+```
+
+Ask for the forecast, and pick out the lawn's main figures:
+
+```sh
+api /forecast | jq -c '.sections[0] | .graves, (.coffin | {years_remaining, closing_year, room_in_family_graves})'
+```
+```json
+{"total":15,"free":8,"reserved":1,"partly_used":6,"full":0,"unusable":0}
+{"years_remaining":8,"closing_year":2035,"room_in_family_graves":8}
+```
+
+Then ask for the plan, and stop the server:
+
+```sh
+api '/plan?years=30&lead_years=5' | jq -c .general.coffin
+kill $server
+```
+```json
+{"outlook":"runs_out","years_remaining":8,"closing_year":2035,"graves_short":22,"act_by":2030,"act_now":false}
+```
+
+**To a trustee, this says that the lawn will have no new graves left in 2035.** Eight are free, and one
+goes each year. There is room for eight more coffins in graves that families hold, but a newcomer can't
+have those, so they add no years. To provide for the next 30 years, the town needs 22 more graves. If it
+takes five years to buy and prepare ground, it should start by 2030, and needn't act yet.
+
+These replies are from 2027. In a later year, `closing_year` and `act_by` are that much later.
+
+## Running it on your own database
+`stet build` writes tmp/main. It needs a UTF-8 database on Postgres 14 or later, built with ICU as the
+usual packages are. It creates its own tables, and listens on 127.0.0.1:8080 unless HOST or PORT is set.
+ADMIN_TOKEN has to have at least 16 bytes.
+
+    ADMIN_TOKEN=... DATABASE_URL=postgres://... tmp/main
+
+Each person needs an account. With `api` as above, these add one, and then return the token for its id:
+
     api /accounts --json '{"name": "Hale & Sons", "role": "funeral_director"}'
     api /accounts/2/token -X POST
+
+ADMIN_TOKEN signs in as account 1, and nothing else does. Both token routes for that account give 409
+`admin_token`. To revoke it, change ADMIN_TOKEN and restart every copy of the service.
+
+## Words used here
+- A burial's **type** is `coffin` or `ashes`.
+- A grave's **sort** says whether it's made just for coffins, just for ashes, or for either.
+- A section is **dedicated** if it's kept for one faith, and is otherwise **general**.
+- A **group** is all the general sections, or all of one faith's.
+- A **free** grave is usable, and has no reservation and no burial. It's **taken** once, by its
+  reservation or else by its first burial, and only that uses up supply.
+- The **shift** is the yearly change in a type's demand as people move toward cremation, or away from it.
 
 ## Routes
 Each role may also use the routes of the roles above it in this table.
@@ -50,6 +117,7 @@ Each role may also use the routes of the roles above it in this table.
 sections, graves and accounts come in pages: pass a reply's `next` as `?after=`. Send an
 `idempotency-key` header to make a write to the records safe to retry. `GET /healthz` needs no token.
 
+### Corrections and reservations
 Correct a burial with `PATCH`, so that its grave is never on offer. It keeps its id, its grave and its
 place in the order of entry. That needs no `by_family_right`, and works in an unusable grave. A change to
 a type that has no room gives 409 `no_room`, and changes nothing.
@@ -60,10 +128,7 @@ that grave on its `reserved_on`.
 A reservation can't be released while its grave has a burial: that gives 409 `grave_used`. If it was a
 mistake, delete the grave's burials, release the reservation, and enter the burials again.
 
-ADMIN_TOKEN signs in as account 1, and nothing else does. Both token routes for that account give 409
-`admin_token`. To revoke it, change ADMIN_TOKEN and restart every copy of the service.
-
-## Names that count as one
+### Names that count as one
 Section names, labels within a section (also in `?label=`) and faiths are kept and shown as typed, but
 are compared in this way:
 
@@ -74,7 +139,7 @@ are compared in this way:
 
 Entering one that this leaves empty gives 400.
 
-## Mistyped years
+### Dates
 The routes give 400 for a `buried_on` or `reserved_on` before 1000-01-01, or after tomorrow in UTC. An
 earlier date that's already stored counts like any other old record.
 
@@ -97,22 +162,24 @@ busier of those first, but directors aren't shown anything that depends on deman
 two lists agree, give each section in a group its own number.
 
 ## The forecast
-It has a report for each section, for each faith's sections together, and for the general sections
-together. A section's own figure assumes that it keeps its present share of demand. When one section
-fills, its demand goes to the others, so **plan new ground by the combined figures, or by the plan.**
+`GET /forecast` has a report for each section under `sections`, and a combined one for each group under
+`general` and `faiths`. A section's own figure assumes that it keeps its present share of demand. When
+one section fills, its demand goes to the others, so **plan new ground by the combined figures, or by the
+plan.**
 
 A report counts graves by status, and then gives these for `coffin` and for `ashes`:
 
-- `outlook` is `runs_out`, `over_100_years`, `no_recent_demand`, `none_free` or `not_offered`. Only
-  `runs_out` has a `closing_year`. `years_remaining` is rounded down, and is 0 for `none_free`.
-  There is recent demand only if a free grave was taken in the last five years.
-- `demand` has the last five years' count (`recent`), `last_twelve_months`, the yearly rate and the
-  next ten years, for burials that opened a new grave, burials that reused a family one, reservations,
-  and free graves taken. A free grave is taken once, by its reservation or else by its first burial,
-  and only that uses up supply.
+- `outlook` is `runs_out` if the free graves will go within 100 years, and only then is there a
+  `closing_year`. Otherwise it's `over_100_years`, `no_recent_demand` if no free grave was taken in the
+  last five years, `none_free` if none is left, or `not_offered` if no grave is made for that type.
+  `years_remaining` is rounded down, and is 0 for `none_free`.
+- `demand` has four measures: burials that opened a new grave, burials that reused a family one,
+  reservations, and free graves taken. Each has the last five years' count (`recent`),
+  `last_twelve_months`, the yearly rate and the next ten years.
 - `shift_percent_per_year` comes from a straight line through up to ten years of the share of burials
   that were of ashes, and a fall is then limited as below. It's followed for ten years and then held.
-  `years_remaining_without_shift` shows how much depends on it.
+  `years_remaining_without_shift` shows how much depends on it. It's measured across a whole group, and
+  each section follows its group's.
 - `free_graves` can take that type of burial. One that takes either is counted under both, and the
   two types compete for it. `room_in_family_graves` is shown, but is never supply.
 
@@ -237,8 +304,17 @@ The plan starts from the forecast's demand, so it shares these.
 - **Restoring a backup brings back the tokens that were revoked since it was made.** Revoke them again
   after a restore.
 
-## What's proved, and what's tested
-The numbers are those of the rules in NOTES.md.
+## What's proved, and what's only tested
+A proof is a check by computer that a calculation keeps a rule for every possible cemetery. A test tries
+just some cemeteries.
+
+It's proved that each grave is counted once, and that room in a family's grave or a faith's section is
+never counted as open to everyone. It's also proved that the free graves cover the years that the
+forecast promises, and those that the plan promises a whole group, if demand goes as projected. Reading
+the records, measuring the shift, the plan's years for single sections and who may sign in are only
+tested. Nothing can prove that demand will go as projected.
+
+The rest of this section gives the detail. The numbers in brackets are those of the rules in NOTES.md.
 
 ### Proved
 The proofs begin once the records have been read and totalled, and end at the reply before it's written
@@ -317,21 +393,23 @@ Whichever route or program writes, it refuses (5, 10):
   A space that the family has already filled counts.
 
 ### Only tested
-- The SQL that groups graves, says which burial opened one, says how many years ago each event was, and
-  leaves out those dated after tomorrow.
-- Measuring the shift in the shares of burials, and the months observed.
-- In the plan, the order of use, how demand is shared among sections and sorts of grave, and a
-  section's years, closing year and `needed_from`.
-- That the plan gives a closing year to a group that runs out, that its years aren't too few, and which
-  year `act_by` gives.
-- That availability keeps each faith's sections together, with the faiths in the forecast's order.
-- The other three measures of `demand`, and which sorts of grave a demand goes to.
-- That the other routes refuse what they should, and that all of them accept and save what's valid.
-- Who may call each route, and races and retries.
-- That no token of an account signs in once its revocation has reported success (10).
-- That two ways of typing a section's name, a grave's label or a faith count as one (12).
-- That nothing a funeral director is sent, on any route, depends on people's names, on dates or on
-  demand. A test compares two histories that leave the same numbers of graves free.
+These are checked by tests, and not by a proof:
+
+- the SQL that counts graves, says which burial opened one, says how many years ago each event was, and
+  leaves out those dated after tomorrow;
+- measuring the shift in the shares of burials, and the months observed;
+- in the plan, the order of use, how demand is shared among sections and sorts of grave, and a
+  section's years, closing year and `needed_from`;
+- that the plan gives a closing year to a group that runs out, that its years aren't too few, and which
+  year `act_by` gives;
+- that availability keeps each faith's sections together, with the faiths in the forecast's order;
+- the other three measures of `demand`, and which sorts of grave a demand goes to;
+- that the other routes refuse what they should, and that all of them accept and save what's valid;
+- who may call each route, and races and retries;
+- that no token of an account signs in once its revocation has reported success (10);
+- that two ways of typing a section's name, a grave's label or a faith count as one (12);
+- that nothing a funeral director is sent, on any route, depends on people's names, on dates or on
+  demand (7). A test compares two histories that leave the same numbers of graves free.
 
 The tests compare the server with plain models. One draws runs of reservations, burials, corrections,
 moved and resized graves, changes of faith and passing time, and compares every report's counts, shift
@@ -339,3 +417,22 @@ and years after each step. Another draws six sections, and compares every figure
 passes. Both include records that are dated ahead. A third changes the faiths and `use_order`s of up to
 eight sections, and compares availability's order. A script runs the server on 100,000 graves in 500
 sections, where the forecast and the plan each take under half a second.
+
+## Where things are in the code
+Everything below is in src/. Read AGENTS.md and NOTES.md before you change it.
+
+| For | Look in |
+|-|-|
+| Starting up, roles, and today's tables and guards | main.stet, access.stet, database.stet |
+| The routes that keep the records | accounts.stet, sections.stet, graves.stet, reservations.stet, burials.stet |
+| The rules about one grave, and about names and dates | grave.stet, fields.stet |
+| Turning records into supply and demand | census.stet, supply.stet, demand.stet, shift.stet, groups.stet |
+| How long the free graves last | projection.stet and outlook.stet, and filling.stet for the plan |
+| The three reports | availability.stet, forecast.stet, plan.stet |
+| The lemmas behind the claims | proofs/ |
+| Tests of one module | The .tests file beside it |
+| Tests of the whole server, by topic | tests/. Their helpers are client.tests, ground.tests and direct_sql.tests there, and main.fakes |
+| The plain models, and the tests that compare the server with them | tests/models/ |
+
+Run `stet test` as you work. Before a change lands, `stet prove --thorough` and
+`stet test --thorough --scripts` have to pass, which takes about a quarter of an hour.
