@@ -178,8 +178,8 @@ A report counts graves by status, and then gives these for `coffin` and for `ash
   `last_twelve_months`, the yearly rate and the next ten years.
 - `shift_percent_per_year` comes from a straight line through up to ten years of the share of burials
   that were of ashes, and a fall is then limited as below. It's followed for ten years and then held.
-  `years_remaining_without_shift` shows how much depends on it. It's measured across a whole group, and
-  each section follows its group's.
+  `years_remaining_without_shift` shows how much depends on it. The shift is measured across a whole
+  group, and each section follows its group's.
 - `free_graves` can take that type of burial. One that takes either is counted under both, and the
   two types compete for it. `room_in_family_graves` is shown, but is never supply.
 

@@ -89,7 +89,7 @@ data Changes { name: Name?, burial_type: BurialType?, buried_on: Date? }
 Changes is Json { null_is_none = false }
 
 // An imported date, such as one in the year 20270, may not be readable as a Date. A correction is
-// how it's mended, so a correction never reads the stored one.
+// how it's mended, so a correction starts from the burial without its date.
 data UndatedBurial is Row { id: Id<Burials>, grave_id: Int, name: Text, burial_type: BurialType }
 
 fn Changes.applied_to(self, current: UndatedBurial) -> UndatedBurial {

@@ -168,8 +168,8 @@ pub Migrations is db.Schema {
     ).ignorable(),
 
     // Only staff can say whether two rows are one section or one grave, so both are kept, and the
-    // later one is marked. Its name still has to fit in 200 characters. Both of these indexes are
-    // rebuilt after extend_name_key.
+    // later one is marked. Its name still has to fit in 200 characters. Both of these indexes
+    // are rebuilt after extend_name_key.
     db.step(
       "compare_section_names_by_key",
       """

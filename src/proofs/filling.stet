@@ -199,6 +199,8 @@ proof fn fit_in_parts(
   // The comparison in parts and the one in whole graves are each a multiple of the other.
   prove coffin_parts * unit == coffin_whole * grave
   prove ashes_parts * unit == ashes_whole * grave
+
+  // Multiplying the comparison in parts doesn't change it.
   scaled_order(coffin_parts + ashes_parts, grave * graves, unit)
 
   // And the same from the side of whole graves.
